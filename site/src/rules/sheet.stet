@@ -1,0 +1,131 @@
+// A sheet holds the assistant's writing and, apart from it, the calligrapher's marks. A mark only
+// refers to the writing, and the first one seals it for good.
+import json { Json }
+import ./ink { Span, Stroke, X }
+import ./ruling { Line, Standard }
+
+pub table Part | title: Str {
+  stem         | "Stem"
+  oval         | "Oval"
+  join         | "Join"
+}
+
+pub Part is Json
+
+pub data Label is Json { span: Span, part: Part } where span.first < span.last
+
+// A place on a line's midline where one word ends and the next begins.
+pub data GapMark is Json { line: Line, x: X }
+
+pub data Remark is Json { key id: Text, span: Span, text: Text }
+
+pub data Marks is Json {
+  labels: List<Label> = [],
+  gaps: List<GapMark> = [],
+  remarks: List<Remark> = [],
+}
+
+fn Marks.fit(self, strokes: [Stroke]) -> Bool {
+  @labels.all(label => label.span.fits(strokes))
+    and @remarks.all(remark => remark.span.fits(strokes))
+}
+
+pub type Sheet {
+  pub readonly strokes: List<Stroke>,
+  pub readonly is_sealed: Bool,
+  pub readonly marks: Marks,
+  pub standard: Standard,
+}
+  // Every label and remark is on points that exist, and those can no longer change.
+  claim @marks.fit(@strokes)
+  claim @is_sealed or (@marks.labels.is_empty() and @marks.remarks.is_empty())
+  // The original writing is never altered, by these methods or by any that's added later.
+  claim every method {
+    if old @is_sealed { @is_sealed and @strokes == old @strokes }
+  }
+
+pub Sheet is Json
+
+pub fn Sheet.new(standard: Standard = Standard {}) -> Sheet {
+  Sheet { strokes: [], is_sealed: false, marks: Marks {}, standard }
+}
+
+// A sheet whose writing is already finished.
+pub fn Sheet.sealed(take strokes: List<Stroke>, standard: Standard = Standard {}) -> Sheet {
+  Sheet { strokes, is_sealed: true, marks: Marks {}, standard }
+}
+
+pub fn Sheet.write(edit self, stroke: Stroke) {
+  claim if not @is_sealed { @strokes == old @strokes + [stroke] }
+
+  if not @is_sealed { @strokes.push(stroke) }
+}
+
+pub fn Sheet.take_back_stroke(edit self) {
+  if not @is_sealed { @strokes.pop() }
+}
+
+// The new label takes the place of any that it clashes with, so a stem never counts twice.
+pub fn Sheet.label(edit self, label: Label) {
+  require label.span.fits(@strokes)
+  claim @marks.labels
+    == (old @marks.labels).filter(other => not other.span.clashes_with(label.span)) + [label]
+  claim @marks.remarks == old @marks.remarks
+
+  @unlabel(label.span)
+  @is_sealed = true
+  @marks.labels.push(label)
+}
+
+pub fn Sheet.unlabel(edit self, span: Span) {
+  claim @marks.remarks == old @marks.remarks
+
+  @marks.labels.retain(label => not label.span.clashes_with(span))
+}
+
+pub fn Sheet.mark_gap(edit self, gap: GapMark) {
+  claim @marks.gaps.has(gap)
+  claim @marks.remarks == old @marks.remarks
+
+  @is_sealed = true
+  if not @marks.gaps.has(gap) { @marks.gaps.push(gap) }
+}
+
+pub fn Sheet.unmark_gap(edit self, gap: GapMark) {
+  claim @marks.remarks == old @marks.remarks
+
+  @marks.gaps.retain(other => other != gap)
+}
+
+pub fn Sheet.add_remark(edit self, remark: Remark) {
+  require remark.span.fits(@strokes)
+  claim @marks.remarks == old @marks.remarks + [remark]
+
+  @is_sealed = true
+  @marks.remarks.push(remark)
+}
+
+pub fn Sheet.reword_remark(edit self, id: Str, text: Str) {
+  claim @marks.remarks.size == old @marks.remarks.size
+  claim every i, before in old @marks.remarks {
+    @marks.remarks[i].id == before.id and @marks.remarks[i].span == before.span
+  }
+
+  position = @marks.remarks.find_where(remark => remark.id == id) else return
+  @marks.remarks[position].text = text
+}
+
+pub fn Sheet.remove_remark(edit self, id: Str) {
+  claim @marks.remarks == (old @marks.remarks).filter(remark => remark.id != id)
+
+  @marks.remarks.retain(remark => remark.id != id)
+}
+
+// Puts back the marks of an earlier moment, for Undo and Redo.
+pub fn Sheet.restore(edit self, marks: Marks) {
+  require marks.fit(@strokes)
+  claim @marks == marks
+
+  @is_sealed = true
+  @marks = marks
+}

@@ -1,0 +1,40 @@
+import ./helpers { sheet_of, upright }
+
+test "the writer can take a stroke back until the first mark, even if that's removed" {
+  var sheet = Sheet()
+  sheet.write(upright(1000))
+  sheet.write(upright(2000))
+  sheet.take_back_stroke()
+  sheet.label(Label { span: Span.between(0, 0, 20), part: :stem })
+  sheet.restore(Marks {})
+  sheet.take_back_stroke()
+  sheet.write(upright(3000))
+  expect sheet.strokes == [upright(1000)]
+}
+
+test "a label replaces one on the same ink, but not a neighbour that it barely overlaps" {
+  var sheet = Sheet.sealed([upright(1000)])
+  sheet.label(Label { span: Span.between(0, 0, 10), part: :stem })
+  sheet.label(Label { span: Span.between(0, 8, 20), part: :join })
+  expect sheet.marks.labels.map(label => label.part) == [:stem, :join]
+  sheet.label(Label { span: Span.between(0, 2, 5), part: :oval })
+  expect sheet.marks.labels.map(label => label.part) == [:join, :oval]
+}
+
+test "a remark keeps its points when it's reworded, and when others go" {
+  var sheet = sheet_of([(upright(1000), :stem)])
+  sheet.add_remark(Remark { id: "a", span: Span.between(0, 0, 3), text: "Heavy" })
+  sheet.add_remark(Remark { id: "b", span: Span.between(0, 9, 5), text: "Shaky" })
+  sheet.unlabel(Span.between(0, 0, 20))
+  sheet.remove_remark("a")
+  sheet.reword_remark("b", "Steadier")
+  expect sheet.marks.remarks == [Remark { id: "b", span: Span.between(0, 5, 9), text: "Steadier" }]
+}
+
+test "a saved sheet reads back, unless it breaks the rules" {
+  sheet = sheet_of([(upright(1000), :stem)])
+  saved = json.encode(sheet)
+  expect json.try_decode<Sheet>(saved) == sheet
+  expect json.try_decode<Sheet>(saved.replace(`"last":20`, `"last":21`)) is none
+  expect json.try_decode<Sheet>(saved.replace(`"is_sealed":true`, `"is_sealed":false`)) is none
+}
