@@ -56,14 +56,20 @@ pub data Bounds { left: Int, top: Int, right: Int, bottom: Int }
 
 pub fn Bounds.around(points: [Point]) -> Bounds {
   require points.size >= 1
+  claim points.all(point => result.top <= point.y <= result.bottom)
+  claim points.any(point => point.y == result.top) and points.any(point => point.y == result.bottom)
 
-  var left: Int = paper_width, top: Int = paper_height, right = 0, bottom = 0
-  for point in points {
-    (left, right) = (min(left, point.x), max(right, point.x))
-    (top, bottom) = (min(top, point.y), max(bottom, point.y))
-  }
-
+  (left, right) = extent(points.map(point => Int(point.x)))
+  (top, bottom) = extent(points.map(point => Int(point.y)))
   Bounds { left, top, right, bottom }
+}
+
+// The least and the greatest.
+pub fn extent(numbers: [Int]) -> (Int, Int) {
+  require numbers.size >= 1
+
+  (some(least), some(greatest)) = (numbers.min(), numbers.max()) else panic("there are no numbers")
+  (least, greatest)
 }
 
 pub fn Bounds.width(self) -> Int { @right - @left }

@@ -1,0 +1,37 @@
+// How a stem or an oval sits between the guides.
+import ./ink { Bounds }
+import ./ruling { Guide, Line, line_nearest }
+
+// `above` is how far the end is above its guide, and is negative if it's below.
+pub data End { guide: Guide, above: Int }
+
+pub data Reach { line: Line, top: End, foot: End }
+
+// The page doesn't know which letter was meant, so each end is held to the nearest guide that such
+// an end could be aiming for.
+pub fn Reach.of(bounds: Bounds) -> Reach {
+  line = line_nearest(bounds.middle_y())
+  Reach {
+    line,
+    top: nearest_end([:waist, :t_line, :ascender], line, bounds.top),
+    foot: nearest_end([:base, :descender], line, bounds.bottom),
+  }
+}
+
+fn nearest_end(guides: [Guide], line: Line, y: Int) -> End {
+  ends = guides.map(guide => End { guide, above: guide.y(line) - y })
+  ends.min_by(end => end.above.abs()) else panic("an end needs a guide to aim for")
+}
+
+pub fn Reach.worse_end(self) -> End {
+  if @foot.above.abs() > @top.above.abs() { @foot } else { @top }
+}
+
+test "each end is held to its nearest guide, on its own line" {
+  short = Reach.of(Bounds { left: 0, right: 0, top: 4750, bottom: 5420 })
+  expect short.line == 1 and short.worse_end() == End { guide: :waist, above: -150 }
+
+  long = Reach.of(Bounds { left: 0, right: 0, top: 550, bottom: 3200 })
+  expect long.top == End { guide: :ascender, above: 50 }
+  expect long.worse_end() == End { guide: :descender, above: 200 }
+}
