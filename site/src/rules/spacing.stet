@@ -1,0 +1,97 @@
+// The spaces between neighbouring stems and ovals, which give the writing its rhythm.
+import ./ink { mm }
+import ./midline { Crossing, Stretch, crossings, stretch_over }
+import ./ruling { Line, line_count }
+import ./sheet { Label, Sheet }
+import ./word_gaps { found_gaps, word_gaps }
+
+// Ink that's closer than this belongs to one letter, as the oval and the stem of an "a" do.
+const touching = 1 * mm
+
+// `next` is the position, among the labels, of the stem or oval on the right.
+pub data Space { stretch: Stretch, next: Size }
+
+// `usual` is the middle width, which the others are held to. It's 0 if there are no spaces.
+pub data Rhythm { spaces: List<Space>, usual: Int }
+
+pub fn Rhythm.of(sheet: Sheet) -> Rhythm {
+  // Gaps between words never count toward letter spacing.
+  claim every space in result.spaces {
+    every gap in sheet.marks.gaps {
+      not (gap.line == space.stretch.line and space.stretch.left < gap.x < space.stretch.right)
+    }
+  }
+
+  claim every space in result.spaces {
+    every gap in found_gaps(sheet) {
+      gap.line != space.stretch.line
+        or gap.right <= space.stretch.left
+        or gap.left >= space.stretch.right
+    }
+  }
+
+  claim result.usual == median_width(result.spaces)
+
+  // Every other space does.
+  claim every space in all_spaces(sheet) {
+    result.spaces.has(space) or word_gaps(sheet).any(gap => gap.overlaps(space.stretch))
+  }
+
+  gaps = word_gaps(sheet)
+  spaces = all_spaces(sheet).filter(space => not gaps.any(gap => gap.overlaps(space.stretch)))
+  Rhythm { usual: median_width(spaces), spaces }
+}
+
+fn median_width(spaces: [Space]) -> Int { median(spaces.map(space => space.stretch.width())) }
+
+pub fn median(numbers: [Int]) -> Int {
+  if numbers.is_empty() { return 0 }
+  sorted = numbers.sorted()
+  (sorted[(sorted.size - 1) / 2] + sorted[sorted.size / 2]) / 2
+}
+
+fn all_spaces(sheet: Sheet) -> List<Space> {
+  var spaces = List<Space>()
+  for line in 0..line_count { spaces.append(spaces_on(sheet, line)) }
+  spaces
+}
+
+fn spaces_on(sheet: Sheet, line: Line) -> List<Space> {
+  found = crossings(sheet.strokes, line)
+  bodies = bodies_on(sheet.marks.labels, found, line)
+  var spaces = List<Space>()
+  for i in 1..bodies.size {
+    stretch = Stretch { line, left: bodies[i - 1].stretch.right, right: bodies[i].stretch.left }
+    if stretch.width() >= touching and is_open(stretch, found, sheet.marks.labels) {
+      spaces.push(Space { stretch, next: bodies[i].label })
+    }
+  }
+
+  spaces
+}
+
+// Where a stem or an oval stands on the midline.
+data Body { stretch: Stretch, label: Size }
+
+fn bodies_on(labels: [Label], found: [Crossing], line: Line) -> List<Body> {
+  var bodies = List<Body>()
+  for position, label in labels {
+    own = found.filter(crossing => crossing.is_in(label.span))
+
+    // An oval that's open, as a "c" is, has no second side to measure from.
+    if label.part == :join or (label.part == :oval and own.size < 2) { continue }
+    bodies.push(Body { stretch: stretch_over(own, line) else continue, label: position })
+  }
+
+  bodies.sorted_by(body => body.stretch.left)
+}
+
+// Two bodies are neighbours if nothing lies between them, or just one join. Any other ink may be a
+// letter that hasn't been labelled, or the tail of one word and the lead-in of the next.
+fn is_open(stretch: Stretch, found: [Crossing], labels: [Label]) -> Bool {
+  match found.filter(crossing => stretch.left + touching < crossing.x < stretch.right - touching) {
+    [] => true
+    [only] => labels.any(label => label.part == :join and only.is_in(label.span))
+    else => false
+  }
+}

@@ -1,0 +1,60 @@
+import ./helpers { oval_at, sheet_of, through, upright }
+import ./sheet { GapMark, Part }
+
+fn widths(sheet: Sheet) -> List<Int> { Rhythm.of(sheet).spaces.map(space => space.stretch.width()) }
+
+fn stems_at(xs: [Int]) -> Sheet { sheet_of(xs.map(x => (upright(x), some(Part.stem)))) }
+
+expect median([]) == 0 and median([9, 1, 2]) == 2 and median([10, 1, 2, 4]) == 3
+
+test "spaces run from left to right, whatever order the stems were written in" {
+  sheet = stems_at([2200, 1000, 1700, 1400])
+  expect widths(sheet) == [400, 300, 500]
+  expect Rhythm.of(sheet).usual == 400
+}
+
+test "an oval is measured from its sides, and not to a stem that touches it" {
+  sheet = sheet_of([
+    (upright(1000), :stem), (oval_at(1600), :oval), (upright(1820), :stem), (upright(2300), :stem),
+  ])
+  expect widths(sheet) == [400, 480]
+}
+
+test "bare paper of 7 mm is a word gap, unless the standard says otherwise" {
+  var sheet = stems_at([1000, 1699, 2399, 2799])
+  expect widths(sheet) == [699, 400]
+  sheet.standard.word_gap_mm = 8
+  expect widths(sheet) == [699, 700, 400]
+}
+
+test "a marked gap doesn't count, however narrow, even with a join across it" {
+  join = through([(1000, 2400), (1400, 1600)])
+  var sheet = sheet_of([(upright(1000), :stem), (join, :join), (upright(1400), :stem)])
+  sheet.mark_gap(GapMark { line: 1, x: 1200 })
+  expect widths(sheet) == [400]
+  sheet.mark_gap(GapMark { line: 0, x: 1200 })
+  expect widths(sheet) == []
+}
+
+test "no space is measured across unlabelled ink, or across a tail and a lead-in" {
+  expect widths(sheet_of([(upright(1000), :stem), (upright(1300), none), (upright(1600), :stem)]))
+    == []
+
+  (tail, lead_in) = (through([(1000, 2400), (1400, 1600)]), through([(1600, 2400), (2000, 1600)]))
+  expect widths(sheet_of([
+    (upright(1000), :stem),
+    (tail, :join),
+    (lead_in, :join),
+    (upright(2000), :stem),
+  ])) == []
+}
+
+test "the end of one line isn't next to the start of another" {
+  expect widths(sheet_of([(upright(1000), :stem), (through([(1400, 4600), (1400, 5400)]), :stem)]))
+    == []
+}
+
+test "moving words apart never changes the letter spacing" (extra: u8) {
+  start = 2400 + Int(extra) * 20
+  expect widths(stems_at([1000, 1300, 1700, start, start + 500])) == [300, 400, 500]
+}
