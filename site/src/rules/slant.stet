@@ -15,7 +15,7 @@ pub fn slants(strokes: [Stroke], labels: [Label]) -> List<Int?> {
 }
 
 // The angle of the straight line that best fits a stem, or none if it's a dot.
-fn lean(points: [Point]) -> Int? {
+pub fn lean(points: [Point]) -> Int? {
   if points.is_empty() { return none }
 
   // A stem usually turns at its top or its foot, so a sixth is left off each end if it can be.

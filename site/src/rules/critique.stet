@@ -1,0 +1,114 @@
+// Every measurement of a sheet, and how each compares with the standard.
+import ./height { Reach }
+import ./ink { Bounds }
+import ./midline { Stretch }
+import ./sheet { Sheet }
+import ./slant { lean, slants }
+import ./spacing { Rhythm }
+
+// More corrections than this at once would only discourage.
+pub const most_marked = 6
+
+pub table Measure | title: Str {
+  slant           | "Slant"
+  height          | "Height"
+  rhythm          | "Rhythm"
+}
+
+pub type Value = slant(angle: Int) | height(reach: Reach) | space(stretch: Stretch)
+
+// One measurement of the label at position `label`. `miss` is how far it's over what it should be,
+// or under if it's negative.
+pub data Reading { label: Size, value: Value, miss: Int, allowed: Int } where allowed > 0
+
+pub fn Reading.measure(self) -> Measure {
+  match @value {
+    :slant(_) => :slant
+    :height(_) => :height
+    :space(_) => :rhythm
+  }
+}
+
+pub fn Reading.departs(self) -> Bool { @miss.abs() > @allowed }
+
+// The miss in thousandths of what's allowed, which lets degrees be ranked against millimetres.
+pub fn Reading.severity(self) -> Int { @miss.abs() * 1000 / @allowed }
+
+// Slant is measured only from the portions that are labelled as stems.
+spec fn takes_slant_from_stem(reading: Reading, sheet: Sheet) -> Bool {
+  :slant(angle) = reading.value else return true
+  label = sheet.marks.labels.get(reading.label) else return false
+  label.part == :stem and lean(label.span.points(sheet.strokes)) == angle
+}
+
+pub fn measure(sheet: Sheet) -> List<Reading> {
+  claim every reading in result { takes_slant_from_stem(reading, sheet) }
+
+  slant_readings(sheet) + height_readings(sheet) + space_readings(sheet)
+}
+
+fn slant_readings(sheet: Sheet) -> List<Reading> {
+  claim every reading in result { takes_slant_from_stem(reading, sheet) }
+
+  allowed = sheet.standard.strictness.slant
+  var readings = List<Reading>()
+  for label, slant in slants(sheet.strokes, sheet.marks.labels) {
+    angle = slant else continue
+    readings.push(Reading {
+      label,
+      value: :slant(angle),
+      miss: angle - sheet.standard.slant(),
+      allowed,
+    })
+  }
+
+  readings
+}
+
+fn height_readings(sheet: Sheet) -> List<Reading> {
+  claim every reading in result { reading.value is :height(_) }
+
+  allowed = sheet.standard.strictness.height
+  var readings = List<Reading>()
+  for position, label in sheet.marks.labels {
+    if label.part == :join { continue }
+    reach = Reach.of(Bounds.around(label.span.points(sheet.strokes)))
+    readings.push(Reading {
+      label: position,
+      value: :height(reach),
+      miss: reach.worse_end().above,
+      allowed,
+    })
+  }
+
+  readings
+}
+
+fn space_readings(sheet: Sheet) -> List<Reading> {
+  claim every reading in result { reading.value is :space(_) }
+
+  rhythm = Rhythm.of(sheet)
+  rhythm.spaces.map(space => Reading {
+    label: space.next,
+    value: :space(space.stretch),
+    miss: space.stretch.width() - rhythm.usual,
+    allowed: sheet.standard.strictness.spacing,
+  })
+}
+
+// The departures to mark on the sheet, from the worst down.
+pub fn worst(readings: [Reading]) -> List<Reading> {
+  claim result.size == min(most_marked, readings.count(reading => reading.departs()))
+  claim every marked in result { readings.has(marked) and marked.departs() }
+  claim every i in 1..result.size { result[i - 1].severity() >= result[i].severity() }
+  claim every reading in readings {
+    if reading.departs() and not result.has(reading) {
+      every marked in result { marked.severity() >= reading.severity() }
+    }
+  }
+
+  var departures = readings.filter(reading => reading.departs())
+  departures.sort_by(reading => -reading.severity())
+  departures.truncate(most_marked)
+  departures
+}

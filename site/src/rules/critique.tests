@@ -1,0 +1,20 @@
+import ./helpers { oval_at, sheet_of, through, upright }
+
+test "even, upright writing has no departures" {
+  sheet = sheet_of([(upright(1000), :stem), (oval_at(1600), :oval), (upright(2200), :stem)])
+  readings = measure(sheet)
+  expect Measure.all.map(kind => readings.count(reading => reading.measure() == kind)) == [2, 3, 2]
+  expect readings.all(reading => reading.miss == 0) and worst(readings) == []
+}
+
+test "departures are ranked by how many times over the allowance they are" {
+  leaning = through([(1070, 1600), (930, 2400)])  // 9.9 degrees off, and 4 are allowed.
+  short = through([(3000, 1810), (3000, 2400)])   // 2.1 mm off, and 0.7 are allowed.
+  borderline = through([(5000, 1670), (5000, 2400)])
+  var sheet = sheet_of([(leaning, :stem), (short, :stem), (borderline, :stem)])
+  expect worst(measure(sheet)).map(reading => reading.miss) == [-210, -99]
+  sheet.standard.strictness = :exacting
+  expect worst(measure(sheet)).map(reading => reading.miss) == [-210, -99, -70]
+}
+
+expect measure(Sheet()) == []
