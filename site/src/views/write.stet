@@ -1,0 +1,66 @@
+// The first step, in which the assistant writes.
+import icons { Icon }
+import ../rules/ink { Stroke }
+import ../rules/pen
+import ../state/desk
+import ./paper { Ink, Paper, Slider, point_under }
+import ./standard { SlantControls }
+
+pub view WriteStep() {
+  <div class="table-top"><Slider><WritingPaper/></Slider></div>
+  <aside>
+    <section>
+      <h2>"Write on the lines"</h2>
+      <p>
+        "Use a stylus, a mouse or a finger. Small letters fill the tinted band, and downstrokes follow the sloping guides."
+      </p>
+      <button disabled={desk.sheet.strokes.is_empty()} on.click={desk.take_back_stroke()}>
+        <Icon name={icons.eraser}/>"Take back a stroke"
+      </button>
+    </section>
+    <section><SlantControls/></section>
+  </aside>
+}
+
+// A stroke that the pen hasn't yet left.
+data WetStroke { pointer: Int, stroke: Stroke }
+
+view WritingPaper() {
+  var wet: WetStroke? = none
+  var has_seen_stylus = false
+
+  fn begin(event: PointerEvent) {
+    // Once a stylus is in use, a touch is the writer's palm.
+    if desk.sheet.is_sealed or event.button != 0 { return }
+    if event.touch and (@has_seen_stylus or @wet is not none) { return }
+    if event.pen { @has_seen_stylus = true }
+    @wet = WetStroke { pointer: event.id, stroke: Stroke { points: [point_under(event)] } }
+  }
+
+  fn follow(event: PointerEvent) {
+    if edit @wet is some(wet) and wet.pointer == event.id {
+      pen.extend(edit wet.stroke, point_under(event))
+    }
+  }
+
+  fn finish(event: PointerEvent) {
+    if @wet is some(wet) and wet.pointer == event.id { desk.write(wet.stroke) }
+    drop_stroke(event)
+  }
+
+  fn drop_stroke(event: PointerEvent) {
+    if @wet?.pointer == event.id { @wet = none }
+  }
+
+  <Paper
+    sheet={desk.sheet}
+    aria-label="Ruled paper to write on"
+    class.writable={not desk.sheet.is_sealed}
+    on.pointerdown={begin(event)}
+    on.pointermove={follow(event)}
+    on.pointerup={finish(event)}
+    on.pointercancel={drop_stroke(event)}
+  >
+    if @wet is some(wet) { <Ink strokes={[wet.stroke]}/> }
+  </Paper>
+}

@@ -1,0 +1,34 @@
+import test_tabs { css, open_tab }
+import ../gestures { drag, point_at, stroke_count }
+
+with test_tabs
+
+test "each press leaves a stroke, which can be taken back" {
+  tab = open_tab("/")
+  expect tab.is_disabled("Take back a stroke")
+  drag(tab, [(2000, 1600), (2000, 2400)])
+  point_at(tab, 2500, 2000)
+  drag(tab, [(3000, 1200)])
+  expect stroke_count(tab) == 2
+  tab.click("Take back a stroke")
+  expect stroke_count(tab) == 1
+}
+
+test "a second finger doesn't write, and an interrupted stroke leaves nothing" {
+  tab = open_tab("/")
+  tab.finger_down(css("#paper"), 2000.0, 1600.0)
+  tab.finger_down(css("#paper"), 6000.0, 1600.0, finger: 2)
+  tab.finger_up(finger: 2)
+  tab.finger_move(css("#paper"), 2000.0, 2400.0)
+  expect stroke_count(tab) == 1
+  tab.cancel_touch()
+  expect stroke_count(tab) == 0
+}
+
+test "the sloping guides follow the slant to aim for" {
+  tab = open_tab("/")
+  tab.type("Slant to aim for", "45")
+  expect tab.count(css(`#paper [d*="M0 3400l2800 -2800"]`)) == 1
+  tab.click("Upright")
+  expect tab.count(css(`#paper [d*="M0 3400l0 -2800"]`)) == 1
+}
