@@ -3,7 +3,7 @@ import vectors { Vec2, vec2 }
 import ../rules/ink { Point }
 
 const hairline = 6.0
-const widest_shade = 46.0
+const widest_shade = 38.0
 
 // The nib spreads when it's pulled this way. It's fixed, so no setting changes how the ink looks.
 const pull = vec2(-0.42, 0.91)
@@ -53,8 +53,8 @@ fn corner(at: Vec2<F64>) -> Text {
 
 test "a downstroke is shaded and an upstroke isn't, unless a stylus presses it" {
   down = List.filled_by(5, i => Point { x: 1000, y: 50 * i })
-  expect outline(down).starts_with("M965 0 ")
+  expect outline(down).starts_with("M970 0 ")
   expect outline(down.reversed()).starts_with("M1006 200 ")
   expect outline(down.reversed().map(point => Point { ..point, pressure: 100 }))
-    .starts_with("M1052 200 ")
+    .starts_with("M1044 200 ")
 }

@@ -1,0 +1,57 @@
+import ../rules/critique { Measure, measure, worst }
+import ../rules/ink { Bounds, Span, Stroke }
+import ../rules/sheet { Label }
+import ../rules/word_gaps { found_gaps }
+
+const address: List<Text> = ["Miss Ada Linden", "14 Fountain Hill", "Bath"]
+
+test "a master's hand has no departures, in any letter or at any usual slant" {
+  text = each(
+    "abcdefghijklm",
+    "nopqrstuvwxyz",
+    "Aa Ba Ca Da",
+    "Ea Fa Ga Ha",
+    "Ia Ja Ka La",
+    "Ma Na Oa Pa",
+    "Qu Ra Sa Ta",
+    "Ul Va Wa",
+    "Xa Ya Za",
+    "1 2 3 4 5",
+    "6789 0 &-.,'",
+  )
+  standard = Standard { slant_degrees: each(52, 90) }
+  expect problem_with(text) is none
+  readings = measure(generate(Recipe { lines: [text], writer: :master, seed: 0, standard }))
+  expect readings.size > 0 and worst(readings) == []
+}
+
+test "a beginner slips in each way" {
+  readings = measure(generate(Recipe { lines: address, writer: :beginner, seed: 1 }))
+  kind = each(Measure.slant, Measure.height, Measure.rhythm)
+  expect readings.any(reading => reading.departs() and reading.measure() == kind)
+}
+
+test "the gaps that are found are those between the words, and the ink stays on the paper" {
+  sheet = generate(Recipe { lines: address, writer: :beginner, seed: each(0..30) })
+  expect found_gaps(sheet).map(gap => gap.line) == [0, 0, 1, 1]
+  bounds = Bounds.around(sheet.strokes.flat_map(stroke => stroke.points))
+  expect 0 < bounds.left and bounds.right < paper_width
+}
+
+test "an address that's written backward measures the same" {
+  sheet = generate(Recipe { lines: address, writer: :beginner, seed: each(0..5) })
+  var backward =
+    Sheet.sealed(sheet.strokes.map(stroke => Stroke { points: stroke.points.reversed() }))
+  for Label { span, part } in sheet.marks.labels {
+    end = sheet.strokes[span.stroke].points.size - 1
+    backward.label(Label {
+      span: Span.between(span.stroke, end - span.first, end - span.last),
+      part,
+    })
+  }
+
+  expect measure(backward) == measure(sheet)
+}
+
+expect problem_with("Zoë") == "The sample hand has no “ë”."
+expect problem_with("Mrs Wilhelmina Montgomery") == "That's too long for the envelope."
