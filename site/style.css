@@ -14,8 +14,11 @@ body { background: var(--desk) }
 /* The frame */
 
 .studio { max-width: 1560px; margin-inline: auto; padding: 0 24px 40px }
-.masthead { display: flex; flex-wrap: wrap; align-items: center; gap: 8px 28px; padding-block: 14px }
-.masthead h1 { margin: 0; font-size: 1.6rem; font-style: italic; font-weight: 400 }
+.masthead { display: flex; flex-wrap: wrap; align-items: center; gap: 8px 28px; padding-block: 12px; margin-bottom: 14px; border-bottom: 1px solid #8883 }
+.masthead h1 { margin: 0 0 -8px; --ink: var(--foreground) }
+.masthead h1 svg { display: block; width: 210px }
+.masthead .ink { stroke-width: 26 }
+.masthead .row, .sheet-bar .row { --gap: 2px }
 
 .step { display: grid; grid-template-columns: minmax(0, 1fr) 350px; gap: 20px 24px; align-items: start }
 .table-top, aside, aside section { display: grid; grid-template-columns: minmax(0, 1fr); gap: 12px }
@@ -23,9 +26,25 @@ aside section { padding: 16px; border-radius: 10px; background: var(--card); box
 aside p { margin: 0; color: var(--muted-foreground) }
 h2 { margin: 0; font-size: 1.25rem; font-weight: 600 }
 
-.with-value { display: flex; justify-content: space-between; gap: 8px }
+.pair { display: grid; grid-template-columns: 1fr 1fr; gap: 12px }
+.with-value { display: flex; align-items: center; justify-content: space-between; gap: 8px }
 .segmented { display: flex; width: 100% }
 .segmented > button { flex: auto; padding-inline: 4px }
+
+.sheet-bar { display: flex; flex-wrap: wrap; align-items: center; gap: 4px 12px }
+.sheet-bar input { flex: 1 1 16rem; width: auto; padding-inline: 4px; border-color: transparent; background: none; box-shadow: none; font: italic 1.35rem var(--font-heading) }
+.sheet-bar input:hover { border-color: var(--border) }
+
+/* The list of sheets */
+
+.sheets { display: grid; gap: 6px; margin: 0; padding: 0; list-style: none; outline: none }
+.sheets li { display: flex; align-items: center; padding: 6px; border-radius: var(--radius) }
+.sheets li.current, .sheets li:hover { background: var(--muted) }
+.sheets .plain { display: flex; flex: 1; align-items: center; gap: 12px; text-align: start; white-space: normal }
+.sheets .plain svg { flex: none; width: 126px; height: 70px; background: var(--paper); box-shadow: 0 1px 3px #0004 }
+.sheets .ink { stroke-width: 50 }
+.sheets span { display: grid; overflow-wrap: anywhere }
+.sheets small { color: var(--muted-foreground) }
 
 /* The paper lies on the desk, and slides within its mount when the screen is narrow. */
 

@@ -1,6 +1,13 @@
 // What a person does on the paper, in its own hundredths of a millimetre. The first line's waist
 // is at 1600, and its baseline at 2400.
-import test_tabs { BrowserTab, css }
+import test_tabs { BrowserTab, css, open_tab, wait }
+
+pub fn blank_tab() -> BrowserTab {
+  tab = open_tab("/")
+  wait(1s)
+  tab.click("Blank sheet")
+  tab
+}
 
 pub fn point_at(tab: BrowserTab, x: Int, y: Int) { tab.point_at(css("#paper"), F64(x), F64(y)) }
 

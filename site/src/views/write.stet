@@ -4,19 +4,28 @@ import ../rules/ink { Stroke }
 import ../rules/pen
 import ../state/desk
 import ./paper { Ink, Paper, Slider, point_under }
+import ./sheet_bar { SheetBar }
 import ./standard { SlantControls }
 
 pub view WriteStep() {
-  <div class="table-top"><Slider><WritingPaper/></Slider></div>
+  <div class="table-top">
+    <SheetBar>
+      <button
+        class="ghost"
+        disabled={desk.sheet.is_sealed or desk.sheet.strokes.is_empty()}
+        on.click={desk.take_back_stroke()}
+      >
+        <Icon name={icons.eraser}/>"Take back a stroke"
+      </button>
+    </SheetBar>
+    <Slider><WritingPaper/></Slider>
+  </div>
   <aside>
     <section>
       <h2>"Write on the lines"</h2>
       <p>
         "Use a stylus, a mouse or a finger. Small letters fill the tinted band, and downstrokes follow the sloping guides."
       </p>
-      <button disabled={desk.sheet.strokes.is_empty()} on.click={desk.take_back_stroke()}>
-        <Icon name={icons.eraser}/>"Take back a stroke"
-      </button>
     </section>
     <section><SlantControls/></section>
   </aside>

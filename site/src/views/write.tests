@@ -1,10 +1,10 @@
-import test_tabs { css, open_tab }
-import ../gestures { drag, point_at, stroke_count }
+import test_tabs { css }
+import ../gestures { blank_tab, drag, point_at, stroke_count }
 
 with test_tabs
 
 test "each press leaves a stroke, which can be taken back" {
-  tab = open_tab("/")
+  tab = blank_tab()
   expect tab.is_disabled("Take back a stroke")
   drag(tab, [(2000, 1600), (2000, 2400)])
   point_at(tab, 2500, 2000)
@@ -15,7 +15,7 @@ test "each press leaves a stroke, which can be taken back" {
 }
 
 test "a second finger doesn't write, and an interrupted stroke leaves nothing" {
-  tab = open_tab("/")
+  tab = blank_tab()
   tab.finger_down(css("#paper"), 2000.0, 1600.0)
   tab.finger_down(css("#paper"), 6000.0, 1600.0, finger: 2)
   tab.finger_up(finger: 2)
@@ -26,7 +26,7 @@ test "a second finger doesn't write, and an interrupted stroke leaves nothing" {
 }
 
 test "the sloping guides follow the slant to aim for" {
-  tab = open_tab("/")
+  tab = blank_tab()
   tab.type("Slant to aim for", "45")
   expect tab.count(css(`#paper [d*="M0 3400l2800 -2800"]`)) == 1
   tab.click("Upright")

@@ -1,0 +1,48 @@
+// All the sheets in this browser. Beginning a sheet never costs an earlier one.
+import json { Json }
+import page
+import storage
+import ../rules/sheet { Sheet }
+
+pub data Entry is Json { title: Text, begun: Moment, sheet: Sheet }
+
+pub fn Entry.name(self) -> Text {
+  if @title.is_blank() { "Untitled sheet" } else { @title.trim() }
+}
+
+var outside_changes = 0
+
+live store = storage.records<Entry>("sheets", on.outside_change: @outside_changes += 1)
+live chosen = storage.slot<Text>("open-sheet", "", area: :session)
+
+pub live is_loading = @store.is_loading
+pub live entries = @store.all
+
+pub live newest_first =
+  @entries.map((id, entry) => (-entry.begun.ms(), id)).sorted().map(pair => pair.1)
+
+pub live open_id: Text = if @entries.has(@chosen.value) {
+  @chosen.value
+} else {
+  @newest_first.first() else ""
+}
+
+// This changes when another sheet is opened, or another tab saves. A selection or an Undo from
+// before then may no longer fit the sheet.
+pub live sitting = "{@open_id} {@outside_changes}"
+
+pub fn open(id: Str) { @chosen.set(id) }
+
+pub fn add(title: Str, sheet: Sheet) {
+  id = page.uuid()
+  @store.set(id, Entry { title, begun: Clock.now(), sheet })
+  open(id)
+}
+
+pub fn remove(id: Str) { @store.remove(id) }
+
+pub fn rename(title: Str) { @store.change(@open_id, entry => entry.title = title) }
+
+pub fn change(make_change: fn(edit Sheet)) {
+  @store.change(@open_id, entry => make_change(edit entry.sheet))
+}

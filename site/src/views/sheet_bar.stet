@@ -1,0 +1,16 @@
+import ../state/desk
+import ../state/portfolio
+
+// The sheet's title, which can be typed over, and then the buttons of the step that's showing.
+pub view SheetBar(children: view()) {
+  <div class="sheet-bar">
+    <input
+      aria-label="Sheet title"
+      placeholder="Untitled sheet"
+      maxlength="80"
+      value={desk.title}
+      on.input={portfolio.rename(value)}
+    />
+    <div class="row">children()</div>
+  </div>
+}

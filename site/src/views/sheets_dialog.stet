@@ -1,0 +1,70 @@
+// The list of sheets, to open or to delete.
+import icons { Icon }
+import widgets/dialog
+import widgets/relative_time { RelativeTime }
+import ../rules/critique { measure }
+import ../rules/ink { paper_height, paper_width }
+import ../rules/sheet { Sheet }
+import ../state/portfolio { Entry }
+import ./paper { Ink }
+
+pub view SheetsDialog(on.close) {
+  <dialog.Sheet side={:right} aria-label="Your sheets" on.close={on.close()}>
+    <div class="stack">
+      <header class="with-value">
+        <h2>"Your sheets"</h2>
+        <button class="ghost icon" aria-label="Close" on.click={on.close()}>
+          <Icon name={icons.x}/>
+        </button>
+      </header>
+      <ul class="sheets" tabindex="-1">
+        for id in portfolio.newest_first {
+          entry = portfolio.entries.get(id) else continue
+          <SheetRow id={id} entry={entry} on.open={on.close()}/>
+        }
+      </ul>
+    </div>
+  </dialog.Sheet>
+}
+
+view SheetRow(id: Str, entry: Entry, on.open) {
+  fn open() {
+    portfolio.open(id)
+    on.open()
+  }
+
+  <li class.current={id == portfolio.open_id}>
+    <button class="plain" aria-label="Open {entry.name()}" on.click={open()}>
+      <svg viewBox="0 0 {paper_width} {paper_height}" aria-hidden="true">
+        <Ink strokes={entry.sheet.strokes}/>
+      </svg>
+      <span>
+        <b>{entry.name()}</b>
+        <small class="progress">{progress(entry.sheet)}</small>
+        <small><RelativeTime at={entry.begun} is_past={true}/></small>
+      </span>
+    </button>
+    <button
+      class="ghost icon"
+      aria-label="Delete {entry.name()}"
+      on.click={ask_to_delete(id, entry.name())}
+    >
+      <Icon name={icons.trash}/>
+    </button>
+  </li>
+}
+
+fn progress(sheet: Sheet) -> Text {
+  readings = measure(sheet)
+  if readings.is_empty() { return "Not measured yet" }
+  "{readings.count(reading => not reading.departs())} of {readings.size} measures true"
+}
+
+action ask_to_delete(id: Text, name: Text) {
+  skip if running
+
+  detail = "Its writing and its marks will be gone for good."
+  if await dialog.confirm("Delete “{name}”?", detail, accept: "Delete", is_destructive: true) {
+    portfolio.remove(id)
+  }
+}

@@ -1,0 +1,44 @@
+import test_tabs { css, open_tab, role, wait }
+import ../gestures { blank_tab, drag, stroke_count }
+
+with test_tabs
+
+test "a new sheet leaves the earlier ones as they were, even after a reload" {
+  tab = blank_tab()
+  drag(tab, [(2000, 1600), (2000, 2400)])
+  tab.type("Sheet title", "Monday")
+  wait(1s)
+  tab.click("Blank sheet")
+  tab.reload()
+  expect stroke_count(tab) == 0
+  tab.click("Sheets")
+  expect tab.texts(css(".sheets b")) == ["Practice 1", "Monday", "Example: the Linden envelope"]
+  tab.click("Open Monday")
+  expect stroke_count(tab) == 1
+}
+
+test "a sheet is deleted only after a yes, and then another is opened" {
+  tab = blank_tab()
+  tab.click("Sheets")
+  tab.click("Delete Practice 1")
+  tab.click("Cancel")
+  expect tab.count(css(".sheets li")) == 2
+  tab.click("Delete Practice 1")
+  tab.click("Delete")
+  tab.click("Close")
+  expect tab.value("Sheet title") == "Example: the Linden envelope"
+}
+
+test "a sample is written only once its lines can be" {
+  tab = open_tab("/")
+  tab.click("Sample")
+  for field in ["Name", "Street", "Town"] { tab.type(field, " ") }
+  expect tab.is_disabled("Write it")
+  tab.type("Street", "Zoë")
+  expect tab.texts(role(:alert)) == ["The sample hand has no “ë”."] and tab.is_disabled("Write it")
+  tab.type("Street", "i")
+  tab.click("Write it")
+
+  // That's a lead-in, a stem and a dot.
+  expect tab.value("Sheet title") == "i" and stroke_count(tab) == 3
+}
