@@ -3,6 +3,9 @@
 :root {
   --paper: #fffcf4;
   --ink: #1c2033;
+  --departure: #c9372c;
+  --ghost: #00a394;
+  --remark: #7147b8;
 }
 
 #paper { display: block; width: 100%; background: var(--paper); user-select: none }
@@ -15,3 +18,34 @@
 .ruling .guide-base { stroke: #b09c78; stroke-width: 20 }
 
 .ink { fill: var(--ink); stroke: var(--ink); stroke-width: 10; stroke-linejoin: round }
+
+/* Notes */
+
+.departure { --tone: var(--departure) }
+.remark { --tone: var(--remark) }
+
+.wash, .ghost-stroke, .calipers, .leader { fill: none; stroke: var(--tone); stroke-linecap: round; stroke-linejoin: round }
+.wash { stroke-width: 190; opacity: 0.36 }
+.calipers { stroke-width: 26 }
+.leader { stroke-width: 18 }
+.ghost-stroke { stroke: var(--ghost); stroke-width: 76; opacity: 0.82 }
+
+.loupe .ink { opacity: 0.4 }
+
+.tag rect { fill: var(--paper); opacity: 0.88 }
+.tag circle, .tag-caption { fill: var(--tone) }
+.tag-mark { fill: white; font: 700 270px var(--font-sans); text-anchor: middle }
+.tag-caption { font: italic 300px var(--font-heading) }
+
+.note { transition: opacity 0.15s }
+.spotlighting .note:not(.spotlit) { opacity: 0.12 }
+
+/* A ghost is written in, the way that its stroke was drawn. */
+@media screen and (prefers-reduced-motion: no-preference) {
+  #paper .ghost-stroke { animation: write-in 0.9s ease-in-out }
+}
+
+@keyframes write-in {
+  from { stroke-dasharray: 0 2 }
+  to { stroke-dasharray: 1 2 }
+}

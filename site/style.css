@@ -9,7 +9,7 @@
   --desk: light-dark(#efe9de, #1d1a17);
 }
 
-body { background: var(--desk) }
+html, body { background: var(--desk) }
 
 /* The frame */
 
@@ -17,14 +17,16 @@ body { background: var(--desk) }
 .masthead { display: flex; flex-wrap: wrap; align-items: center; gap: 8px 28px; padding-block: 12px; margin-bottom: 14px; border-bottom: 1px solid #8883 }
 .masthead h1 { margin: 0 0 -8px; --ink: var(--foreground) }
 .masthead h1 svg { display: block; width: 210px }
+.masthead [role=tablist] { border: 0; box-shadow: none }
+.masthead [role=tab] { font: 1.2rem var(--font-heading) }
 .masthead .ink { stroke-width: 26 }
 .masthead .row, .sheet-bar .row { --gap: 2px }
 
-.step { display: grid; grid-template-columns: minmax(0, 1fr) 350px; gap: 20px 24px; align-items: start }
+.step { display: grid; grid-template-columns: minmax(0, 1fr) 350px; gap: 20px 24px; padding: 0; align-items: start }
 .table-top, aside, aside section { display: grid; grid-template-columns: minmax(0, 1fr); gap: 12px }
 aside section { padding: 16px; border-radius: 10px; background: var(--card); box-shadow: 0 1px 2px #0002 }
 aside p { margin: 0; color: var(--muted-foreground) }
-h2 { margin: 0; font-size: 1.25rem; font-weight: 600 }
+h2 { margin: 0; font: 600 1.3rem var(--font-heading); letter-spacing: 0 }
 
 .pair { display: grid; grid-template-columns: 1fr 1fr; gap: 12px }
 .with-value { display: flex; align-items: center; justify-content: space-between; gap: 8px }
@@ -32,8 +34,22 @@ h2 { margin: 0; font-size: 1.25rem; font-weight: 600 }
 .segmented > button { flex: auto; padding-inline: 4px }
 
 .sheet-bar { display: flex; flex-wrap: wrap; align-items: center; gap: 4px 12px }
-.sheet-bar input { flex: 1 1 16rem; width: auto; padding-inline: 4px; border-color: transparent; background: none; box-shadow: none; font: italic 1.35rem var(--font-heading) }
-.sheet-bar input:hover { border-color: var(--border) }
+.sheet-bar > input { flex: 1 1 16rem; width: auto; padding-inline: 4px; border-color: transparent; background: none; box-shadow: none; font: italic 1.35rem var(--font-heading) }
+.sheet-bar > input:hover { border-color: var(--border) }
+
+/* The notes beside the sheet */
+
+.notes { display: grid; margin: -4px -8px -6px; padding: 0; list-style: none; outline: none }
+.notes li { display: flex; align-items: start; gap: 10px; padding: 6px 8px; border-radius: var(--radius) }
+.notes li:hover { background: var(--muted) }
+.notes li > div { display: grid; flex: 1; justify-items: start; min-width: 0; overflow-wrap: anywhere }
+.notes small { color: var(--muted-foreground); line-height: 1.35 }
+.mark { flex: none; min-width: 22px; border-radius: 11px; background: var(--tone); color: white; font: 700 12px/22px var(--font-sans); text-align: center }
+.loupe { flex: none; width: 62px; height: 62px; border: 1px solid var(--border); border-radius: 8px; background: var(--paper) }
+.legend { display: flex; align-items: center; gap: 6px; font-size: 0.8rem }
+.legend i { width: 20px; height: 6px; border-radius: 3px }
+.strayed { background: var(--departure); opacity: 0.5 }
+.belonged { margin-left: 10px; background: var(--ghost) }
 
 /* The list of sheets */
 

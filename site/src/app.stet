@@ -1,5 +1,8 @@
 import widgets/dialog
+import widgets/tabs
+import ./state/desk
 import ./state/portfolio
+import ./views/critique { CritiqueStep }
 import ./views/masthead { Masthead }
 import ./views/write { WriteStep }
 
@@ -9,9 +12,18 @@ claim before portfolio.remove(_) { dialog.confirm returned true }
 view Page() {
   <div class="studio">
     <Masthead/>
-    if not portfolio.is_loading {
-      <main class="step" key={portfolio.open_id}><WriteStep/></main>
-    }
+    <main>
+      <tabs.Panel id="steps" class="step">
+        if portfolio.open_id != "" { <CurrentStep key={portfolio.open_id}/> }
+      </tabs.Panel>
+    </main>
     <dialog.ConfirmDialog/>
   </div>
+}
+
+view CurrentStep() {
+  match desk.step {
+    :write => <WriteStep/>
+    :critique => <CritiqueStep/>
+  }
 }

@@ -2,7 +2,7 @@
 import ./critique { Reading }
 import ./height { Reach }
 import ./ink { Bounds, Point }
-import ./ruling { degree, line_nearest, midline, run_per_rise }
+import ./ruling { degree, line_nearest, midline_y, run_per_rise }
 import ./sheet { Sheet }
 
 // A portion that's flatter than this has no lean to correct, and was probably mislabelled.
@@ -28,7 +28,7 @@ pub fn ghost(sheet: Sheet, readings: [Reading], label: Size) -> List<Point> {
 
 // It pivots where it crosses the midline, so its spacing stays as it was.
 fn leaned(points: [Point], from: Int, to: Int) -> List<Point> {
-  pivot = midline(line_nearest(Bounds.around(points).middle_y()))
+  pivot = midline_y(line_nearest(Bounds.around(points).middle_y()))
   shear = run_per_rise(to) - run_per_rise(from.clamp(flattest, 180 * degree - flattest))
   points.map(point => Point.near(F64(point.x) + shear * F64(pivot - point.y), F64(point.y)))
 }

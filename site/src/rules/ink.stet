@@ -76,3 +76,7 @@ pub fn Bounds.width(self) -> Int { @right - @left }
 pub fn Bounds.height(self) -> Int { @bottom - @top }
 pub fn Bounds.middle_x(self) -> Int { (@left + @right) / 2 }
 pub fn Bounds.middle_y(self) -> Int { (@top + @bottom) / 2 }
+
+pub fn Bounds.overlaps(self, other: Bounds) -> Bool {
+  @left <= other.right and other.left <= @right and @top <= other.bottom and other.top <= @bottom
+}

@@ -1,7 +1,7 @@
 // Spacing is read along the midline, halfway up the small letters. Distances along it are the same
 // however the writing leans, and loops, dots and flourishes stay out of them.
 import ./ink { Span, Stroke, extent }
-import ./ruling { Line, midline }
+import ./ruling { Line, midline_y }
 
 // A part of one line's midline.
 pub data Stretch { line: Line, left: Int, right: Int }
@@ -21,7 +21,7 @@ pub fn Crossing.is_in(self, span: Span) -> Bool {
 }
 
 pub fn crossings(strokes: [Stroke], line: Line) -> List<Crossing> {
-  y = midline(line)
+  y = midline_y(line)
   var found = List<Crossing>()
   for number, stroke in strokes {
     for after in 0..stroke.points.size - 1 {

@@ -23,10 +23,10 @@ pub table Guide | title: Str       | rise: Int {
 pub fn Guide.y(self, line: Line) -> Int { first_baseline + line * line_pitch - @rise }
 
 // Halfway up the small letters, where spacing is measured.
-pub fn midline(line: Line) -> Int { Guide.base.y(line) - x_height / 2 }
+pub fn midline_y(line: Line) -> Int { Guide.base.y(line) - x_height / 2 }
 
 pub fn line_nearest(y: Int) -> Line {
-  (y - midline(0) + line_pitch / 2).floor_div(line_pitch).clamp(0, line_count - 1)
+  (y - midline_y(0) + line_pitch / 2).floor_div(line_pitch).clamp(0, line_count - 1)
 }
 
 expect [0, 3499, 3500, 6499, 6500, 10_000].map(y => line_nearest(y)) == [0, 0, 1, 1, 2, 2]

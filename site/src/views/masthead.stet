@@ -1,5 +1,6 @@
 // The top of the page: its name, and the ways to another sheet.
 import icons { Icon }
+import widgets/tabs
 import ../sample/sample { Recipe }
 import ../state/desk
 import ./paper { Ink }
@@ -13,6 +14,15 @@ pub view Masthead() {
 
   <header class="masthead">
     <h1><Wordmark/></h1>
+    <tabs.Tabs
+      id="steps"
+      aria-label="Steps"
+      items={desk.Step.all}
+      selected={desk.step}
+      on.select={desk.go_to(value)}
+    >
+      view label(step) { {step.title} }
+    </tabs.Tabs>
     <div class="row end">
       <button class="ghost" on.click={desk.begin_blank()}>
         <Icon name={icons.file_plus}/>"Blank sheet"
@@ -33,7 +43,7 @@ pub view Masthead() {
 view Wordmark() {
   live name = sample.generate(Recipe { lines: ["Stroke Critique"], writer: :master, seed: 0 })
 
-  <svg viewBox="2600 500 12800 3000" role="img" aria-label="Stroke Critique">
+  <svg viewBox="3200 500 11800 3000" role="img" aria-label="Stroke Critique">
     <Ink strokes={@name.strokes}/>
   </svg>
 }

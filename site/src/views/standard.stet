@@ -1,4 +1,5 @@
 // The controls for what the writing is held to.
+import ../drawing/wording { degrees, millimetres }
 import ../rules/ruling { Standard, Strictness }
 import ../state/desk
 
@@ -35,4 +36,24 @@ pub view SlantControls() {
       </button>
     }
   </div>
+}
+
+pub view StrictnessControls() {
+  live standard = desk.sheet.standard
+  live allowed = @standard.strictness
+
+  <div class="segmented" role="group" aria-label="Strictness">
+    for strictness in Strictness.all {
+      <button
+        aria-pressed={strictness == @allowed}
+        on.click={desk.set_standard(Standard { ..@standard, strictness })}
+      >
+        {strictness.title}
+      </button>
+    }
+  </div>
+  <small class="muted">
+    "This allows {degrees(@allowed.slant)} of slant, {millimetres(@allowed.height)} of height "
+    "and {millimetres(@allowed.spacing)} of spacing, either way."
+  </small>
 }

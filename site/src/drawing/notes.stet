@@ -1,0 +1,60 @@
+// All that's written on a marked sheet.
+import ../rules/critique { Reading, worst }
+import ../rules/ghost { ghost }
+import ../rules/ink { Bounds, Point }
+import ../rules/midline { Stretch }
+import ../rules/ruling { midline_y }
+import ../rules/sheet { Sheet }
+import ./tags { Room }
+import ./wording { evidence, verdict }
+
+pub type Kind = departure | remark
+
+pub data Note {
+  // What ties the tag on the sheet to the note beside it, such as "2".
+  key mark: Text,
+  kind: Kind,
+  caption: Text,
+  text: Text,
+  // The ink that it's about, and where that belonged.
+  points: List<Point>,
+  ghost: List<Point> = [],
+  space: Stretch? = none,
+  tag: Bounds,
+}
+
+pub fn notes_for(sheet: Sheet, readings: [Reading]) -> List<Note> {
+  var room = Room(sheet.strokes), notes = List<Note>()
+  for rank, reading in worst(readings) {
+    points = sheet.marks.labels[reading.label].span.points(sheet.strokes)
+    notes.push(Note {
+      mark: "{rank + 1}",
+      kind: :departure,
+      caption: verdict(reading),
+      text: evidence(reading),
+      tag: place_tag(edit room, verdict(reading), points),
+      points,
+      ghost: ghost(sheet, readings, reading.label),
+      space: if reading.value is :space(stretch) { stretch } else { none },
+    })
+  }
+
+  notes
+}
+
+fn place_tag(edit room: Room, caption: Str, points: [Point]) -> Bounds {
+  // This is room for the mark, and for letters of a typical width.
+  room.place(600 + 130 * caption.char_count(), points[points.size / 2])
+}
+
+// The path from the tag to the nearest of the note's points.
+pub fn Note.leader(self) -> Text {
+  middle = Point.near(F64(@tag.middle_x()), F64(@tag.middle_y()))
+  end = @points.min_by(point => point.distance_to(middle).to_int_clamped()) else return ""
+  "M{Int(end.x).clamp(@tag.left + 220, @tag.right - 220)} {middle.y}L{end.x} {end.y}"
+}
+
+// The path of a line with a tick at each end.
+pub fn calipers(stretch: Stretch) -> Text {
+  "M{stretch.left} {midline_y(stretch.line) - 70}v140m0 -70H{stretch.right}m0 -70v140"
+}

@@ -1,0 +1,54 @@
+// Measurements, in the words that a teacher would use.
+import ../rules/critique { Reading }
+import ../rules/height { Reach }
+import ../rules/ruling { degree }
+
+pub fn degrees(angle: Int) -> Text { "{tenths(angle.abs())}°" }
+
+pub fn millimetres(length: Int) -> Text { "{tenths((length.abs() + 5) / 10)} mm" }
+
+fn tenths(count: Int) -> Text { "{count / 10}.{count % 10}" }
+
+expect degrees(-83) == "8.3°" and millimetres(-145) == "1.5 mm" and millimetres(4) == "0.0 mm"
+
+// What's wrong with a departure.
+pub fn verdict(reading: Reading) -> Text {
+  is_over = reading.miss > 0
+  match reading.value {
+    :slant(angle) => "{degrees(reading.miss)} {slant_fault(is_over, angle > 90 * degree)}"
+    :height(reach) => "{millimetres(reading.miss)} {height_fault(is_over, is_at_top(reach))}"
+    :space(_) => "{millimetres(reading.miss)} {if is_over { "too wide" } else { "too tight" }}"
+  }
+}
+
+table slant_fault(is_over: Bool, leans_back: Bool) -> Str {
+  true  | false => "too upright"
+  true  | true  => "too far back"
+  false | _     => "too slanted"
+}
+
+table height_fault(is_over: Bool, is_top: Bool) -> Str {
+  true  | true  => "too tall"
+  false | true  => "too short"
+  true  | false => "too high"
+  false | false => "too low"
+}
+
+fn is_at_top(reach: Reach) -> Bool { reach.worse_end() == reach.top }
+
+// What was measured, and against what.
+pub fn evidence(reading: Reading) -> Text {
+  match reading.value {
+    :slant(angle) =>
+      "This stem stands at {degrees(angle)}, and the aim is {degrees(angle - reading.miss)}."
+    :height(reach) => {
+      end = if is_at_top(reach) { "top" } else { "foot" }
+      side = if reading.miss > 0 { "above" } else { "below" }
+      "Its {end} is {millimetres(reading.miss)} {side} the {reach.worse_end().guide.title}."
+    }
+    :space(stretch) => {
+      usual = millimetres(stretch.width() - reading.miss)
+      "The space before it is {millimetres(stretch.width())}, and the usual one is {usual}."
+    }
+  }
+}

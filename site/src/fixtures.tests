@@ -1,0 +1,32 @@
+// A small sheet whose critique has been worked out by hand.
+import json
+import test_tabs { BrowserTab, open_tab, wait }
+import ./rules/helpers { oval_at, sheet_of, through, upright }
+import ./rules/sheet { Sheet }
+
+// It's held to 90 degrees. Its spaces are 4, 4, 5.5 and 4 mm, with a word gap of 16.5 mm before the
+// last. The second stem is drawn upward at 76 degrees, and the last is 1.8 mm short.
+pub fn exercise() -> Sheet {
+  sheet_of([
+    (upright(1000), :stem),
+    (through([(1300, 2400), (1500, 1600)]), :stem),
+    (upright(1800), :stem),
+    (upright(2350), :stem),
+    (oval_at(4200), :oval),
+    (through([(4800, 1780), (4800, 2400)]), :stem),
+  ])
+}
+
+pub fn saved(sheet: Sheet) -> Text {
+  `{"title":"Exercise","begun":"2027-03-01T08:00:00Z","sheet":` + json.encode(sheet) + "}"
+}
+
+pub fn tab_with(sheet: Sheet, step: Str) -> BrowserTab {
+  tab = open_tab("/")
+  tab.store_file("sheets/exercise", saved(sheet).bytes)
+  wait(1s)
+  tab.click("Sheets")
+  tab.click("Open Exercise")
+  tab.click(step)
+  tab
+}

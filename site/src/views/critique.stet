@@ -1,0 +1,71 @@
+// The last step: the marked sheet that goes back to the assistant.
+import extra/zoomable { Zoomable }
+import ../drawing/notes { Note, notes_for }
+import ../state/desk
+import ./marked_paper { Loupe, MarkedPaper }
+import ./sheet_bar { SheetBar }
+import ./standard { SlantControls, StrictnessControls }
+
+pub view CritiqueStep() {
+  var spotlit: Text? = none
+  var shows_ghosts = true
+
+  live notes = notes_for(desk.sheet, desk.readings)
+
+  <div class="table-top">
+    <SheetBar>
+      <label>
+        <input type="checkbox" role="switch" checked={edit @shows_ghosts}/>"Ghost strokes"
+      </label>
+    </SheetBar>
+    <Zoomable label="The marked sheet" class="mount" most={4.0}>
+      <MarkedPaper
+        sheet={desk.sheet}
+        notes={@notes}
+        spotlit={@spotlit}
+        shows_ghosts={@shows_ghosts}
+      />
+    </Zoomable>
+  </div>
+  <aside>
+    <Departures notes={@notes.filter(note => note.kind == :departure)} spotlit={edit @spotlit}/>
+    <section class="controls">
+      <h2>"The standard"</h2>
+      <SlantControls/>
+      <StrictnessControls/>
+    </section>
+  </aside>
+}
+
+view Departures(notes: [Note], edit spotlit: Text?) {
+  live total = desk.readings.count(reading => reading.departs())
+
+  <section id="departures">
+    <header class="with-value">
+      <h2>"Worst departures"</h2>
+      if @total > 0 { <small class="muted">"{notes.size} of {@total}"</small> }
+    </header>
+    if desk.readings.is_empty() {
+      <p>"Nothing is measured until some stems or ovals are labelled."</p>
+    } else if notes.is_empty() {
+      <p>"None. All that's labelled is true to the standard."</p>
+    } else {
+      <p class="legend">
+        <i class="strayed"></i>"What strayed"<i class="belonged"></i>"Where it belonged"
+      </p>
+      <ol class="notes">
+        for note in notes {
+          <li
+            class="departure"
+            on.pointerenter={@spotlit = note.mark}
+            on.pointerleave={@spotlit = none}
+          >
+            <span class="mark">{note.mark}</span>
+            <div><b>{note.caption}</b><small>{note.text}</small></div>
+            <Loupe sheet={desk.sheet} note={note}/>
+          </li>
+        }
+      </ol>
+    }
+  </section>
+}

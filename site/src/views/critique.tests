@@ -1,0 +1,53 @@
+import test_tabs { css, open_tab }
+import ../fixtures { exercise, tab_with }
+import ../rules/helpers { sheet_of, upright }
+
+with test_tabs
+
+test "a first visit shows a marked example" {
+  tab = open_tab("/")
+  expect tab.count(css("#departures li")) == 6 and tab.count(css("#paper .ghost-stroke")) == 6
+}
+
+test "the departures are listed from the worst, and tagged on the sheet" {
+  tab = tab_with(exercise(), "Critique")
+  expect tab.texts(css("#departures b"))
+    == ["14.0° too slanted", "1.8 mm too short", "1.5 mm too wide"]
+  expect tab.texts(css("#departures li small")) == [
+    "This stem stands at 76.0°, and the aim is 90.0°.",
+    "Its top is 1.8 mm below the waist line.",
+    "The space before it is 5.5 mm, and the usual one is 4.0 mm.",
+  ]
+  expect tab.texts(css(".tag-caption")) == tab.texts(css("#departures b"))
+  expect tab.count(css(`#paper .wash[d^="M1300 2400 "][d$=" 1500 1600h0"]`)) == 1
+  expect tab.count(css(`#paper .calipers[d^="M1800 "][d*="H2350"]`)) == 1
+}
+
+test "each ghost stands where its stroke belonged, and they can be hidden" {
+  tab = tab_with(exercise(), "Critique")
+  for (from, to) in [
+    ("1400 2400", "1400 1600"), ("4800 1600", "4800 2400"), ("2200 1600", "2200 2400"),
+  ] {
+    expect tab.count(css("#paper .ghost-stroke[d^='M{from} '][d$=' {to}h0']")) == 1
+  }
+
+  tab.click("Ghost strokes")
+  expect tab.count(css("#paper .ghost-stroke")) == 0
+}
+
+test "the critique follows the standard" {
+  tab = tab_with(exercise(), "Critique")
+  tab.click("Gentle")
+  expect tab.texts(css("#departures b")) == ["14.0° too slanted", "1.8 mm too short"]
+  tab.type("Slant to aim for", "76")
+  expect tab.count(css("#departures b", text: "14.0° too upright")) == 4
+  expect tab.is_visible("5 of 5")
+}
+
+test "a sheet with no labels isn't called faultless" {
+  is_labelled = each(true, false)
+  tab = tab_with(sheet_of([(upright(1000), if is_labelled { :stem } else { none })]), "Critique")
+  expect tab.is_visible("None. All that's labelled is true to the standard.") == is_labelled
+  expect tab.is_visible("Nothing is measured until some stems or ovals are labelled.")
+    != is_labelled
+}

@@ -1,0 +1,63 @@
+// The notes as they're drawn on the paper.
+import ../drawing/nib
+import ../drawing/notes { Note, calipers }
+import ../rules/ink { Bounds, mm }
+import ../rules/sheet { Sheet }
+import ./paper { Ink, Paper, Ruling }
+
+// While `spotlit` is one note's mark, the others fade.
+pub view MarkedPaper(sheet: Sheet, notes: [Note], spotlit: Text?, shows_ghosts: Bool) {
+  <Paper
+    sheet={sheet}
+    aria-label="The marked sheet"
+    class.spotlighting={notes.any(note => note.mark == spotlit)}
+  >
+    for note in notes {
+      <g class="note {note.kind.name}" class.spotlit={note.mark == spotlit}>
+        <Correction note={note} shows_ghost={shows_ghosts}/>
+      </g>
+    }
+    for note in notes {
+      <g class="note {note.kind.name}" class.spotlit={note.mark == spotlit}><Tag note={note}/></g>
+    }
+  </Paper>
+}
+
+view Correction(note: Note, shows_ghost: Bool = true) {
+  <path class="wash" d={nib.centre_line(note.points)}/>
+  if shows_ghost and not note.ghost.is_empty() {
+    <path class="ghost-stroke" d={nib.centre_line(note.ghost)} pathLength="1"/>
+  }
+  if note.space is some(space) { <path class="calipers" d={calipers(space)}/> }
+}
+
+view Tag(note: Note) {
+  <path class="leader" d={note.leader()}/>
+  <g class="tag" transform="translate({note.tag.left} {note.tag.top})">
+    <rect width={note.tag.width()} height={note.tag.height()} rx="220"/>
+    <circle cx="220" cy="220" r="220"/>
+    <text class="tag-mark" x="220" y="315">{note.mark}</text>
+    <text class="tag-caption" x="510" y="315">{note.caption}</text>
+  </g>
+}
+
+// A close look at one note's ink.
+pub view Loupe(sheet: Sheet, note: Note) {
+  live frame = square_around(Bounds.around(note.points + note.ghost))
+
+  <svg
+    class="loupe"
+    viewBox="{@frame.left} {@frame.top} {@frame.width()} {@frame.height()}"
+    aria-hidden="true"
+  >
+    <Ruling slant={sheet.standard.slant()}/>
+    <Ink strokes={sheet.strokes.filter(stroke => Bounds.around(stroke.points).overlaps(@frame))}/>
+    <Correction note={note}/>
+  </svg>
+}
+
+fn square_around(inner: Bounds) -> Bounds {
+  (x, y) = (inner.middle_x(), inner.middle_y())
+  reach = max(inner.width(), inner.height()) / 2 + 2 * mm
+  Bounds { left: x - reach, top: y - reach, right: x + reach, bottom: y + reach }
+}
