@@ -1,0 +1,126 @@
+// Works out which ink the calligrapher means by a click or a drag.
+import ./ink { Bounds, Point, Span, Stroke, mm, paper_width }
+import ./ruling { line_nearest, midline_y, run_per_rise }
+import ./sheet { GapMark, Sheet }
+
+// A stroke has turned once it has come back this far, so a tremble isn't a turn.
+const least_turn = 1 * mm
+
+// A drag that ends within this many points of a turn was meant to reach it.
+const snap_points = 2
+
+// One point of one stroke.
+pub data Spot { stroke: Size, point: Size }
+
+pub fn spot_near(strokes: [Stroke], pointer: Point, reach: Int) -> Spot? {
+  var nearest: Spot? = none, least = F64(reach)
+  for number, stroke in strokes {
+    for i, point in stroke.points {
+      distance = point.distance_to(pointer)
+      if distance <= least {
+        (nearest, least) = (Spot { stroke: number, point: i }, distance)
+      }
+    }
+  }
+
+  nearest
+}
+
+// The point that a drag has come to. Going far along the stroke costs a little, so that the drag
+// doesn't jump across where the stroke meets itself.
+pub fn follow(stroke: Stroke, from: Size, pointer: Point) -> Size {
+  var best = from, least = F64.infinity()
+  for i, point in stroke.points {
+    cost = point.distance_to(pointer) + 4.0 * F64((i - from).abs())
+    if cost < least { (best, least) = (i, cost) }
+  }
+
+  best
+}
+
+// The stroke's ends, and the points where it turns from rising to falling or back.
+fn turns(stroke: Stroke) -> List<Size> {
+  var found: List<Size> = [0], furthest: Size = 0, heading = 0
+  for i, point in stroke.points {
+    moved = point.y - stroke.points[furthest].y
+    if moved * heading > 0 {
+      furthest = i
+    } else if moved.abs() >= least_turn {
+      if heading != 0 { found.push(furthest) }
+      (furthest, heading) = (i, if moved > 0 { 1 } else { -1 })
+    }
+  }
+
+  found + [stroke.points.size - 1]
+}
+
+// Whether the stroke ends where it began, and goes round something on its way.
+fn is_ring(stroke: Stroke) -> Bool {
+  points = stroke.points
+  var twice_area = 0
+  for i, point in points {
+    next = points[(i + 1) % points.size]
+    twice_area += point.x * next.y - next.x * point.y
+  }
+
+  height = Bounds.around(points).height()
+  is_closed = points[0].distance_to(points[points.size - 1]) < F64(height) / 3.0
+  is_closed and twice_area.abs() > height * height / 3
+}
+
+// A stroke's upstrokes and downstrokes, or the whole of it if it's a ring.
+fn pieces(strokes: [Stroke], number: Size) -> List<Span> {
+  stroke = strokes[number]
+  if is_ring(stroke) { return [Span.between(number, 0, stroke.points.size - 1)] }
+  ends = turns(stroke)
+  List.filled_by(ends.size - 1, i => Span.between(number, ends[i], ends[i + 1]))
+}
+
+// What a click selects: the labelled portion that's there, or else the piece of the stroke.
+pub fn portion_at(sheet: Sheet, spot: Spot) -> Span {
+  spans = sheet.marks.labels.map(label => label.span) + pieces(sheet.strokes, spot.stroke)
+  spans.first_where(span => span.stroke == spot.stroke and span.first <= spot.point <= span.last)
+    else panic("a stroke's pieces cover all of it")
+}
+
+// What a drag selects.
+pub fn portion_between(strokes: [Stroke], start: Spot, end: Size) -> Span {
+  ends = turns(strokes[start.stroke])
+  Span.between(start.stroke, snap(start.point, ends), snap(end, ends))
+}
+
+fn snap(point: Size, ends: [Size]) -> Size {
+  ends.filter(end => (end - point).abs() <= snap_points).min_by(end => (end - point).abs())
+    else point
+}
+
+// The portion that was written after this one, or before it, going round at the ends.
+pub fn portion_beside(sheet: Sheet, current: Span?, is_forward: Bool) -> Span? {
+  labelled = sheet.marks.labels.map(label => label.span)
+  var spans = copy labelled
+  for number in 0..sheet.strokes.size {
+    spans.append(
+      pieces(sheet.strokes, number)
+        .filter(piece => not labelled.any(span => span.clashes_with(piece)))
+    )
+  }
+
+  spans.sort_by(span => writing_order(span))
+  if not is_forward { spans.reverse() }
+  from = current else return spans.first()
+  spans.first_where(
+    span => span != from and (writing_order(span) > writing_order(from)) == is_forward
+  ) else spans.first()
+}
+
+fn writing_order(span: Span) -> (Int, Int, Int) { (span.stroke, span.first, span.last) }
+
+// What a click on bare paper selects: the place on the midline that's along the slant from it, or a
+// marked gap that's close to there.
+pub fn gap_near(sheet: Sheet, pointer: Point) -> GapMark {
+  line = line_nearest(pointer.y)
+  run = run_per_rise(sheet.standard.slant()) * F64(pointer.y - midline_y(line))
+  x = (F64(pointer.x) + run).round().to_int_clamped(0, paper_width)
+  sheet.marks.gaps.first_where(gap => gap.line == line and (gap.x - x).abs() <= 2 * mm)
+    else GapMark { line, x }
+}
