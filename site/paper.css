@@ -19,6 +19,26 @@
 
 .ink { fill: var(--ink); stroke: var(--ink); stroke-width: 10; stroke-linejoin: round }
 
+/* Labels */
+
+.part-stem { --tone: #3d8bf2 }
+.part-oval { --tone: #f08a1c }
+.part-join { --tone: #4cb04f }
+.part-gap { --tone: #8c7a5b }
+.part-space, .selectable .calipers { --tone: #d6268c }
+
+#paper.selectable { touch-action: none }
+#paper.over-ink { cursor: pointer }
+
+#paper :is(.label, .hovered, .selection, .selection-edge) { fill: none; stroke-linecap: round; stroke-linejoin: round }
+#paper .label { stroke: var(--tone); stroke-width: 190; opacity: 0.5 }
+.hovered { stroke: #ffe45c; stroke-width: 290; opacity: 0.55 }
+.selection { stroke: #ffe45c; stroke-width: 300 }
+.selection-edge { stroke: #7a5b00; stroke-width: 350 }
+.found-gap { fill: #8c7a5b; opacity: 0.16 }
+.marked-gap { fill: #8c7a5b; opacity: 0.8 }
+.caret { fill: #ffe45c66; stroke: #7a5b00; stroke-width: 25 }
+
 /* Notes */
 
 .departure { --tone: var(--departure) }

@@ -37,6 +37,16 @@ h2 { margin: 0; font: 600 1.3rem var(--font-heading); letter-spacing: 0 }
 .sheet-bar > input { flex: 1 1 16rem; width: auto; padding-inline: 4px; border-color: transparent; background: none; box-shadow: none; font: italic 1.35rem var(--font-heading) }
 .sheet-bar > input:hover { border-color: var(--border) }
 
+/* Labelling */
+
+.label-buttons { display: flex; flex-wrap: wrap; gap: 8px }
+.label-buttons button { min-height: 42px }
+:is(.label-buttons, .tally) i { flex: none; width: 12px; height: 12px; border-radius: 50%; background: var(--tone) }
+.tally { display: flex; flex-wrap: wrap; gap: 6px 18px; margin: 0; padding: 0; list-style: none }
+.tally li { display: flex; align-items: center; gap: 6px }
+.reading b { color: var(--foreground) }
+.reading.departs b { color: var(--primary-text) }
+
 /* The notes beside the sheet */
 
 .notes { display: grid; margin: -4px -8px -6px; padding: 0; list-style: none; outline: none }

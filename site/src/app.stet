@@ -3,6 +3,7 @@ import widgets/tabs
 import ./state/desk
 import ./state/portfolio
 import ./views/critique { CritiqueStep }
+import ./views/label { LabelStep }
 import ./views/masthead { Masthead }
 import ./views/write { WriteStep }
 
@@ -24,6 +25,7 @@ view Page() {
 view CurrentStep() {
   match desk.step {
     :write => <WriteStep/>
+    :label => <LabelStep/>
     :critique => <CritiqueStep/>
   }
 }

@@ -18,4 +18,6 @@ pub fn drag(tab: BrowserTab, corners: [(Int, Int)]) {
   tab.pointer_up()
 }
 
+pub fn click_at(tab: BrowserTab, x: Int, y: Int) { drag(tab, [(x, y)]) }
+
 pub fn stroke_count(tab: BrowserTab) -> Int { tab.count(css("#paper > .ink path")) }

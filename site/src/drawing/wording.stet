@@ -44,7 +44,8 @@ pub fn evidence(reading: Reading) -> Text {
     :height(reach) => {
       end = if is_at_top(reach) { "top" } else { "foot" }
       side = if reading.miss > 0 { "above" } else { "below" }
-      "Its {end} is {millimetres(reading.miss)} {side} the {reach.worse_end().guide.title}."
+      place = if reading.miss.abs() < 5 { "on" } else { "{millimetres(reading.miss)} {side}" }
+      "Its {end} is {place} the {reach.worse_end().guide.title}."
     }
     :space(stretch) => {
       usual = millimetres(stretch.width() - reading.miss)

@@ -2,29 +2,18 @@
 import ../rules/critique { measure }
 import ../rules/ink { Stroke }
 import ../rules/ruling { Standard }
-import ../rules/sheet { Sheet }
+import ../rules/sheet { Marks, Sheet }
 import ../sample/example
 import ../sample/sample { Recipe }
 import ./portfolio
 
 pub table Step | title: Str {
   write        | "Write"
+  label        | "Label"
   critique     | "Critique"
 }
 
-// The step that was last chosen, and the sheet that it was chosen for.
-var chosen_step: (Step, Text)? = none
-
-pub live step: Step = match @chosen_step {
-  some((chosen, id)) if id == portfolio.open_id => chosen
-  else => next_step(@sheet)
-}
-
-fn next_step(opened: Sheet) -> Step {
-  if opened.is_sealed { :critique } else { :write }
-}
-
-pub fn go_to(next: Step) { @chosen_step = (next, portfolio.open_id) }
+pub var step = Step.critique
 
 pub live sheet: Sheet = portfolio.entries.get(portfolio.open_id)?.sheet else Sheet()
 pub live title: Text = portfolio.entries.get(portfolio.open_id)?.title else ""
@@ -36,6 +25,21 @@ task lay_out_example {
 
   portfolio.add(example.title, example.marked_sheet())
 }
+
+// A sheet opens at the step that it's waiting for.
+task pick_up_sheet {
+  restart on portfolio.open_id
+
+  @step = if not @sheet.is_sealed {
+    :write
+  } else if @sheet.marks == Marks {} {
+    :label
+  } else {
+    :critique
+  }
+}
+
+pub fn go_to(next: Step) { @step = next }
 
 pub fn begin_blank() {
   var number = 1

@@ -21,13 +21,29 @@ pub view WriteStep() {
     <Slider><WritingPaper/></Slider>
   </div>
   <aside>
-    <section>
-      <h2>"Write on the lines"</h2>
-      <p>
-        "Use a stylus, a mouse or a finger. Small letters fill the tinted band, and downstrokes follow the sloping guides."
-      </p>
-    </section>
-    <section><SlantControls/></section>
+    if desk.sheet.is_sealed {
+      <section>
+        <h2>"The ink is dry"</h2>
+        <p>"A sample, or a sheet that has been marked, stays just as it was written."</p>
+      </section>
+    } else {
+      <section>
+        <h2>"Write on the lines"</h2>
+        <p>
+          "Use a stylus, a mouse or a finger. Small letters fill the tinted band, t and d reach the "
+          "dotted line, and downstrokes follow the sloping guides."
+        </p>
+        <p>"You can take strokes back until the sheet gets its first mark."</p>
+      </section>
+      <section><SlantControls/></section>
+      <button
+        class="primary"
+        disabled={desk.sheet.strokes.is_empty()}
+        on.click={desk.go_to(:label)}
+      >
+        "Hand it over"<Icon name={icons.arrow_right}/>
+      </button>
+    }
   </aside>
 }
 

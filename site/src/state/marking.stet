@@ -1,0 +1,79 @@
+// What the calligrapher has selected, the marks that she puts on it, and her Undo.
+import extra/undo
+import ../rules/ink { Span }
+import ../rules/picking { portion_beside }
+import ../rules/sheet { GapMark, Label, Marks, Part, Sheet }
+import ./desk
+import ./portfolio
+
+pub type Selection = ink(Span) | gap(GapMark)
+
+var picked: Selection? = none
+var picked_in_sitting = ""
+var history = undo.History<Marks>.new()
+
+pub live selection: Selection? = if @picked_in_sitting == portfolio.sitting {
+  @picked
+} else {
+  none
+}
+
+pub live selected_span: Span? = if @selection is some(:ink(span))
+    and span.fits(desk.sheet.strokes) {
+  span
+} else {
+  none
+}
+
+pub live selected_gap: GapMark? = if @selection is some(:gap(gap)) { gap } else { none }
+
+pub live can_label = @selected_span is some(span) and span.first < span.last
+pub live can_mark_gap = @selected_gap is some(gap) and not desk.sheet.marks.gaps.has(gap)
+
+pub live can_remove = match @selection {
+  some(:ink(span)) => desk.sheet.marks.labels.any(label => label.span.clashes_with(span))
+  some(:gap(gap)) => desk.sheet.marks.gaps.has(gap)
+  none => false
+}
+
+pub live can_undo = @history.can_undo()
+pub live can_redo = @history.can_redo()
+
+task forget_history {
+  restart on portfolio.sitting
+
+  @history.clear()
+}
+
+pub fn select(next: Selection?) { (@picked, @picked_in_sitting) = (next, portfolio.sitting) }
+
+pub fn select_beside(is_forward: Bool) {
+  select(:ink(portion_beside(desk.sheet, @selected_span, is_forward) else return))
+}
+
+pub fn label_selection(part: Part) {
+  if @can_label and @selected_span is some(span) { change(it => it.label(Label { span, part })) }
+}
+
+pub fn mark_gap(gap: GapMark) { change(it => it.mark_gap(gap)) }
+
+pub fn remove_selected_mark() {
+  if @selected_span is some(span) { change(it => it.unlabel(span)) }
+  if @selected_gap is some(gap) { change(it => it.unmark_gap(gap)) }
+}
+
+fn change(make_change: fn(edit Sheet)) {
+  before = copy desk.sheet.marks
+  portfolio.change(make_change)
+  if desk.sheet.marks != before { @history.record(before) }
+}
+
+pub fn step_back() {
+  var marks = copy desk.sheet.marks
+  if @history.undo(edit marks) { portfolio.change(it => it.restore(marks)) }
+}
+
+pub fn step_forward() {
+  var marks = copy desk.sheet.marks
+  if @history.redo(edit marks) { portfolio.change(it => it.restore(marks)) }
+}

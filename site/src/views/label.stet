@@ -1,0 +1,139 @@
+// The second step, in which the calligrapher picks out the parts of the writing.
+import icons { Icon }
+import ../drawing/wording
+import ../rules/critique { Measure }
+import ../rules/ruling { Standard }
+import ../rules/sheet { Part }
+import ../rules/word_gaps { found_gaps }
+import ../state/desk
+import ../state/marking
+import ../state/portfolio
+import ./label_paper { LabelPaper }
+import ./paper { Slider }
+import ./sheet_bar { SheetBar }
+
+pub view LabelStep() {
+  <div class="table-top">
+    <SheetBar>
+      <button class="ghost" disabled={not marking.can_undo} on.click={marking.step_back()}>
+        <Icon name={icons.undo_2}/>"Undo"
+      </button>
+      <button class="ghost" disabled={not marking.can_redo} on.click={marking.step_forward()}>
+        <Icon name={icons.redo_2}/>"Redo"
+      </button>
+    </SheetBar>
+    <Slider><LabelPaper key={portfolio.sitting}/></Slider>
+    <LabelButtons/>
+  </div>
+  <aside>
+    <section id="selected"><Selected/></section>
+    <Tally/>
+    <button class="primary" on.click={desk.go_to(:critique)}>
+      "See the critique"<Icon name={icons.arrow_right}/>
+    </button>
+  </aside>
+}
+
+view LabelButtons() {
+  <div class="label-buttons" role="group" aria-label="Label the selection">
+    for part in Part.all {
+      <button
+        class="part-{part.name}"
+        aria-label={part.title}
+        disabled={not marking.can_label}
+        on.click={marking.label_selection(part)}
+      >
+        <i></i>{part.title}
+      </button>
+    }
+    <button
+      class="part-gap"
+      aria-label="Word gap"
+      disabled={not marking.can_mark_gap}
+      on.click={marking.mark_gap(marking.selected_gap else return)}
+    >
+      <i></i>"Word gap"
+    </button>
+    <button
+      class="ghost"
+      disabled={not marking.can_remove}
+      on.click={marking.remove_selected_mark()}
+    >
+      <Icon name={icons.eraser}/>"Remove label"
+    </button>
+  </div>
+}
+
+view Selected() {
+  live position = desk.sheet.marks.labels.find_where(label => label.span == marking.selected_span)
+
+  if @position is some(position) {
+    <Measurements label={position}/>
+  } else if marking.selected_span is not none {
+    <h2>"A portion of a stroke"</h2>
+    <p>
+      "Say what it is, under the paper. Take in a stem from its top to its foot, since its height is that of what you select."
+    </p>
+  } else if marking.can_mark_gap {
+    <h2>"Bare paper"</h2>
+    <p>"If one word ends here and another begins, mark it as a word gap."</p>
+  } else if marking.selected_gap is not none {
+    <h2>"A word gap"</h2>
+    <p>"No letter space is counted across it."</p>
+  } else if desk.sheet.strokes.is_empty() {
+    <h2>"Nothing to label yet"</h2>
+    <p>"Write on this sheet first, or open a sample."</p>
+  } else {
+    <h2>"Pick out a stroke"</h2>
+    <p>
+      "Click a stroke to select it from turn to turn, or drag along it for just the part you want. Click between words to mark a gap."
+    </p>
+  }
+}
+
+view Measurements(label: Size) {
+  part = desk.sheet.marks.labels.get(label)?.part else return
+
+  <h2>"This {part.name}"</h2>
+  if part == :join {
+    <p>
+      "It has no slant or height to keep. The space across it counts toward the rhythm, once it has a stem or an oval on each side."
+    </p>
+  }
+  for reading in desk.readings.filter(reading => reading.label == label)
+      key reading.measure().name {
+    <p class="reading" class.departs={reading.departs()}>
+      <b>"{reading.measure().title}. "</b>{wording.evidence(reading)}
+    </p>
+  }
+}
+
+view Tally() {
+  live standard = desk.sheet.standard
+  live spaces = desk.readings.count(reading => reading.measure() == Measure.rhythm)
+
+  <section>
+    <h2>"Picked out so far"</h2>
+    <ul class="tally">
+      for part in Part.all {
+        count = desk.sheet.marks.labels.count(label => label.part == part)
+        <li class="part-{part.name}"><i></i>{count.with_noun(part.name, "{part.name}s")}</li>
+      }
+      <li class="part-space"><i></i>{@spaces.with_noun("letter space", "letter spaces")}</li>
+      <li class="part-gap">
+        <i></i>"Word gaps: {found_gaps(desk.sheet).size} found, {desk.sheet.marks.gaps.size} marked"
+      </li>
+    </ul>
+    <label>
+      <span class="with-value">"Find word gaps from" <b>"{@standard.word_gap_mm} mm wide"</b></span>
+      <input
+        type="range"
+        aria-label="Find word gaps from"
+        min="3"
+        max="20"
+        value={@standard.word_gap_mm}
+        on.input={desk.set_standard(Standard { ..@standard, word_gap_mm: value })}
+      />
+    </label>
+  </section>
+}

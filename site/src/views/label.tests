@@ -1,0 +1,81 @@
+import test_tabs { css }
+import ../fixtures { exercise, tab_with }
+import ../gestures { blank_tab, click_at, drag, stroke_count }
+import ../rules/helpers { sheet_of, through }
+
+with test_tabs
+
+test "writing is labelled and measured, and can't then be changed" {
+  tab = blank_tab()
+  drag(tab, [(2000, 2400), (2000, 1600)])
+  ink = tab.attribute(css("#paper > .ink path"), "d")
+  tab.click("Hand it over")
+  expect tab.is_disabled("Stem")
+  click_at(tab, 2050, 2000)
+  tab.click("Stem")
+  tab.click("See the critique")
+  expect tab.texts(css("#departures b")) == ["35.0° too upright"]
+
+  tab.click("Write")
+  drag(tab, [(4000, 2400), (4000, 1600)])
+  expect tab.is_disabled("Take back a stroke") and stroke_count(tab) == 1
+  expect tab.attribute(css("#paper > .ink path"), "d") == ink
+}
+
+test "a drag labels just the portion that it covers" {
+  tab = tab_with(sheet_of([(through([(2000, 1600), (2000, 2400), (3000, 3400)]), none)]), "Label")
+  drag(tab, [(2000, 2400), (2000, 2000), (2000, 1600)])
+  tab.click("Stem")
+  expect tab.texts(css(".reading")) == [
+    "Slant. This stem stands at 90.0°, and the aim is 90.0°.",
+    "Height. Its top is on the waist line.",
+  ]
+}
+
+test "a stem that's relabelled as a join has no slant, until that's undone" {
+  tab = tab_with(exercise(), "Label")
+  click_at(tab, 1400, 2000)
+  tab.click("Join")
+  tab.click("Join")
+  expect tab.texts(css(".tally li"))[..4] == ["4 stems", "1 oval", "1 join", "3 letter spaces"]
+  expect tab.count(css(".reading")) == 0
+  tab.click("Undo")
+  expect tab.texts(css(".reading.departs"))
+    == ["Slant. This stem stands at 76.0°, and the aim is 90.0°."]
+  expect tab.is_disabled("Undo")
+  tab.click("Redo")
+  tab.click("Remove label")
+  expect tab.count(css("#paper .label")) == 5 and tab.is_disabled("Remove label")
+}
+
+test "a word gap, marked or found, takes its space out of the rhythm" {
+  tab = tab_with(exercise(), "Label")
+  click_at(tab, 2080, 2000)
+  tab.click("Word gap")
+  expect tab.texts(css(".tally li"))[3..] == ["3 letter spaces", "Word gaps: 1 found, 1 marked"]
+  click_at(tab, 2120, 1800)
+  tab.click("Remove label")
+  expect tab.count(css("#paper .calipers")) == 4
+  tab.type("Find word gaps from", "5")
+  expect tab.texts(css(".tally li"))[3..] == ["3 letter spaces", "Word gaps: 2 found, 0 marked"]
+}
+
+test "an interrupted drag leaves the selection as it was" {
+  tab = tab_with(exercise(), "Label")
+  click_at(tab, 4000, 2000)
+  tab.finger_down(css("#paper"), 1000.0, 1600.0)
+  tab.finger_move(css("#paper"), 1000.0, 2000.0)
+  expect tab.texts(css("#selected h2")) == ["A portion of a stroke"]
+  tab.cancel_touch()
+  expect tab.texts(css("#selected h2")) == ["This oval"]
+}
+
+test "neither the selection nor Undo reaches into another sheet" {
+  tab = tab_with(exercise(), "Label")
+  click_at(tab, 1000, 2000)
+  tab.click("Oval")
+  tab.click("Blank sheet")
+  drag(tab, [(2000, 1000), (2000, 3000)])
+  tab.click("Label")
+  expect tab.is_disabled("Undo") and tab.is_disabled("Stem")
+}

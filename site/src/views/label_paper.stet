@@ -1,0 +1,111 @@
+// The paper while it's being labelled, where a click or a drag selects.
+import ../drawing/nib
+import ../drawing/notes { calipers }
+import ../rules/ink { Point, Span, mm }
+import ../rules/picking { Spot }
+import ../rules/ruling { Line, midline_y, run_per_rise }
+import ../rules/word_gaps { found_gaps }
+import ../state/desk
+import ../state/marking { Selection }
+import ./paper { Paper, point_under }
+
+const pointer_reach = 170
+const finger_reach = 3 * mm
+
+// A press is still a click until it has moved this far.
+const least_drag = 130.0
+
+data Press { pointer: Int, at: Point, start: Spot, end: Size? = none, earlier: Selection? }
+
+pub view LabelPaper() {
+  var press: Press? = none
+  var hovered: Span? = none
+
+  fn begin(event: PointerEvent) {
+    if event.button != 0 or (event.touch and @press is not none) { return }
+    at = point_under(event)
+    @hovered = none
+    if spot_under(event) is some(start) {
+      @press = Press { pointer: event.id, at, start, earlier: marking.selection }
+      marking.select(:ink(picking.portion_at(desk.sheet, start)))
+    } else if not desk.sheet.strokes.is_empty() {
+      marking.select(:gap(picking.gap_near(desk.sheet, at)))
+    }
+  }
+
+  fn follow(event: PointerEvent) {
+    held = @press else {
+      @hovered = spot_under(event).map(spot => picking.portion_at(desk.sheet, spot))
+      return
+    }
+
+    at = point_under(event)
+    if held.pointer != event.id or (held.end is none and held.at.distance_to(at) < least_drag) {
+      return
+    }
+
+    end = picking.follow(desk.sheet.strokes[held.start.stroke], held.end else held.start.point, at)
+    marking.select(:ink(picking.portion_between(desk.sheet.strokes, held.start, end)))
+    @press = Press { ..held, end }
+  }
+
+  fn release(event: PointerEvent, is_cancelled: Bool) {
+    held = @press else return
+    if held.pointer != event.id { return }
+    if is_cancelled { marking.select(held.earlier) }
+    @press = none
+  }
+
+  <Paper
+    sheet={desk.sheet}
+    aria-label="The writing, to select from"
+    class="selectable"
+    class.over-ink={@hovered is not none}
+    on.pointerdown={begin(event)}
+    on.pointermove={follow(event)}
+    on.pointerup={release(event, false)}
+    on.pointercancel={release(event, true)}
+    on.pointerleave={@hovered = none}
+  >
+    view under() {
+      <WordGaps/>
+      if @hovered is some(span) { <path class="hovered" d={path_of(span)}/> }
+      if marking.selected_span is some(span) {
+        <path class="selection-edge" d={path_of(span)}/>
+        <path class="selection" d={path_of(span)}/>
+      }
+      for i, label in desk.sheet.marks.labels key i {
+        <path class="label part-{label.part.name}" d={path_of(label.span)}/>
+      }
+    }
+    for i, reading in desk.readings key i {
+      if reading.value is :space(stretch) { <path class="calipers" d={calipers(stretch)}/> }
+    }
+    if marking.selected_gap is some(gap) {
+      <path class="caret" d={band(gap.line, gap.x - mm, gap.x + mm)}/>
+    }
+  </Paper>
+}
+
+fn spot_under(event: PointerEvent) -> Spot? {
+  reach = if event.touch { finger_reach } else { pointer_reach }
+  picking.spot_near(desk.sheet.strokes, point_under(event), reach)
+}
+
+fn path_of(span: Span) -> Text { nib.centre_line(span.points(desk.sheet.strokes)) }
+
+view WordGaps() {
+  for i, gap in found_gaps(desk.sheet) key i {
+    <path class="found-gap" d={band(gap.line, gap.left + mm, gap.right - mm)}/>
+  }
+  for i, gap in desk.sheet.marks.gaps key i {
+    <path class="marked-gap" d={band(gap.line, gap.x - mm / 2, gap.x + mm / 2)}/>
+  }
+}
+
+// The path of a strip across the small letters, which leans as they should.
+fn band(line: Line, left: Int, right: Int) -> Text {
+  rise = 5 * mm
+  run = (F64(rise) * run_per_rise(desk.sheet.standard.slant())).round().to_int_clamped()
+  "M{left + run} {midline_y(line) - rise}H{right + run}l{-2 * run} {2 * rise}H{left - run}Z"
+}
