@@ -56,6 +56,11 @@ h2 { margin: 0; font: 600 1.3rem var(--font-heading); letter-spacing: 0 }
 .notes small { color: var(--muted-foreground); line-height: 1.35 }
 .mark { flex: none; min-width: 22px; border-radius: 11px; background: var(--tone); color: white; font: 700 12px/22px var(--font-sans); text-align: center }
 .loupe { flex: none; width: 62px; height: 62px; border: 1px solid var(--border); border-radius: 8px; background: var(--paper) }
+.notes q { font: italic 1.05rem/1.25 var(--font-heading); quotes: none }
+.note-buttons { display: flex; gap: 12px }
+.note-buttons .link { color: var(--muted-foreground); font-size: 0.78rem }
+.remark-form { display: flex; flex-direction: row; gap: 8px }
+.remark-form input { flex: 1; min-width: 0 }
 .legend { display: flex; align-items: center; gap: 6px; font-size: 0.8rem }
 .legend i { width: 20px; height: 6px; border-radius: 3px }
 .strayed { background: var(--departure); opacity: 0.5 }

@@ -8,6 +8,8 @@ import ../rules/sheet { Sheet }
 import ./tags { Room }
 import ./wording { evidence, verdict }
 
+const longest_caption = 24
+
 pub type Kind = departure | remark
 
 pub data Note {
@@ -39,8 +41,36 @@ pub fn notes_for(sheet: Sheet, readings: [Reading]) -> List<Note> {
     })
   }
 
+  for position, remark in sheet.marks.remarks {
+    (points, caption) = (remark.span.points(sheet.strokes), opening_words(remark.text))
+    tag = place_tag(edit room, caption, points)
+    notes.push(Note {
+      mark: letters(position),
+      kind: :remark,
+      caption,
+      text: remark.text,
+      points,
+      tag,
+    })
+  }
+
   notes
 }
+
+fn letters(position: Size) -> Text {
+  last = "{Char(u8(Int('A') + position % 26))}"
+  if position < 26 { last } else { letters(position / 26 - 1) + last }
+}
+
+expect letters(0) == "A" and letters(25) == "Z" and letters(27) == "AB"
+
+fn opening_words(text: Str) -> Text {
+  if text.size <= longest_caption { return text }
+  "{text.first_bytes(longest_caption).cut_last(' ').0}…"
+}
+
+expect opening_words("Lovely. Make every oval like this one.") == "Lovely. Make every oval…"
+expect opening_words("o".repeat(30)) == "o".repeat(24) + "…"
 
 fn place_tag(edit room: Room, caption: Str, points: [Point]) -> Bounds {
   // This is room for the mark, and for letters of a typical width.

@@ -1,8 +1,9 @@
 // What the calligrapher has selected, the marks that she puts on it, and her Undo.
+import page
 import extra/undo
 import ../rules/ink { Span }
 import ../rules/picking { portion_beside }
-import ../rules/sheet { GapMark, Label, Marks, Part, Sheet }
+import ../rules/sheet { GapMark, Label, Marks, Part, Remark, Sheet }
 import ./desk
 import ./portfolio
 
@@ -11,6 +12,9 @@ pub type Selection = ink(Span) | gap(GapMark)
 var picked: Selection? = none
 var picked_in_sitting = ""
 var history = undo.History<Marks>.new()
+
+// A remark that has yet to be pinned.
+pub var draft = ""
 
 pub live selection: Selection? = if @picked_in_sitting == portfolio.sitting {
   @picked
@@ -45,6 +49,12 @@ task forget_history {
   @history.clear()
 }
 
+task forget_draft {
+  restart on portfolio.open_id
+
+  @draft = ""
+}
+
 pub fn select(next: Selection?) { (@picked, @picked_in_sitting) = (next, portfolio.sitting) }
 
 pub fn select_beside(is_forward: Bool) {
@@ -61,6 +71,22 @@ pub fn remove_selected_mark() {
   if @selected_span is some(span) { change(it => it.unlabel(span)) }
   if @selected_gap is some(gap) { change(it => it.unmark_gap(gap)) }
 }
+
+pub fn set_draft(text: Str) { @draft = text }
+
+pub fn pin_draft() {
+  span = @selected_span else return
+  if @draft.is_blank() { return }
+  remark = Remark { id: page.uuid(), span, text: @draft.trim() }
+  change(it => it.add_remark(remark))
+  @draft = ""
+}
+
+pub fn reword_remark(id: Str, text: Str) {
+  if not text.is_blank() { change(it => it.reword_remark(id, text.trim())) }
+}
+
+pub fn remove_remark(id: Str) { change(it => it.remove_remark(id)) }
 
 fn change(make_change: fn(edit Sheet)) {
   before = copy desk.sheet.marks

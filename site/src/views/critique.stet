@@ -2,7 +2,9 @@
 import extra/zoomable { Zoomable }
 import ../drawing/notes { Note, notes_for }
 import ../state/desk
-import ./marked_paper { Loupe, MarkedPaper }
+import ./marked_paper { Loupe, NotesOnPaper }
+import ./paper { Paper }
+import ./remarks { Remarks }
 import ./sheet_bar { SheetBar }
 import ./standard { SlantControls, StrictnessControls }
 
@@ -19,16 +21,14 @@ pub view CritiqueStep() {
       </label>
     </SheetBar>
     <Zoomable label="The marked sheet" class="mount" most={4.0}>
-      <MarkedPaper
-        sheet={desk.sheet}
-        notes={@notes}
-        spotlit={@spotlit}
-        shows_ghosts={@shows_ghosts}
-      />
+      <Paper sheet={desk.sheet} aria-label="The writing, with its notes">
+        <NotesOnPaper notes={@notes} spotlit={@spotlit} shows_ghosts={@shows_ghosts}/>
+      </Paper>
     </Zoomable>
   </div>
   <aside>
     <Departures notes={@notes.filter(note => note.kind == :departure)} spotlit={edit @spotlit}/>
+    <Remarks notes={@notes.filter(note => note.kind == :remark)} on.point={@spotlit = value}/>
     <section class="controls">
       <h2>"The standard"</h2>
       <SlantControls/>

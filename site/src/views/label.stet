@@ -1,5 +1,6 @@
 // The second step, in which the calligrapher picks out the parts of the writing.
 import icons { Icon }
+import ../drawing/notes { notes_for }
 import ../drawing/wording
 import ../rules/critique { Measure }
 import ../rules/ruling { Standard }
@@ -9,10 +10,16 @@ import ../state/desk
 import ../state/marking
 import ../state/portfolio
 import ./label_paper { LabelPaper }
+import ./marked_paper { NotesOnPaper }
 import ./paper { Slider }
+import ./remarks { RemarkForm, Remarks }
 import ./sheet_bar { SheetBar }
 
 pub view LabelStep() {
+  var spotlit: Text? = none
+
+  live remarks = notes_for(desk.sheet, [])
+
   <div class="table-top">
     <SheetBar>
       <button class="ghost" disabled={not marking.can_undo} on.click={marking.step_back()}>
@@ -22,12 +29,20 @@ pub view LabelStep() {
         <Icon name={icons.redo_2}/>"Redo"
       </button>
     </SheetBar>
-    <Slider><LabelPaper key={portfolio.sitting}/></Slider>
+    <Slider>
+      <LabelPaper key={portfolio.sitting}>
+        <NotesOnPaper notes={@remarks} spotlit={@spotlit}/>
+      </LabelPaper>
+    </Slider>
     <LabelButtons/>
   </div>
   <aside>
-    <section id="selected"><Selected/></section>
+    <section id="selected">
+      <Selected/>
+      if marking.selected_span is not none { <RemarkForm/> }
+    </section>
     <Tally/>
+    if not @remarks.is_empty() { <Remarks notes={@remarks} on.point={@spotlit = value}/> }
     <button class="primary" on.click={desk.go_to(:critique)}>
       "See the critique"<Icon name={icons.arrow_right}/>
     </button>

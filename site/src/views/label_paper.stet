@@ -17,7 +17,7 @@ const least_drag = 130.0
 
 data Press { pointer: Int, at: Point, start: Spot, end: Size? = none, earlier: Selection? }
 
-pub view LabelPaper() {
+pub view LabelPaper(children: view()) {
   var press: Press? = none
   var hovered: Span? = none
 
@@ -84,6 +84,7 @@ pub view LabelPaper() {
     if marking.selected_gap is some(gap) {
       <path class="caret" d={band(gap.line, gap.x - mm, gap.x + mm)}/>
     }
+    children()
   </Paper>
 }
 

@@ -3,24 +3,21 @@ import ../drawing/nib
 import ../drawing/notes { Note, calipers }
 import ../rules/ink { Bounds, mm }
 import ../rules/sheet { Sheet }
-import ./paper { Ink, Paper, Ruling }
+import ./paper { Ink, Ruling }
 
 // While `spotlit` is one note's mark, the others fade.
-pub view MarkedPaper(sheet: Sheet, notes: [Note], spotlit: Text?, shows_ghosts: Bool) {
-  <Paper
-    sheet={sheet}
-    aria-label="The marked sheet"
-    class.spotlighting={notes.any(note => note.mark == spotlit)}
-  >
+pub view NotesOnPaper(notes: [Note], spotlit: Text?, shows_ghosts: Bool = true) {
+  <g class.spotlighting={notes.any(note => note.mark == spotlit)}>
     for note in notes {
       <g class="note {note.kind.name}" class.spotlit={note.mark == spotlit}>
         <Correction note={note} shows_ghost={shows_ghosts}/>
+        <path class="leader" d={note.leader()}/>
       </g>
     }
     for note in notes {
       <g class="note {note.kind.name}" class.spotlit={note.mark == spotlit}><Tag note={note}/></g>
     }
-  </Paper>
+  </g>
 }
 
 view Correction(note: Note, shows_ghost: Bool = true) {
@@ -32,7 +29,6 @@ view Correction(note: Note, shows_ghost: Bool = true) {
 }
 
 view Tag(note: Note) {
-  <path class="leader" d={note.leader()}/>
   <g class="tag" transform="translate({note.tag.left} {note.tag.top})">
     <rect width={note.tag.width()} height={note.tag.height()} rx="220"/>
     <circle cx="220" cy="220" r="220"/>

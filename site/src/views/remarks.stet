@@ -1,0 +1,82 @@
+// The calligrapher's own words.
+import icons { Icon }
+import ../drawing/notes { Note }
+import ../rules/sheet { Remark }
+import ../state/desk
+import ../state/marking
+import ./marked_paper { Loupe }
+
+pub view RemarkForm() {
+  <form class="remark-form" on.submit={marking.pin_draft()}>
+    <input
+      id="remark"
+      aria-label="Your remark"
+      placeholder="Your remark on this portion"
+      autocomplete="off"
+      value={marking.draft}
+      on.input={marking.set_draft(value)}
+    />
+    <button disabled={marking.draft.is_blank()}><Icon name={icons.pin}/>"Pin"</button>
+  </form>
+}
+
+// `notes` has one for each of the sheet's remarks. `on.point` gets the mark of the one that's under
+// the pointer.
+pub view Remarks(notes: [Note], on.point: Text?) {
+  <section id="remarks">
+    <h2>"Remarks"</h2>
+    if notes.is_empty() {
+      <p>"There are none yet. While labelling, select any ink to pin one to it."</p>
+    }
+    <ol class="notes" tabindex="-1">
+      for i, remark in desk.sheet.marks.remarks {
+        note = notes.get(i) else continue
+        <li class="remark" on.pointerenter={on.point(note.mark)} on.pointerleave={on.point(none)}>
+          <span class="mark">{note.mark}</span>
+          <RemarkText remark={remark} mark={note.mark}/>
+          <Loupe sheet={desk.sheet} note={note}/>
+        </li>
+      }
+    </ol>
+  </section>
+}
+
+view RemarkText(remark: Remark, mark: Str) {
+  var is_rewording = false
+  var text = ""
+
+  fn save() {
+    marking.reword_remark(remark.id, @text)
+    @is_rewording = false
+  }
+
+  <div>
+    if @is_rewording {
+      <form on.submit={save()} on.keydown.escape={@is_rewording = false}>
+        <input aria-label="Remark {mark}" autofocus autocomplete="off" value={edit @text}/>
+        <span class="note-buttons">
+          <button class="link" disabled={@text.is_blank()}>"Save"</button>
+          <button class="link" type="button" on.click={@is_rewording = false}>"Cancel"</button>
+        </span>
+      </form>
+    } else {
+      <q>{remark.text}</q>
+      <span class="note-buttons">
+        <button
+          class="link"
+          aria-label="Reword remark {mark}"
+          on.click={(@is_rewording, @text) = (true, remark.text)}
+        >
+          "Reword"
+        </button>
+        <button
+          class="link"
+          aria-label="Remove remark {mark}"
+          on.click={marking.remove_remark(remark.id)}
+        >
+          "Remove"
+        </button>
+      </span>
+    }
+  </div>
+}

@@ -1,0 +1,60 @@
+import test_tabs { BrowserTab, css, open_tab, wait }
+import ../fixtures { exercise, tab_with }
+import ../gestures { click_at, drag }
+
+with test_tabs
+
+fn pin(tab: BrowserTab, text: Str) {
+  tab.type("Your remark", text)
+  tab.click("Pin")
+}
+
+test "a remark stays on its points, whatever else is done" {
+  tab = tab_with(exercise(), "Label")
+  click_at(tab, 1000, 2000)
+  pin(tab, "Good")
+  drag(tab, [(2350, 1800), (2350, 2200)])
+  pin(tab, "Shaky")
+  tab.click("Join")
+  tab.click("Remove remark A")
+  tab.click("Reword remark A")
+  tab.type("Remark A", "Steadier")
+  tab.click("Save")
+  tab.click("Remove remark A")
+  tab.click("Undo")
+  tab.resize(1100, 700)
+  wait(1s)
+  tab.reload()
+  tab.click("Italic")
+  expect tab.texts(css("#remarks q")) == ["Steadier"]
+  expect tab.count(css(`#paper .remark .wash[d^="M2350 1800 "][d$=" 2350 2200h0"]`)) == 1
+}
+
+test "a half-written remark waits on its own sheet, and a blank one can't be pinned" {
+  tab = tab_with(exercise(), "Label")
+  click_at(tab, 1000, 2000)
+  tab.type("Your remark", "  ")
+  expect tab.is_disabled("Pin")
+  tab.type("Your remark", "Nearly")
+  tab.click("Critique")
+  tab.click("Label")
+  expect tab.value("Your remark") == "Nearly"
+  tab.click("Blank sheet")
+  drag(tab, [(1000, 1600), (1000, 2400)])
+  tab.click("Label")
+  click_at(tab, 1000, 2000)
+  expect tab.value("Your remark") == ""
+}
+
+test "Undo in one tab can't erase a remark from another" {
+  tab = tab_with(exercise(), "Label")
+  click_at(tab, 1000, 2000)
+  pin(tab, "Mine")
+  wait(1s)
+  other = open_tab("/")
+  for button in ["Sheets", "Open Exercise", "Label"] { other.click(button) }
+  click_at(other, 1800, 2000)
+  pin(other, "Theirs")
+  wait(1s)
+  expect tab.texts(css("#remarks q")) == ["Mine", "Theirs"] and tab.is_disabled("Undo")
+}
