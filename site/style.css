@@ -22,9 +22,10 @@ html, body { background: var(--desk) }
 .masthead .ink { stroke-width: 26 }
 .masthead .row, .sheet-bar .row { --gap: 2px }
 
-.step { display: grid; grid-template-columns: minmax(0, 1fr) 350px; gap: 20px 24px; padding: 0; align-items: start }
+.step { display: grid; grid-template-columns: minmax(0, 1fr) 350px; grid-template-rows: auto 1fr; gap: 12px 24px; padding: 0; align-items: start }
 .table-top, aside, aside section { display: grid; grid-template-columns: minmax(0, 1fr); gap: 12px }
-aside section { padding: 16px; border-radius: 10px; background: var(--card); box-shadow: 0 1px 2px #0002 }
+aside { grid-row: span 2 }
+.step section { padding: 16px; border-radius: 10px; background: var(--card); box-shadow: 0 1px 2px #0002 }
 aside p { margin: 0; color: var(--muted-foreground) }
 h2 { margin: 0; font: 600 1.3rem var(--font-heading); letter-spacing: 0 }
 
@@ -46,6 +47,18 @@ h2 { margin: 0; font: 600 1.3rem var(--font-heading); letter-spacing: 0 }
 .tally li { display: flex; align-items: center; gap: 6px }
 .reading b { color: var(--foreground) }
 .reading.departs b { color: var(--primary-text) }
+
+/* The gauges and the table */
+
+.gauges { display: grid; grid-template-columns: repeat(auto-fit, minmax(230px, 1fr)); gap: 12px; margin-top: 6px }
+.gauges section { display: flex; align-items: center; justify-content: space-between; gap: 8px }
+.gauges div { display: grid; gap: 2px }
+.gauges small { color: var(--muted-foreground) }
+.gauges svg { flex: 0 1 120px; min-width: 70px }
+.allowed { fill: var(--ghost); opacity: 0.2 }
+.tick { stroke: var(--foreground); stroke-width: 1.2; stroke-linecap: round; opacity: 0.5 }
+.tick.departs { stroke: #dc4a3d; stroke-width: 1.6; opacity: 1 }
+.ledger { --background: var(--card); display: grid; grid-template-columns: minmax(0, 1fr); gap: 8px }
 
 /* The notes beside the sheet */
 

@@ -11,7 +11,7 @@ import ./views/write { WriteStep }
 claim before portfolio.remove(_) { dialog.confirm returned true }
 
 view Page() {
-  <div class="studio">
+  <div id="top" class="studio">
     <Masthead/>
     <main>
       <tabs.Panel id="steps" class="step">

@@ -29,6 +29,15 @@ pub fn Reading.measure(self) -> Measure {
   }
 }
 
+// The angle, the distance from the guide, or the width of the space.
+pub fn Reading.amount(self) -> Int {
+  match @value {
+    :slant(angle) => angle
+    :height(_) => @miss.abs()
+    :space(stretch) => stretch.width()
+  }
+}
+
 pub fn Reading.departs(self) -> Bool { @miss.abs() > @allowed }
 
 // The miss in thousandths of what's allowed, which lets degrees be ranked against millimetres.

@@ -2,6 +2,8 @@
 import extra/zoomable { Zoomable }
 import ../drawing/notes { Note, notes_for }
 import ../state/desk
+import ./gauges { Gauges }
+import ./ledger { Ledger }
 import ./marked_paper { Loupe, NotesOnPaper }
 import ./paper { Paper }
 import ./remarks { Remarks }
@@ -25,6 +27,7 @@ pub view CritiqueStep() {
         <NotesOnPaper notes={@notes} spotlit={@spotlit} shows_ghosts={@shows_ghosts}/>
       </Paper>
     </Zoomable>
+    <Gauges/>
   </div>
   <aside>
     <Departures notes={@notes.filter(note => note.kind == :departure)} spotlit={edit @spotlit}/>
@@ -35,6 +38,7 @@ pub view CritiqueStep() {
       <StrictnessControls/>
     </section>
   </aside>
+  if not desk.readings.is_empty() { <Ledger/> }
 }
 
 view Departures(notes: [Note], edit spotlit: Text?) {

@@ -51,3 +51,30 @@ test "a sheet with no labels isn't called faultless" {
   expect tab.is_visible("Nothing is measured until some stems or ovals are labelled.")
     != is_labelled
 }
+
+test "the gauges sum up each measure" {
+  tab = tab_with(exercise(), "Critique")
+  expect tab.texts(css(".gauges b")) == ["4 of 5 good", "5 of 6 good", "3 of 4 good"]
+  expect tab.texts(css(".gauges small"))
+    == ["Usually 90.0°", "Usually 0.0 mm off", "Usually 4.0 mm"]
+  expect tab.count(css(".tick")) == 15 and tab.count(css(".tick.departs")) == 3
+  for path in ["M0 0L17.9 -71.8", "M110.0 40v30", "M75.0 40v-18"] {
+    expect tab.count(css(".tick.departs[d='{path}']")) == 1
+  }
+
+  tab.click("Sheets")
+  expect tab.texts(css(".current .progress")) == ["12 of 15 measures good"]
+}
+
+test "the table has every measurement, and each leads to its portion" {
+  tab = tab_with(exercise(), "Critique")
+  expect tab.texts(css("tbody tr"))[..4] == [
+    "Line 1, stem at 14 mm Slant 76.0° 14.0° too slanted",
+    "Line 1, stem at 48 mm Height 6.2 mm 1.8 mm too short",
+    "Line 1, stem at 23 mm Rhythm 5.5 mm 1.5 mm too wide",
+    "Line 1, stem at 10 mm Slant 90.0° Good",
+  ]
+
+  tab.click(css("tbody tr:first-child button"))
+  expect tab.count(css(`.selection[d^="M1300 2400 "]`)) == 1
+}

@@ -57,7 +57,7 @@ view SheetRow(id: Str, entry: Entry, on.open) {
 fn progress(sheet: Sheet) -> Text {
   readings = measure(sheet)
   if readings.is_empty() { return "Not measured yet" }
-  "{readings.count(reading => not reading.departs())} of {readings.size} measures true"
+  "{readings.count(reading => not reading.departs())} of {readings.size} measures good"
 }
 
 action ask_to_delete(id: Text, name: Text) {
