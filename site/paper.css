@@ -31,7 +31,7 @@
 #paper.over-ink { cursor: pointer }
 
 #paper :is(.label, .hovered, .selection, .selection-edge) { fill: none; stroke-linecap: round; stroke-linejoin: round }
-#paper .label { stroke: var(--tone); stroke-width: 190; opacity: 0.5 }
+#paper .label { stroke: var(--tone); stroke-width: 160; opacity: 0.5 }
 .hovered { stroke: #ffe45c; stroke-width: 290; opacity: 0.55 }
 .selection { stroke: #ffe45c; stroke-width: 300 }
 .selection-edge { stroke: #7a5b00; stroke-width: 350 }

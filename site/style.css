@@ -40,8 +40,12 @@ h2 { margin: 0; font: 600 1.3rem var(--font-heading); letter-spacing: 0 }
 
 /* Labelling */
 
-.label-buttons { display: flex; flex-wrap: wrap; gap: 8px }
-.label-buttons button { min-height: 42px }
+.label-buttons, .select-buttons { display: flex; flex-wrap: wrap; gap: 8px }
+.label-buttons button { flex: auto; min-height: 46px; background: var(--card); box-shadow: 0 1px 2px #0003; font-size: 1rem }
+.trimmer { display: flex; flex: 1 1 14rem; align-items: center; gap: 12px; padding-inline: 12px }
+.trimmer > div { flex: 1 }
+#selected { outline: none }
+@media (pointer: coarse) { kbd { display: none } }
 :is(.label-buttons, .tally) i { flex: none; width: 12px; height: 12px; border-radius: 50%; background: var(--tone) }
 .tally { display: flex; flex-wrap: wrap; gap: 6px 18px; margin: 0; padding: 0; list-style: none }
 .tally li { display: flex; align-items: center; gap: 6px }

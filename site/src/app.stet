@@ -1,6 +1,7 @@
 import widgets/dialog
 import widgets/tabs
 import ./state/desk
+import ./state/keys
 import ./state/portfolio
 import ./views/critique { CritiqueStep }
 import ./views/label { LabelStep }
@@ -11,7 +12,7 @@ import ./views/write { WriteStep }
 claim before portfolio.remove(_) { dialog.confirm returned true }
 
 view Page() {
-  <div id="top" class="studio">
+  <div id="top" class="studio" on.keydown={keys.press(event)}>
     <Masthead/>
     <main>
       <tabs.Panel id="steps" class="step">

@@ -65,7 +65,9 @@ pub fn label_selection(part: Part) {
   if @can_label and @selected_span is some(span) { change(it => it.label(Label { span, part })) }
 }
 
-pub fn mark_gap(gap: GapMark) { change(it => it.mark_gap(gap)) }
+pub fn mark_selected_gap() {
+  if @selected_gap is some(gap) { change(it => it.mark_gap(gap)) }
+}
 
 pub fn remove_selected_mark() {
   if @selected_span is some(span) { change(it => it.unlabel(span)) }

@@ -9,6 +9,7 @@ import ../rules/word_gaps { found_gaps }
 import ../state/desk
 import ../state/marking
 import ../state/portfolio
+import ./label_buttons { LabelButtons }
 import ./label_paper { LabelPaper }
 import ./marked_paper { NotesOnPaper }
 import ./paper { Slider }
@@ -37,7 +38,7 @@ pub view LabelStep() {
     <LabelButtons/>
   </div>
   <aside>
-    <section id="selected">
+    <section id="selected" tabindex="-1">
       <Selected/>
       if marking.selected_span is not none { <RemarkForm/> }
     </section>
@@ -49,36 +50,6 @@ pub view LabelStep() {
   </aside>
 }
 
-view LabelButtons() {
-  <div class="label-buttons" role="group" aria-label="Label the selection">
-    for part in Part.all {
-      <button
-        class="part-{part.name}"
-        aria-label={part.title}
-        disabled={not marking.can_label}
-        on.click={marking.label_selection(part)}
-      >
-        <i></i>{part.title}
-      </button>
-    }
-    <button
-      class="part-gap"
-      aria-label="Word gap"
-      disabled={not marking.can_mark_gap}
-      on.click={marking.mark_gap(marking.selected_gap else return)}
-    >
-      <i></i>"Word gap"
-    </button>
-    <button
-      class="ghost"
-      disabled={not marking.can_remove}
-      on.click={marking.remove_selected_mark()}
-    >
-      <Icon name={icons.eraser}/>"Remove label"
-    </button>
-  </div>
-}
-
 view Selected() {
   live position = desk.sheet.marks.labels.find_where(label => label.span == marking.selected_span)
 
@@ -87,7 +58,7 @@ view Selected() {
   } else if marking.selected_span is not none {
     <h2>"A portion of a stroke"</h2>
     <p>
-      "Say what it is, under the paper. Take in a stem from its top to its foot, since its height is that of what you select."
+      "Label it with the buttons under the paper. Take in a stem from its top to its foot, since its height is that of what you select."
     </p>
   } else if marking.can_mark_gap {
     <h2>"Bare paper"</h2>

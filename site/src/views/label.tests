@@ -79,3 +79,35 @@ test "neither the selection nor Undo reaches into another sheet" {
   tab.click("Label")
   expect tab.is_disabled("Undo") and tab.is_disabled("Stem")
 }
+
+test "keys select and label, but not while a remark is being typed" {
+  tab = tab_with(exercise(), "Label")
+  for key in ["n", "j", "n", "n", "p", "o", "ctrl+z", "x"] { tab.press(key) }
+  expect tab.texts(css(".tally li"))[..3] == ["3 stems", "1 oval", "1 join"]
+  for key in ["r", "s", "o", "enter"] { tab.press(key) }
+  expect tab.texts(css("#remarks q")) == ["so"] and tab.count(css("#paper .label")) == 5
+  tab.press("escape")
+  expect tab.is_disabled("Stem")
+}
+
+test "a selection can be trimmed, and the sliders follow the next one" {
+  tab = tab_with(exercise(), "Label")
+  tab.click("Next portion")
+  tab.type("First point", "5")
+  tab.click("Stem")
+  expect tab.texts(css(".reading.departs")) == ["Height. Its top is 2.0 mm below the waist line."]
+  tab.click("Next portion")
+  expect tab.value("First point") == "0"
+}
+
+test "a dot can have a remark, but not a label" {
+  tab = blank_tab()
+  click_at(tab, 2000, 1200)
+  click_at(tab, 4000, 1200)
+  tab.press("ctrl+z")
+  tab.click("Hand it over")
+  click_at(tab, 2000, 1200)
+  for key in ["s", "r", "a", "enter"] { tab.press(key) }
+  expect stroke_count(tab) == 1 and tab.count(css("#paper .label")) == 0
+  expect tab.texts(css("#remarks q")) == ["a"]
+}

@@ -7,7 +7,13 @@ import ../state/marking
 import ./marked_paper { Loupe }
 
 pub view RemarkForm() {
-  <form class="remark-form" on.submit={marking.pin_draft()}>
+  // The focus leaves the field afterward, so that the shortcuts work again.
+  fn pin() {
+    marking.pin_draft()
+    Window.focus("selected")
+  }
+
+  <form class="remark-form" on.submit={pin()}>
     <input
       id="remark"
       aria-label="Your remark"

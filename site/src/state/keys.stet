@@ -1,0 +1,57 @@
+// The keyboard's shortcuts. A whole sheet can be labelled with them.
+import widgets/shortcuts { Command }
+import ../rules/sheet { Part }
+import ./desk { Step }
+import ./marking
+
+type Action =
+  | label(Part)
+  | gap
+  | remove
+  | next
+  | previous
+  | remark
+  | deselect
+  | undo
+  | redo
+  | take_back
+
+var listener = shortcuts.Listener()
+
+pub fn press(event: KeyEvent) {
+  match @listener.press(event, commands(desk.step)) else return {
+    :label(part) => marking.label_selection(part)
+    :gap => marking.mark_selected_gap()
+    :remove => marking.remove_selected_mark()
+    :next => marking.select_beside(true)
+    :previous => marking.select_beside(false)
+    :remark => Window.focus("remark")
+    :deselect => marking.select(none)
+    :undo => marking.step_back()
+    :redo => marking.step_forward()
+    :take_back => desk.take_back_stroke()
+  }
+}
+
+table commands(step: Step) -> List<Command<Action>> {
+  :write    => [Command { id: Action.take_back, label: "Take back a stroke", keys: "mod+z" }]
+  :label    => labelling + undoing
+  :critique => undoing
+}
+
+const labelling: List<Command<Action>> = [
+  Command { id: :label(:stem), label: "Stem", keys: "s" },
+  Command { id: :label(:oval), label: "Oval", keys: "o" },
+  Command { id: :label(:join), label: "Join", keys: "j" },
+  Command { id: :gap, label: "Word gap", keys: "g" },
+  Command { id: :remove, label: "Remove label", keys: "x" },
+  Command { id: :next, label: "Next portion", keys: "n" },
+  Command { id: :previous, label: "Previous portion", keys: "p" },
+  Command { id: :remark, label: "Write a remark", keys: "r" },
+  Command { id: :deselect, label: "Select nothing", keys: "escape" },
+]
+
+const undoing: List<Command<Action>> = [
+  Command { id: :undo, label: "Undo", keys: "mod+z" },
+  Command { id: :redo, label: "Redo", keys: "mod+shift+z" },
+]
