@@ -36,6 +36,7 @@ h2 { margin: 0; font: 600 1.3rem var(--font-heading); letter-spacing: 0 }
 
 .sheet-bar { display: flex; flex-wrap: wrap; align-items: center; gap: 4px 12px }
 .sheet-bar > input { flex: 1 1 16rem; width: auto; padding-inline: 4px; border-color: transparent; background: none; box-shadow: none; font: italic 1.35rem var(--font-heading) }
+.sheet-bar label { margin-right: 10px }
 .sheet-bar > input:hover { border-color: var(--border) }
 
 /* Labelling */
@@ -108,4 +109,22 @@ h2 { margin: 0; font: 600 1.3rem var(--font-heading); letter-spacing: 0 }
   .studio { padding-inline: 12px }
   .slid { width: 720px }
   .slide { display: grid }
+}
+
+/* A printout has the sheet at its true size, however it's zoomed, with the notes below it. */
+
+@page { margin: 14mm }
+
+@media print {
+  html, body { background: none; print-color-adjust: exact }
+  .studio { width: 180mm; padding: 0 }
+  .masthead, .sheet-bar .row, .step button, .step .controls, .ledger { display: none }
+  .step { grid-template-columns: minmax(0, 1fr) }
+  .step section { padding: 4px 0; background: none; box-shadow: none }
+  .mount { box-shadow: none; outline: 1px solid #d9ccb4 }
+  .mount div { transform: none !important; translate: none !important; scale: none !important }
+  .gauges { grid-template-columns: repeat(3, 1fr) }
+  aside { grid-template-columns: 1fr 1fr; gap: 28px; align-items: start }
+  .notes li { break-inside: avoid }
+  .loupe { width: 48px; height: 48px }
 }

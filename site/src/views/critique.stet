@@ -1,4 +1,5 @@
 // The last step: the marked sheet that goes back to the assistant.
+import icons { Icon }
 import extra/zoomable { Zoomable }
 import ../drawing/notes { Note, notes_for }
 import ../state/desk
@@ -21,6 +22,7 @@ pub view CritiqueStep() {
       <label>
         <input type="checkbox" role="switch" checked={edit @shows_ghosts}/>"Ghost strokes"
       </label>
+      <button class="ghost" on.click={Window.print()}><Icon name={icons.printer}/>"Print"</button>
     </SheetBar>
     <Zoomable label="The marked sheet" class="mount" most={4.0}>
       <Paper sheet={desk.sheet} aria-label="The writing, with its notes">

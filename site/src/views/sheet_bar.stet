@@ -1,5 +1,7 @@
+import icons { Icon }
 import ../state/desk
 import ../state/portfolio
+import ../state/sheet_files
 
 // The sheet's title, which can be typed over, and then the buttons of the step that's showing.
 pub view SheetBar(children: view()) {
@@ -11,6 +13,11 @@ pub view SheetBar(children: view()) {
       value={desk.title}
       on.input={portfolio.rename(value)}
     />
-    <div class="row">children()</div>
+    <div class="row">
+      children()
+      <button class="ghost" on.click={sheet_files.download()}>
+        <Icon name={icons.download}/>"Save file"
+      </button>
+    </div>
   </div>
 }

@@ -1,14 +1,27 @@
 // The list of sheets, to open or to delete.
 import icons { Icon }
+import uploads
 import widgets/dialog
 import widgets/relative_time { RelativeTime }
 import ../rules/critique { measure }
 import ../rules/ink { paper_height, paper_width }
 import ../rules/sheet { Sheet }
 import ../state/portfolio { Entry }
+import ../state/sheet_files
 import ./paper { Ink }
 
 pub view SheetsDialog(on.close) {
+  action open_files(files: List<File>) {
+    queue if running
+
+    var are_all_open = true
+    for file in files {
+      if not await sheet_files.open(file) { are_all_open = false }
+    }
+
+    if are_all_open { await on.close() }
+  }
+
   <dialog.Sheet side={:right} aria-label="Your sheets" on.close={on.close()}>
     <div class="stack">
       <header class="with-value">
@@ -17,6 +30,11 @@ pub view SheetsDialog(on.close) {
           <Icon name={icons.x}/>
         </button>
       </header>
+      <uploads.DropZone on.files={open_files(value)}>
+        <uploads.FileButton accept=".json" on.files={open_files(value)}>
+          <Icon name={icons.folder_open}/>"Open a sheet file"
+        </uploads.FileButton>
+      </uploads.DropZone>
       <ul class="sheets" tabindex="-1">
         for id in portfolio.newest_first {
           entry = portfolio.entries.get(id) else continue

@@ -1,0 +1,30 @@
+// Sheets as files, so that the assistant and the calligrapher needn't share a browser.
+import browser
+import json { Json }
+import widgets/toasts
+import ../rules/sheet { Sheet }
+import ./portfolio
+
+// A sheet that's covered in writing is well under a megabyte.
+const largest_file = 5_000_000
+
+data SheetFile { title: Text, sheet: Sheet }
+SheetFile is Json { is_saved = true }
+
+pub fn download() {
+  entry = portfolio.entries.get(portfolio.open_id) else return
+  text = json.encode(SheetFile { title: entry.title, sheet: entry.sheet })
+  Files.download(File([text], "{entry.name()}.sheet.json"))
+}
+
+// It's opened as a new sheet. Returns false, and says why, if it can't be.
+pub fn open(file: File) -> Bool {
+  text = if Files.size(file) <= largest_file { await Files.read_text(file) } else { none }
+  opened = json.try_decode<SheetFile>(text else "") else {
+    toasts.show("That isn't a sheet that was saved from this page.", kind: :error)
+    return false
+  }
+
+  portfolio.add(opened.title, opened.sheet)
+  true
+}
