@@ -19,6 +19,9 @@
 
 .ink { fill: var(--ink); stroke: var(--ink); stroke-width: 10; stroke-linejoin: round }
 
+.beneath .ink { opacity: 0.13 }
+.beneath .ghost-stroke { opacity: 0.45 }
+
 /* Labels */
 
 .part-stem { --tone: #3d8bf2 }

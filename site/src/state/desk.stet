@@ -15,9 +15,12 @@ pub table Step | title: Str {
 
 pub var step = Step.critique
 
-pub live sheet: Sheet = portfolio.entries.get(portfolio.open_id)?.sheet else Sheet()
-pub live title: Text = portfolio.entries.get(portfolio.open_id)?.title else ""
+pub live sheet: Sheet = portfolio.open_entry?.sheet else Sheet()
+pub live title: Text = portfolio.open_entry?.title else ""
 pub live readings = measure(@sheet)
+
+pub live sheet_beneath: Sheet? =
+  portfolio.entries.get(portfolio.open_entry?.laid_over else "")?.sheet
 
 // The desk is never bare, so a first visit shows what the page is for.
 task lay_out_example {
@@ -41,10 +44,17 @@ task pick_up_sheet {
 
 pub fn go_to(next: Step) { @step = next }
 
-pub fn begin_blank() {
+pub fn begin_blank() { portfolio.add(unused_title(), Sheet(@sheet.standard)) }
+
+// Lays a blank sheet over this one, as on a light box.
+pub fn try_again() {
+  portfolio.add(unused_title(), Sheet(@sheet.standard), laid_over: portfolio.open_id)
+}
+
+fn unused_title() -> Text {
   var number = 1
   while portfolio.entries.any((_, entry) => entry.title == "Practice {number}") { number += 1 }
-  portfolio.add("Practice {number}", Sheet(@sheet.standard))
+  "Practice {number}"
 }
 
 pub fn begin_sample(recipe: Recipe) {

@@ -4,7 +4,8 @@ import page
 import storage
 import ../rules/sheet { Sheet }
 
-pub data Entry is Json { title: Text, begun: Moment, sheet: Sheet }
+// `laid_over` is the id of the sheet that this is another try at.
+pub data Entry is Json { title: Text, begun: Moment, sheet: Sheet, laid_over: Text? = none }
 
 pub fn Entry.name(self) -> Text {
   if @title.is_blank() { "Untitled sheet" } else { @title.trim() }
@@ -27,15 +28,17 @@ pub live open_id: Text = if @entries.has(@chosen.value) {
   @newest_first.first() else ""
 }
 
+pub live open_entry = @entries.get(@open_id)
+
 // This changes when another sheet is opened, or another tab saves. A selection or an Undo from
 // before then may no longer fit the sheet.
 pub live sitting = "{@open_id} {@outside_changes}"
 
 pub fn open(id: Str) { @chosen.set(id) }
 
-pub fn add(title: Str, sheet: Sheet) {
+pub fn add(title: Str, sheet: Sheet, laid_over: Text? = none) {
   id = page.uuid()
-  @store.set(id, Entry { title, begun: Clock.now(), sheet })
+  @store.set(id, Entry { title, begun: Clock.now(), sheet, laid_over })
   open(id)
 }
 

@@ -12,7 +12,7 @@ data SheetFile { title: Text, sheet: Sheet }
 SheetFile is Json { is_saved = true }
 
 pub fn download() {
-  entry = portfolio.entries.get(portfolio.open_id) else return
+  entry = portfolio.open_entry else return
   text = json.encode(SheetFile { title: entry.title, sheet: entry.sheet })
   Files.download(File([text], "{entry.name()}.sheet.json"))
 }

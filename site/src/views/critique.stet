@@ -10,6 +10,7 @@ import ./paper { Paper }
 import ./remarks { Remarks }
 import ./sheet_bar { SheetBar }
 import ./standard { SlantControls, StrictnessControls }
+import ./write { TryAgainButton }
 
 pub view CritiqueStep() {
   var spotlit: Text? = none
@@ -34,6 +35,7 @@ pub view CritiqueStep() {
   <aside>
     <Departures notes={@notes.filter(note => note.kind == :departure)} spotlit={edit @spotlit}/>
     <Remarks notes={@notes.filter(note => note.kind == :remark)} on.point={@spotlit = value}/>
+    if desk.sheet.is_sealed { <TryAgainButton/> }
     <section class="controls">
       <h2>"The standard"</h2>
       <SlantControls/>

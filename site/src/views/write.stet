@@ -1,7 +1,11 @@
 // The first step, in which the assistant writes.
 import icons { Icon }
+import ../drawing/nib
+import ../rules/critique { measure, worst }
+import ../rules/ghost { ghost }
 import ../rules/ink { Stroke }
 import ../rules/pen
+import ../rules/sheet { Sheet }
 import ../state/desk
 import ./paper { Ink, Paper, Slider, point_under }
 import ./sheet_bar { SheetBar }
@@ -25,7 +29,11 @@ pub view WriteStep() {
       <section>
         <h2>"The ink is dry"</h2>
         <p>"A sample, or a sheet that has been marked, stays just as it was written."</p>
+        <p>
+          "To practise, lay a blank sheet over it. The writing and its ghost strokes show through."
+        </p>
       </section>
+      <TryAgainButton/>
     } else {
       <section>
         <h2>"Write on the lines"</h2>
@@ -86,6 +94,32 @@ view WritingPaper() {
     on.pointerup={finish(event)}
     on.pointercancel={drop_stroke(event)}
   >
+    view under() {
+      if not desk.sheet.is_sealed and desk.sheet_beneath is some(earlier) {
+        <ShowingThrough sheet={earlier}/>
+      }
+    }
     if @wet is some(wet) { <Ink strokes={[wet.stroke]}/> }
   </Paper>
+}
+
+view ShowingThrough(sheet: Sheet) {
+  live readings = measure(sheet)
+
+  <g class="beneath">
+    <Ink strokes={sheet.strokes}/>
+    for i, reading in worst(@readings) key i {
+      <path
+        class="ghost-stroke"
+        d={nib.centre_line(ghost(sheet, @readings, reading.label))}
+        pathLength="1"
+      />
+    }
+  </g>
+}
+
+pub view TryAgainButton() {
+  <button class="primary" on.click={desk.try_again()}>
+    <Icon name={icons.pen_tool}/>"Try it again"
+  </button>
 }

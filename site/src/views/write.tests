@@ -1,4 +1,5 @@
 import test_tabs { css }
+import ../fixtures { exercise, tab_with }
 import ../gestures { blank_tab, drag, point_at, stroke_count }
 
 with test_tabs
@@ -31,4 +32,15 @@ test "the sloping guides follow the slant to aim for" {
   expect tab.count(css(`#paper [d*="M0 3400l2800 -2800"]`)) == 1
   tab.click("Upright")
   expect tab.count(css(`#paper [d*="M0 3400l0 -2800"]`)) == 1
+}
+
+test "another try is a new sheet, with the first one showing through" {
+  tab = tab_with(exercise(), "Critique")
+  tab.click("Try it again")
+  drag(tab, [(1400, 1600), (1400, 2400)])
+  expect stroke_count(tab) == 1
+  expect tab.count(css(".beneath .ink path")) == 6 and tab.count(css(".beneath .ghost-stroke")) == 3
+  tab.click("Sheets")
+  tab.click("Open Exercise")
+  expect stroke_count(tab) == 6
 }
