@@ -6,7 +6,7 @@
 :root {
   --font-heading: "Iowan Old Style", "Palatino Linotype", Palatino, Georgia, "Liberation Serif", serif;
   --radius: 7px;
-  --desk: light-dark(#efe9de, #1d1a17);
+  --desk: light-dark(#efe9de, #0d0b0a);
 }
 
 html, body { background: var(--desk) }
@@ -21,6 +21,9 @@ html, body { background: var(--desk) }
 .masthead [role=tab] { font: 1.2rem var(--font-heading) }
 .masthead .ink { stroke-width: 26 }
 .masthead .row, .sheet-bar .row { --gap: 2px }
+
+.welcome { margin: 0 4px 12px; color: var(--muted-foreground); font: 1.08rem var(--font-heading) }
+.welcome b { color: var(--foreground) }
 
 .step { display: grid; grid-template-columns: minmax(0, 1fr) 350px; grid-template-rows: auto 1fr; gap: 12px 24px; padding: 0; align-items: start }
 .table-top, aside, aside section { display: grid; grid-template-columns: minmax(0, 1fr); gap: 12px }
@@ -89,7 +92,7 @@ h2 { margin: 0; font: 600 1.3rem var(--font-heading); letter-spacing: 0 }
 .sheets { display: grid; gap: 6px; margin: 0; padding: 0; list-style: none; outline: none }
 .sheets li { display: flex; align-items: center; padding: 6px; border-radius: var(--radius) }
 .sheets li.current, .sheets li:hover { background: var(--muted) }
-.sheets .plain { display: flex; flex: 1; align-items: center; gap: 12px; text-align: start; white-space: normal }
+.sheets .plain { display: flex; flex: 1; align-items: center; justify-content: start; gap: 12px; text-align: start; white-space: normal }
 .sheets .plain svg { flex: none; width: 126px; height: 70px; background: var(--paper); box-shadow: 0 1px 3px #0004 }
 .sheets .ink { stroke-width: 50 }
 .sheets span { display: grid; overflow-wrap: anywhere }
@@ -107,8 +110,14 @@ h2 { margin: 0; font: 600 1.3rem var(--font-heading); letter-spacing: 0 }
 
 @media screen and (max-width: 700px) {
   .studio { padding-inline: 12px }
+  .masthead { gap: 4px 12px; justify-content: space-between }
+  .masthead h1 svg { width: 140px }
+  .masthead .row { flex: 1 0 100%; justify-content: space-between }
   .slid { width: 720px }
   .slide { display: grid }
+
+  /* This margin keeps the zoom buttons off the last line. */
+  .zoomable-frame #paper { padding-bottom: 44px }
 }
 
 /* A printout has the sheet at its true size, however it's zoomed, with the notes below it. */
@@ -118,12 +127,13 @@ h2 { margin: 0; font: 600 1.3rem var(--font-heading); letter-spacing: 0 }
 @media print {
   html, body { background: none; print-color-adjust: exact }
   .studio { width: 180mm; padding: 0 }
-  .masthead, .sheet-bar .row, .step button, .step .controls, .ledger { display: none }
+  .masthead, .welcome, .sheet-bar .row, .step button, .step .controls, .ledger { display: none }
   .step { grid-template-columns: minmax(0, 1fr) }
   .step section { padding: 4px 0; background: none; box-shadow: none }
   .mount { box-shadow: none; outline: 1px solid #d9ccb4 }
   .mount div { transform: none !important; translate: none !important; scale: none !important }
-  .gauges { grid-template-columns: repeat(3, 1fr) }
+  .gauges { grid-template-columns: repeat(3, 1fr); gap: 24px }
+  .gauges svg { flex-basis: 80px }
   aside { grid-template-columns: 1fr 1fr; gap: 28px; align-items: start }
   .notes li { break-inside: avoid }
   .loupe { width: 48px; height: 48px }

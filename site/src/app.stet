@@ -1,6 +1,7 @@
 import widgets/dialog
 import widgets/tabs
 import widgets/toasts
+import ./sample/example
 import ./state/desk
 import ./state/keys
 import ./state/portfolio
@@ -16,6 +17,7 @@ view Page() {
   <div id="top" class="studio" on.keydown={keys.press(event)}>
     <Masthead/>
     <main>
+      if portfolio.entries.size == 1 and desk.title == example.title { <Welcome/> }
       <tabs.Panel id="steps" class="step">
         if portfolio.open_id != "" { <CurrentStep key={portfolio.open_id}/> }
       </tabs.Panel>
@@ -31,4 +33,16 @@ view CurrentStep() {
     :label => <LabelStep/>
     :critique => <CritiqueStep/>
   }
+}
+
+view Welcome() {
+  <p class="welcome">
+    <b>"Write"</b>
+    " on a blank sheet or open a sample. "
+    <b>"Label"</b>
+    " its stems, ovals and joins. "
+    "Get back a "
+    <b>"critique"</b>
+    " of its slant, height and rhythm. This one has been done for you."
+  </p>
 }

@@ -23,6 +23,8 @@ pub data Note {
   ghost: List<Point> = [],
   space: Stretch? = none,
   tag: Bounds,
+  // What the tag points at.
+  focus: Point,
 }
 
 pub fn notes_for(sheet: Sheet, readings: [Reading]) -> List<Note> {
@@ -34,7 +36,8 @@ pub fn notes_for(sheet: Sheet, readings: [Reading]) -> List<Note> {
       kind: :departure,
       caption: verdict(reading),
       text: evidence(reading),
-      tag: place_tag(edit room, verdict(reading), points),
+      tag: place_tag(edit room, verdict(reading), focus(points, reading)),
+      focus: focus(points, reading),
       points,
       ghost: ghost(sheet, readings, reading.label),
       space: if reading.value is :space(stretch) { stretch } else { none },
@@ -43,13 +46,15 @@ pub fn notes_for(sheet: Sheet, readings: [Reading]) -> List<Note> {
 
   for position, remark in sheet.marks.remarks {
     (points, caption) = (remark.span.points(sheet.strokes), opening_words(remark.text))
-    tag = place_tag(edit room, caption, points)
+    middle = points[points.size / 2]
+    tag = place_tag(edit room, caption, middle)
     notes.push(Note {
       mark: letters(position),
       kind: :remark,
       caption,
       text: remark.text,
       points,
+      focus: middle,
       tag,
     })
   }
@@ -72,16 +77,22 @@ fn opening_words(text: Str) -> Text {
 expect opening_words("Lovely. Make every oval like this one.") == "Lovely. Make every oval…"
 expect opening_words("o".repeat(30)) == "o".repeat(24) + "…"
 
-fn place_tag(edit room: Room, caption: Str, points: [Point]) -> Bounds {
-  // This is room for the mark, and for letters of a typical width.
-  room.place(600 + 130 * caption.char_count(), points[points.size / 2])
+// A fault of height is at one end, and the others are pointed out at the middle.
+fn focus(points: [Point], reading: Reading) -> Point {
+  :height(reach) = reading.value else return points[points.size / 2]
+  downward = points.sorted_by(point => point.y)
+  downward[if reach.is_worse_at_top() { 0 } else { downward.size - 1 }]
 }
 
-// The path from the tag to the nearest of the note's points.
+fn place_tag(edit room: Room, caption: Str, near: Point) -> Bounds {
+  // This is room for the mark, and for letters of a typical width.
+  room.place(600 + 130 * caption.char_count(), near)
+}
+
+// The path from the edge of the tag to what it points at.
 pub fn Note.leader(self) -> Text {
-  middle = Point.near(F64(@tag.middle_x()), F64(@tag.middle_y()))
-  end = @points.min_by(point => point.distance_to(middle).to_int_clamped()) else return ""
-  "M{Int(end.x).clamp(@tag.left + 220, @tag.right - 220)} {middle.y}L{end.x} {end.y}"
+  (x, y) = (Int(@focus.x), Int(@focus.y))
+  "M{x.clamp(@tag.left, @tag.right)} {y.clamp(@tag.top, @tag.bottom)}L{x} {y}"
 }
 
 // The path of a line with a tick at each end.

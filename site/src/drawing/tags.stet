@@ -8,8 +8,8 @@ const columns = paper_width / cell + 1
 const rows = paper_height / cell + 1
 
 // How much further from its ink a tag would go to avoid covering a cell.
-const ink_cost = 260
-const tag_cost = 4000
+const ink_cost = 700
+const tag_cost = 8000
 
 // What it costs to cover each cell of the paper.
 pub type Room { costs: List<Int> }

@@ -1,6 +1,5 @@
 // Measurements, in the words that a teacher would use.
 import ../rules/critique { Reading }
-import ../rules/height { Reach }
 import ../rules/ruling { degree }
 
 pub fn degrees(angle: Int) -> Text { "{tenths(angle.abs())}°" }
@@ -16,7 +15,7 @@ pub fn verdict(reading: Reading) -> Text {
   is_over = reading.miss > 0
   match reading.value {
     :slant(angle) => "{degrees(reading.miss)} {slant_fault(is_over, angle > 90 * degree)}"
-    :height(reach) => "{millimetres(reading.miss)} {height_fault(is_over, is_at_top(reach))}"
+    :height(reach) => "{millimetres(reading.miss)} {height_fault(is_over, reach.is_worse_at_top())}"
     :space(_) => "{millimetres(reading.miss)} {if is_over { "too wide" } else { "too tight" }}"
   }
 }
@@ -34,15 +33,13 @@ table height_fault(is_over: Bool, is_top: Bool) -> Str {
   false | false => "too low"
 }
 
-fn is_at_top(reach: Reach) -> Bool { reach.worse_end() == reach.top }
-
 // What was measured, and against what.
 pub fn evidence(reading: Reading) -> Text {
   match reading.value {
     :slant(angle) =>
       "This stem stands at {degrees(angle)}, and the aim is {degrees(angle - reading.miss)}."
     :height(reach) => {
-      end = if is_at_top(reach) { "top" } else { "foot" }
+      end = if reach.is_worse_at_top() { "top" } else { "foot" }
       side = if reading.miss > 0 { "above" } else { "below" }
       place = if reading.miss.abs() < 5 { "on" } else { "{millimetres(reading.miss)} {side}" }
       "Its {end} is {place} the {reach.worse_end().guide.title}."

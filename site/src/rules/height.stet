@@ -23,8 +23,10 @@ fn nearest_end(guides: [Guide], line: Line, y: Int) -> End {
   ends.min_by(end => end.above.abs()) else panic("an end needs a guide to aim for")
 }
 
+pub fn Reach.is_worse_at_top(self) -> Bool { @top.above.abs() >= @foot.above.abs() }
+
 pub fn Reach.worse_end(self) -> End {
-  if @foot.above.abs() > @top.above.abs() { @foot } else { @top }
+  if @is_worse_at_top() { @top } else { @foot }
 }
 
 test "each end is held to its nearest guide, on its own line" {

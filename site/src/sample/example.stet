@@ -10,14 +10,14 @@ pub fn marked_sheet() -> Sheet {
   var sheet = sample.generate(Recipe { lines, writer: :improving, seed: 7 })
   sheet.add_remark(Remark {
     id: "oval",
-    span: nth(sheet, :oval, 1),
+    span: nth(sheet, :oval, 2),
     text: "Lovely. Make every oval like this one.",
   })
 
   sheet.add_remark(Remark {
     id: "join",
-    span: nth(sheet, :join, 24),
-    text: "Ease off before the turn, so the hairline stays this fine.",
+    span: nth(sheet, :join, 20),
+    text: "Keep every hairline as light as this.",
   })
 
   sheet

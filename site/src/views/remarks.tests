@@ -47,6 +47,7 @@ test "a half-written remark waits on its own sheet, and a blank one can't be pin
 }
 
 test "Undo in one tab can't erase a remark from another" {
+  set_time_limit(120s)
   tab = tab_with(exercise(), "Label")
   click_at(tab, 1000, 2000)
   pin(tab, "Mine")

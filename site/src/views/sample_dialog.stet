@@ -75,3 +75,5 @@ pub view SampleDialog(on.close) {
     </form>
   </Dialog>
 }
+
+expect addresses.all(lines => lines.all(line => problem_with(line) is none))
