@@ -109,6 +109,12 @@ fn space_readings(sheet: Sheet) -> List<Reading> {
 pub fn worst(readings: [Reading]) -> List<Reading> {
   claim result.size == min(most_marked, readings.count(reading => reading.departs()))
   claim every marked in result { readings.has(marked) and marked.departs() }
+
+  // The assistant is never faulted for a stroke that's within what's allowed.
+  claim every marked in result {
+    marked.miss > marked.allowed or marked.miss < -marked.allowed
+  }
+
   claim every i in 1..result.size { result[i - 1].severity() >= result[i].severity() }
   claim every reading in readings {
     if reading.departs() and not result.has(reading) {

@@ -43,6 +43,14 @@ pub type Sheet {
   claim every method {
     if old @is_sealed { @is_sealed and @strokes == old @strokes }
   }
+  // Each remark stays on its chosen points. The two exceptions say just which remarks they leave.
+  claim every method except [remove_remark, restore] {
+    every i, before in old @marks.remarks {
+      i < @marks.remarks.size
+        and @marks.remarks[i].id == before.id
+        and @marks.remarks[i].span == before.span
+    }
+  }
 
 pub Sheet is Json
 
