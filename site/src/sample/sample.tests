@@ -1,5 +1,6 @@
 import ../rules/critique { Measure, measure, worst }
 import ../rules/ink { Bounds, Span, Stroke }
+import ../rules/picking { Spot, portion_at }
 import ../rules/sheet { Label }
 import ../rules/word_gaps { found_gaps }
 
@@ -55,3 +56,15 @@ test "an address that's written backward measures the same" {
 
 expect problem_with("Zoë") == "The sample hand has no “ë”."
 expect problem_with("Mrs Wilhelmina Montgomery") == "That's too long for the envelope."
+
+test "a master's hand has no departures when it's labelled by clicks, either" {
+  lines: List<Text> = ["abcdefghijklm", "nopqrstuvwxyz", "Al Hal May 104"]
+  known = generate(Recipe { lines, writer: :master, seed: 0 })
+  var clicked = Sheet.sealed(known.strokes)
+  for Label { span, part } in known.marks.labels {
+    middle = Spot { stroke: span.stroke, point: (span.first + span.last) / 2 }
+    clicked.label(Label { span: portion_at(clicked, middle), part })
+  }
+
+  expect measure(clicked).size == measure(known).size and worst(measure(clicked)) == []
+}
