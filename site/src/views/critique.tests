@@ -78,3 +78,21 @@ test "the table has every measurement, and each leads to its portion" {
   tab.click(css("tbody tr:first-child button"))
   expect tab.count(css(`.selection[d^="M1300 2400 "]`)) == 1
 }
+
+test "a departure's loupe, leader and spotlight are all on its own ink" {
+  tab = tab_with(exercise(), "Critique")
+  expect tab.attribute(css("#departures li:nth-child(2) .loupe"), "viewBox")
+    == "4200 1400 1200 1200"
+  tab.hover(css("#departures li:nth-child(2)"))
+  expect tab.texts(css(".spotlighting .spotlit .tag-caption")) == ["1.8 mm too short"]
+  expect tab.count(css(`.spotlit .leader[d$="L4800 1780"]`)) == 1
+  tab.hover("Print")
+  expect tab.count(css(".spotlighting")) == 0
+}
+
+test "the page says what's allowed, and how many departures it has left unmarked" {
+  tab = tab_with(exercise(), "Critique")
+  tab.click("Copperplate")
+  expect tab.is_visible("6 of 7")
+  expect tab.has_text(css(".controls"), "4.0° of slant, 0.7 mm of height and 1.0 mm of spacing")
+}

@@ -42,3 +42,17 @@ test "a sample is written only once its lines can be" {
   // That's a lead-in, a stem and a dot.
   expect tab.value("Sheet title") == "i" and stroke_count(tab) == 3
 }
+
+test "a sample has the hand that was asked for, and opens at the step that it needs" {
+  is_labelled = each(true, false)
+  tab = open_tab("/")
+  tab.click("Sample")
+  tab.type("Written by", "A master")
+  tab.type(role(:field, "Slant"), "Italic, 83°")
+  if is_labelled { tab.click("Label its stems, ovals and joins for me") }
+  tab.click("Write it")
+  expect tab.is_visible("0 stems") != is_labelled
+  expect tab.is_visible("None. All that's labelled is true to the standard.") == is_labelled
+  tab.click(role(:tab, "Critique"))
+  expect tab.value("Slant to aim for") == "83"
+}
