@@ -109,6 +109,9 @@ fn space_readings(sheet: Sheet) -> List<Reading> {
 pub fn worst(readings: [Reading]) -> List<Reading> {
   claim result.size == min(most_marked, readings.count(reading => reading.departs()))
   claim every marked in result { readings.has(marked) and marked.departs() }
+  claim every marked in result {
+    result.count(other => other == marked) <= readings.count(other => other == marked)
+  }
 
   // The assistant is never faulted for a stroke that's within what's allowed.
   claim every marked in result {
