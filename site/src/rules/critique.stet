@@ -5,6 +5,7 @@ import ./midline { Stretch }
 import ./sheet { Sheet }
 import ./slant { lean, slants }
 import ./spacing { Rhythm }
+import ./word_gaps { is_within_a_word }
 
 // More corrections than this at once would only discourage.
 pub const most_marked = 6
@@ -50,13 +51,31 @@ spec fn takes_slant_from_stem(reading: Reading, sheet: Sheet) -> Bool {
   label.part == :stem and lean(label.span.points(sheet.strokes)) == angle
 }
 
+// There's one reading for each counted space, in order, and it's held to the usual width.
+spec fn are_spaces_of(readings: [Reading], sheet: Sheet) -> Bool {
+  rhythm = Rhythm.of(sheet)
+  readings.size == rhythm.spaces.size and every i, space in rhythm.spaces {
+    readings[i].label == space.next
+      and readings[i].value == :space(space.stretch)
+      and readings[i].miss == space.stretch.right - space.stretch.left - rhythm.usual
+      and readings[i].allowed == sheet.standard.strictness.spacing
+  }
+}
+
 pub fn measure(sheet: Sheet) -> List<Reading> {
   claim every reading in result { takes_slant_from_stem(reading, sheet) }
+  claim are_spaces_of(result.filter(reading => reading.value is :space(_)), sheet)
+
+  // The assistant is never judged on a gap between words.
+  claim every reading in result {
+    if reading.value is :space(stretch) { is_within_a_word(stretch, sheet) }
+  }
 
   slant_readings(sheet) + height_readings(sheet) + space_readings(sheet)
 }
 
 fn slant_readings(sheet: Sheet) -> List<Reading> {
+  claim every reading in result { reading.value is :slant(_) }
   claim every reading in result { takes_slant_from_stem(reading, sheet) }
 
   allowed = sheet.standard.strictness.slant
@@ -94,7 +113,11 @@ fn height_readings(sheet: Sheet) -> List<Reading> {
 }
 
 fn space_readings(sheet: Sheet) -> List<Reading> {
-  claim every reading in result { reading.value is :space(_) }
+  claim every reading in result {
+    reading.value is :space(stretch) and is_within_a_word(stretch, sheet)
+  }
+
+  claim are_spaces_of(result, sheet)
 
   rhythm = Rhythm.of(sheet)
   rhythm.spaces.map(space => Reading {

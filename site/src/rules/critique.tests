@@ -1,4 +1,5 @@
 import ./helpers { oval_at, sheet_of, through, upright }
+import ./sheet { GapMark, Part }
 
 test "even, upright writing has no departures" {
   sheet = sheet_of([(upright(1000), :stem), (oval_at(1600), :oval), (upright(2200), :stem)])
@@ -15,6 +16,14 @@ test "departures are ranked by how many times over the allowance they are" {
   expect worst(measure(sheet)).map(reading => reading.miss) == [-210, -99]
   sheet.standard.strictness = :exacting
   expect worst(measure(sheet)).map(reading => reading.miss) == [-210, -99, -70]
+}
+
+test "word gaps get no reading, and don't move the width that the others are held to" {
+  xs = [1000, 1300, 1700, 2200, 2850, 3750, 4750]
+  var sheet = sheet_of(xs.map(x => (upright(x), some(Part.stem))))
+  sheet.mark_gap(GapMark { line: 0, x: 2500 })
+  spaces = measure(sheet).filter(reading => reading.measure() == :rhythm)
+  expect spaces.map(reading => (reading.label, reading.miss)) == [(1, -100), (2, 0), (3, 100)]
 }
 
 expect measure(Sheet()) == []

@@ -3,7 +3,7 @@ import ./ink { mm }
 import ./midline { Crossing, Stretch, crossings, stretch_over }
 import ./ruling { Line, line_count }
 import ./sheet { Label, Sheet }
-import ./word_gaps { found_gaps, word_gaps }
+import ./word_gaps { is_within_a_word, word_gaps }
 
 // Ink that's closer than this belongs to one letter, as the oval and the stem of an "a" do.
 const touching = 1 * mm
@@ -16,23 +16,14 @@ pub data Rhythm { spaces: List<Space>, usual: Int }
 
 pub fn Rhythm.of(sheet: Sheet) -> Rhythm {
   // Gaps between words never count toward letter spacing.
-  claim every space in result.spaces {
-    every gap in sheet.marks.gaps {
-      not (gap.line == space.stretch.line and space.stretch.left < gap.x < space.stretch.right)
-    }
-  }
-
-  claim every space in result.spaces {
-    every gap in found_gaps(sheet) {
-      gap.line != space.stretch.line
-        or gap.right <= space.stretch.left
-        or gap.left >= space.stretch.right
-    }
-  }
-
+  claim every space in result.spaces { is_within_a_word(space.stretch, sheet) }
   claim result.usual == median_width(result.spaces)
 
-  // Every other space does.
+  // No more than half of the spaces can be called tight, and no more than half wide.
+  claim 2 * result.spaces.count(space => space.stretch.width() < result.usual) <= result.spaces.size
+  claim 2 * result.spaces.count(space => space.stretch.width() > result.usual) <= result.spaces.size
+
+  // A gap takes out no space but the one that it's in.
   claim every space in all_spaces(sheet) {
     result.spaces.has(space) or word_gaps(sheet).any(gap => gap.overlaps(space.stretch))
   }
@@ -45,6 +36,9 @@ pub fn Rhythm.of(sheet: Sheet) -> Rhythm {
 fn median_width(spaces: [Space]) -> Int { median(spaces.map(space => space.stretch.width())) }
 
 pub fn median(numbers: [Int]) -> Int {
+  claim 2 * numbers.count(number => number < result) <= numbers.size
+  claim 2 * numbers.count(number => number > result) <= numbers.size
+
   if numbers.is_empty() { return 0 }
   sorted = numbers.sorted()
   (sorted[(sorted.size - 1) / 2] + sorted[sorted.size / 2]) / 2

@@ -5,6 +5,17 @@ import ./midline { Stretch, crossings, stretch_over }
 import ./ruling { Line, line_count }
 import ./sheet { Sheet }
 
+// The stretch lies across no gap that has been marked, and no part of one that has been found.
+pub spec fn is_within_a_word(stretch: Stretch, sheet: Sheet) -> Bool {
+  is_unmarked = every gap in sheet.marks.gaps {
+    not (gap.line == stretch.line and stretch.left < gap.x < stretch.right)
+  }
+
+  is_unmarked and every gap in found_gaps(sheet) {
+    gap.line != stretch.line or gap.right <= stretch.left or gap.left >= stretch.right
+  }
+}
+
 pub fn word_gaps(sheet: Sheet) -> List<Stretch> {
   marked = sheet.marks.gaps.map(gap => Stretch { line: gap.line, left: gap.x, right: gap.x })
   marked + found_gaps(sheet)
