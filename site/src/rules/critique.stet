@@ -2,6 +2,7 @@
 import ./height { Reach }
 import ./ink { Bounds }
 import ./midline { Stretch }
+import ./ruling { degree }
 import ./sheet { Sheet }
 import ./slant { lean, slants }
 import ./spacing { Rhythm }
@@ -44,11 +45,20 @@ pub fn Reading.departs(self) -> Bool { @miss.abs() > @allowed }
 // The miss in thousandths of what's allowed, which lets degrees be ranked against millimetres.
 pub fn Reading.severity(self) -> Int { @miss.abs() * 1000 / @allowed }
 
-// Slant is measured only from the portions that are labelled as stems.
+// Slant is measured only from the portions that are labelled as stems, and held to the sheet's aim.
 spec fn takes_slant_from_stem(reading: Reading, sheet: Sheet) -> Bool {
   :slant(angle) = reading.value else return true
   label = sheet.marks.labels.get(reading.label) else return false
   label.part == :stem and lean(label.span.points(sheet.strokes)) == angle
+    and reading.miss == angle - sheet.standard.slant_degrees * degree
+    and reading.allowed == sheet.standard.strictness.slant
+}
+
+// A stem has one slant reading, unless it's a dot, and any other label has none.
+spec fn has_its_slant(readings: [Reading], sheet: Sheet, position: Int) -> Bool {
+  label = sheet.marks.labels.get(position) else return false
+  is_due = label.part == :stem and lean(label.span.points(sheet.strokes)) is not none
+  readings.count(reading => reading.label == position and reading.value is :slant(_)) == Int(is_due)
 }
 
 // There's one reading for each counted space, in order, and it's held to the usual width.
@@ -64,7 +74,16 @@ spec fn are_spaces_of(readings: [Reading], sheet: Sheet) -> Bool {
 
 pub fn measure(sheet: Sheet) -> List<Reading> {
   claim every reading in result { takes_slant_from_stem(reading, sheet) }
+  claim every position in 0..sheet.marks.labels.size { has_its_slant(result, sheet, position) }
   claim are_spaces_of(result.filter(reading => reading.value is :space(_)), sheet)
+
+  // A stem is faulted just when its angle is further from the aim than is allowed.
+  claim every reading in result {
+    if reading.value is :slant(angle) {
+      (aim, allowed) = (sheet.standard.slant_degrees * degree, sheet.standard.strictness.slant)
+      reading.departs() == not (aim - allowed <= angle <= aim + allowed)
+    }
+  }
 
   // The assistant is never judged on a gap between words.
   claim every reading in result {
@@ -77,10 +96,14 @@ pub fn measure(sheet: Sheet) -> List<Reading> {
 fn slant_readings(sheet: Sheet) -> List<Reading> {
   claim every reading in result { reading.value is :slant(_) }
   claim every reading in result { takes_slant_from_stem(reading, sheet) }
+  claim every position in 0..sheet.marks.labels.size { has_its_slant(result, sheet, position) }
 
   allowed = sheet.standard.strictness.slant
   var readings = List<Reading>()
   for label, slant in slants(sheet.strokes, sheet.marks.labels) {
+    invariant every reading in readings { reading.label < label }
+    invariant every position in 0..label { has_its_slant(readings, sheet, position) }
+
     angle = slant else continue
     readings.push(Reading {
       label,

@@ -20,3 +20,20 @@ test "ovals and joins have no slant" {
   sheet = sheet_of([(oval_at(1000), :oval), (upright(2000), :stem), (upright(3000), :join)])
   expect slants(sheet.strokes, sheet.marks.labels) == [none, 900, none]
 }
+
+test "only a dot has no slant" (stroke: Stroke) {
+  first = stroke.points[0]
+  is_dot = stroke.points.all(point => point.x == first.x and point.y == first.y)
+  expect (lean(stroke.points) is none) == is_dot
+}
+
+test "a straight stem reads as the angle that it was ruled at, anywhere on the paper" {
+  (x, y) = each((1000, 1000), (17_000, 9900))
+  for run in -40..=40 {
+    for rise in 1..=40 {
+      degrees = F64(rise).atan2(F64(run)).to_degrees()
+      expect lean(through([(x, y), (x + 20 * run, y - 20 * rise)]).points)
+        == (degrees * 10.0).round().to_int()
+    }
+  }
+}
