@@ -23,6 +23,9 @@ pub fn Rhythm.of(sheet: Sheet) -> Rhythm {
   claim 2 * result.spaces.count(space => space.stretch.width() < result.usual) <= result.spaces.size
   claim 2 * result.spaces.count(space => space.stretch.width() > result.usual) <= result.spaces.size
 
+  // Strokes that are under 1 mm apart are one letter, and have no space between them.
+  claim every space in result.spaces { space.stretch.right - space.stretch.left >= 1 * mm }
+
   // A gap takes out no space but the one that it's in.
   claim every space in all_spaces(sheet) {
     result.spaces.has(space) or word_gaps(sheet).any(gap => gap.overlaps(space.stretch))

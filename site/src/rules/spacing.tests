@@ -58,3 +58,18 @@ test "moving words apart never changes the letter spacing" (extra: u8) {
   start = 2400 + Int(extra) * 20
   expect widths(stems_at([1000, 1300, 1700, start, start + 500])) == [300, 400, 500]
 }
+
+test "a space counts from 1 mm up" { expect widths(stems_at([1000, 1099, 1199, 1199])) == [100] }
+
+test "an oval that crosses the midline once has no space on either side, and none across it" {
+  c = through([(1500, 1600), (1300, 2000), (1500, 2400)])
+  expect widths(sheet_of([(upright(1000), :stem), (c, :oval), (upright(1650), :stem)])) == []
+  expect widths(sheet_of([(upright(1000), :stem), (c, :stem), (upright(1650), :stem)]))
+    == [300, 350]
+}
+
+test "other ink that's within 1 mm of a stem is part of its letter, and doesn't stop a space" {
+  (x, counted) = each((1100, 1), (1101, 0), (1499, 0), (1500, 1))
+  expect widths(sheet_of([(upright(1000), :stem), (upright(x), none), (upright(1600), :stem)])).size
+    == counted
+}

@@ -1,0 +1,99 @@
+// Compares the gaps and the spaces with a plain model, on generated lines of writing. The model
+// knows where each shape meets the midline because it put it there, and measures no ink.
+import ./helpers { sheet_of, through }
+import ./sheet { GapMark, Part }
+import ./spacing { Rhythm }
+
+// A shape with a width crosses the midline at both of its sides. A flourish arches over what's
+// next.
+table Shape  | part: Part? | width: Int {
+  stem       | :stem       | 0
+  oval       | :oval       | 400
+  open_oval  | :oval       | 0
+  join       | :join       | 0
+  unlabelled | none        | 0
+  flourish   | none        | 950
+}
+
+// These fall on both sides of 1 mm and of 7 mm.
+table Distance | length: Int {
+  touching     | 99
+  least        | 100
+  tight        | 101
+  usual        | 350
+  widest       | 699
+  word         | 700
+}
+
+// `is_marked` puts a gap mark just before the shape.
+data Next { shape: Shape, after: Distance, is_marked: Bool }
+type Writing = List<Next> where it.size <= 14
+
+data Placed { shape: Shape, left: Int, right: Int, is_marked: Bool }
+
+fn place(writing: Writing) -> List<Placed> {
+  var placed = List<Placed>(), x = 0
+  for Next { shape, after, is_marked } in writing {
+    x += after.length
+    placed.push(Placed { shape, left: x, right: x + shape.width, is_marked })
+    if shape != :flourish { x += shape.width }
+  }
+
+  placed
+}
+
+fn Placed.stroke(self, line: Line) -> Stroke {
+  (waist, base) = (1600 + 3000 * line, 2400 + 3000 * line)
+  if @left == @right { return through([(@left + 80, waist), (@left - 80, base)]) }
+  through([(@left, base), (@left, waist), (@right, waist), (@right, base)])
+}
+
+fn plain_gaps(placed: [Placed]) -> List<(Int, Int)> {
+  var gaps = List<(Int, Int)>()
+  for one in placed {
+    for other in placed {
+      (from, to) = (one.right, other.left)
+      is_bare = placed.all(ink => ink.right <= from or ink.left >= to)
+      if is_bare and to - from >= 700 and not gaps.has((from, to)) { gaps.push((from, to)) }
+    }
+  }
+
+  gaps.sorted()
+}
+
+fn plain_spaces(placed: [Placed], marks: [Int]) -> List<(Int, Int)> {
+  bodies = placed.filter(ink => ink.shape is :stem | :oval)
+  var spaces = List<(Int, Int)>()
+  for i in 1..bodies.size {
+    (from, to) = (bodies[i - 1].right, bodies[i].left)
+    var between = List<Shape>()
+    for ink in placed {
+      if from + 100 < ink.left < to - 100 { between.push(ink.shape) }
+      if ink.right != ink.left and from + 100 < ink.right < to - 100 { between.push(ink.shape) }
+    }
+
+    has_gap = marks.any(x => from < x < to) or plain_gaps(placed).any(gap => from <= gap.0 < to)
+    if to - from >= 100 and (between == [] or between == [:join]) and not has_gap {
+      spaces.push((from, to))
+    }
+  }
+
+  spaces
+}
+
+test "the gaps and the spaces agree with a plain model" (
+  writing: Writing,
+  line: Line,
+  is_backward: Bool,
+) {
+  placed = place(writing)
+  marks = placed.filter(ink => ink.is_marked).map(ink => ink.left - 1)
+  parts = placed.map(ink => (ink.stroke(line), ink.shape.part))
+  var sheet = sheet_of(if is_backward { parts.reversed() } else { parts })
+  for x in marks { sheet.mark_gap(GapMark { line, x }) }
+
+  expect found_gaps(sheet)
+    == plain_gaps(placed).map(((left, right)) => Stretch { line, left, right })
+  expect Rhythm.of(sheet).spaces.map(space => space.stretch)
+    == plain_spaces(placed, marks).map(((left, right)) => Stretch { line, left, right })
+}
