@@ -49,7 +49,8 @@ pub fn Reading.severity(self) -> Int { @miss.abs() * 1000 / @allowed }
 spec fn takes_slant_from_stem(reading: Reading, sheet: Sheet) -> Bool {
   :slant(angle) = reading.value else return true
   label = sheet.marks.labels.get(reading.label) else return false
-  label.part == :stem and lean(label.span.points(sheet.strokes)) == angle
+  label.part == :stem
+    and lean(label.span.points(sheet.strokes)) == angle
     and reading.miss == angle - sheet.standard.slant_degrees * degree
     and reading.allowed == sheet.standard.strictness.slant
 }
@@ -59,6 +60,23 @@ spec fn has_its_slant(readings: [Reading], sheet: Sheet, position: Int) -> Bool 
   label = sheet.marks.labels.get(position) else return false
   is_due = label.part == :stem and lean(label.span.points(sheet.strokes)) is not none
   readings.count(reading => reading.label == position and reading.value is :slant(_)) == Int(is_due)
+}
+
+// A height is that of the labelled portion, and its miss is that of the end that's further off.
+spec fn takes_height_from_portion(reading: Reading, sheet: Sheet) -> Bool {
+  :height(reach) = reading.value else return true
+  label = sheet.marks.labels.get(reading.label) else return false
+  reach == Reach.of(Bounds.around(label.span.points(sheet.strokes)))
+    and (reading.miss == reach.top.above or reading.miss == reach.foot.above)
+    and reading.miss.abs() == max(reach.top.above.abs(), reach.foot.above.abs())
+    and reading.allowed == sheet.standard.strictness.height
+}
+
+// A stem or an oval has one height reading, and a join has none.
+spec fn has_its_height(readings: [Reading], sheet: Sheet, position: Int) -> Bool {
+  label = sheet.marks.labels.get(position) else return false
+  readings.count(reading => reading.label == position and reading.value is :height(_))
+    == Int(label.part != :join)
 }
 
 // There's one reading for each counted space, in order, and it's held to the usual width.
@@ -75,6 +93,8 @@ spec fn are_spaces_of(readings: [Reading], sheet: Sheet) -> Bool {
 pub fn measure(sheet: Sheet) -> List<Reading> {
   claim every reading in result { takes_slant_from_stem(reading, sheet) }
   claim every position in 0..sheet.marks.labels.size { has_its_slant(result, sheet, position) }
+  claim every reading in result { takes_height_from_portion(reading, sheet) }
+  claim every position in 0..sheet.marks.labels.size { has_its_height(result, sheet, position) }
   claim are_spaces_of(result.filter(reading => reading.value is :space(_)), sheet)
 
   // A stem is faulted just when its angle is further from the aim than is allowed.
@@ -118,10 +138,15 @@ fn slant_readings(sheet: Sheet) -> List<Reading> {
 
 fn height_readings(sheet: Sheet) -> List<Reading> {
   claim every reading in result { reading.value is :height(_) }
+  claim every reading in result { takes_height_from_portion(reading, sheet) }
+  claim every position in 0..sheet.marks.labels.size { has_its_height(result, sheet, position) }
 
   allowed = sheet.standard.strictness.height
   var readings = List<Reading>()
   for position, label in sheet.marks.labels {
+    invariant every reading in readings { reading.label < position }
+    invariant every earlier in 0..position { has_its_height(readings, sheet, earlier) }
+
     if label.part == :join { continue }
     reach = Reach.of(Bounds.around(label.span.points(sheet.strokes)))
     readings.push(Reading {
