@@ -19,15 +19,45 @@ pub data GapMark is Json { line: Line, x: X }
 
 pub data Remark is Json { key id: Text, span: Span, text: Text }
 
-pub data Marks is Json {
-  labels: List<Label> = [],
-  gaps: List<GapMark> = [],
-  remarks: List<Remark> = [],
+pub data Marks { labels: List<Label> = [], gaps: List<GapMark> = [], remarks: List<Remark> = [] }
+
+// The first version let a file bring in labels that clash and remarks that share an id. Such a
+// sheet may be in someone's browser, so it's mended as it's read, and not lost.
+pub Marks is Json {
+  version = 2
+
+  fn upgrade(take old: MarksV1) -> Marks {
+    var marks = Marks { gaps: old.gaps }
+    for label in old.labels {
+      marks.labels.retain(other => not other.span.clashes_with(label.span))
+      marks.labels.push(label)
+    }
+
+    for position, remark in old.remarks {
+      marks.remarks.push(Remark { ..remark, id: "{position}" })
+    }
+
+    marks
+  }
 }
+
+data MarksV1 { labels: List<Label> = [], gaps: List<GapMark> = [], remarks: List<Remark> = [] }
+pub MarksV1 is Json
 
 fn Marks.fit(self, strokes: [Stroke]) -> Bool {
   @labels.all(label => label.span.fits(strokes))
     and @remarks.all(remark => remark.span.fits(strokes))
+}
+
+// No ink is labelled twice, and no two remarks share an id.
+fn Marks.are_distinct(self) -> Bool {
+  are_labels_apart = every later, label in @labels {
+    every earlier in 0..later { not @labels[earlier].span.clashes_with(label.span) }
+  }
+
+  are_labels_apart and every later, remark in @remarks {
+    every earlier in 0..later { @remarks[earlier].id != remark.id }
+  }
 }
 
 pub type Sheet {
@@ -39,6 +69,8 @@ pub type Sheet {
   // Every label and remark is on points that exist, and those can no longer change.
   claim @marks.fit(@strokes)
   claim @is_sealed or (@marks.labels.is_empty() and @marks.remarks.is_empty())
+  // No stem counts twice, and an id means just one remark.
+  claim @marks.are_distinct()
   // The original writing is never altered, by these methods or by any that's added later.
   claim every method {
     if old @is_sealed { @is_sealed and @strokes == old @strokes }
@@ -106,7 +138,7 @@ pub fn Sheet.unmark_gap(edit self, gap: GapMark) {
 }
 
 pub fn Sheet.add_remark(edit self, remark: Remark) {
-  require remark.span.fits(@strokes)
+  require remark.span.fits(@strokes), @marks.remarks.all(other => other.id != remark.id)
   claim @marks.remarks == old @marks.remarks + [remark]
 
   @is_sealed = true
@@ -116,7 +148,9 @@ pub fn Sheet.add_remark(edit self, remark: Remark) {
 pub fn Sheet.reword_remark(edit self, id: Str, text: Str) {
   claim @marks.remarks.size == old @marks.remarks.size
   claim every i, before in old @marks.remarks {
-    @marks.remarks[i].id == before.id and @marks.remarks[i].span == before.span
+    @marks.remarks[i].id == before.id
+      and @marks.remarks[i].span == before.span
+      and @marks.remarks[i].text == if before.id == id { text } else { before.text }
   }
 
   position = @marks.remarks.find_where(remark => remark.id == id) else return
@@ -126,12 +160,15 @@ pub fn Sheet.reword_remark(edit self, id: Str, text: Str) {
 pub fn Sheet.remove_remark(edit self, id: Str) {
   claim @marks.remarks == (old @marks.remarks).filter(remark => remark.id != id)
 
+  // Removing one remark never costs her another.
+  claim @marks.remarks.size >= old @marks.remarks.size - 1
+
   @marks.remarks.retain(remark => remark.id != id)
 }
 
 // Puts back the marks of an earlier moment, for Undo and Redo.
 pub fn Sheet.restore(edit self, marks: Marks) {
-  require marks.fit(@strokes)
+  require marks.fit(@strokes), marks.are_distinct()
   claim @marks == marks
 
   @is_sealed = true

@@ -38,3 +38,36 @@ test "a saved sheet reads back, unless it breaks the rules" {
   expect json.try_decode<Sheet>(saved.replace(`"last":20`, `"last":21`)) is none
   expect json.try_decode<Sheet>(saved.replace(`"is_sealed":true`, `"is_sealed":false`)) is none
 }
+
+test "a saved sheet isn't read if two remarks share an id, or two labels the same ink" {
+  var sheet = sheet_of([(upright(1000), :stem), (upright(2000), :oval)])
+  sheet.add_remark(Remark { id: "a", span: Span.between(0, 0, 3), text: "Heavy" })
+  sheet.add_remark(Remark { id: "b", span: Span.between(0, 5, 9), text: "Shaky" })
+  saved = json.encode(sheet)
+  expect json.try_decode<Sheet>(saved) == sheet
+  expect json.try_decode<Sheet>(saved.replace(`"id":"b"`, `"id":"a"`)) is none
+  expect json.try_decode<Sheet>(saved.replace(`"stroke":1`, `"stroke":0`)) is none
+}
+
+type Place = Int where 0 <= it < 10
+
+test "any marks of the first version are mended, and lose no remark" (
+  drawn: List<(Place, Place, Part)>,
+) {
+  labels = drawn.map(((first, length, part)) => Label {
+    span: Span.between(0, first, first + length + 1),
+    part,
+  })
+
+  remarks =
+    labels.map(label => Remark { id: label.part.name, span: label.span, text: label.part.title })
+  marks = Marks.upgrade(MarksV1 { labels, remarks })
+  expect marks.are_distinct()
+  expect marks.remarks.map(remark => (remark.span, remark.text))
+    == remarks.map(remark => (remark.span, remark.text))
+
+  // It has the labels that she'd have been left with, had she put them on one by one.
+  var sheet = Sheet.sealed([upright(1000)])
+  for label in labels { sheet.label(label) }
+  expect marks.labels == sheet.marks.labels
+}

@@ -5,7 +5,8 @@ import storage
 import ../rules/sheet { Sheet }
 
 // `laid_over` is the id of the sheet that this is another try at.
-pub data Entry is Json { title: Text, begun: Moment, sheet: Sheet, laid_over: Text? = none }
+pub data Entry { title: Text, begun: Moment, sheet: Sheet, laid_over: Text? = none }
+pub Entry is Json { is_saved = true }
 
 pub fn Entry.name(self) -> Text {
   if @title.is_blank() { "Untitled sheet" } else { @title.trim() }

@@ -1,5 +1,7 @@
-import test_tabs { css, open_tab }
+import test_tabs { css, open_tab, wait }
 import ../fixtures { exercise, tab_with }
+import ../rules/ink { Span }
+import ../rules/sheet { Remark }
 
 with test_tabs
 
@@ -23,6 +25,46 @@ test "a saved sheet opens in another browser, unless it's damaged" {
   other.drop_files(css(".drop-zone"), ["good.json"])
   expect other.value("Sheet title") == "Exercise"
   expect other.texts(css("#departures li")) == tab.texts(css("#departures li"))
+}
+
+test "a file in which two remarks share an id isn't opened" {
+  var sheet = exercise()
+  sheet.add_remark(Remark { id: "a", span: Span.between(0, 0, 3), text: "Heavy" })
+  sheet.add_remark(Remark { id: "b", span: Span.between(1, 5, 9), text: "Shaky" })
+  text = json.encode(SheetFile { title: "Twins", sheet })
+  (second_id, opens) = each(("a", false), ("c", true))
+
+  tab = open_tab("/")
+  tab.add_file("twins.json", "application/json", text.replace(`"b"`, json.encode(second_id)).bytes)
+  tab.click("Sheets")
+  tab.drop_files(css(".drop-zone"), ["twins.json"])
+  expect tab.is_visible("That isn't a sheet that was saved from this page.") != opens
+  expect (tab.texts(css("#remarks q")) == ["Heavy", "Shaky"]) == opens
+}
+
+// As the first version kept it, with its one stem labelled twice.
+const twins = """
+  \{"title":"Twins","begun":"2027-03-01T08:00:00Z","sheet":\{"is_sealed":true,"standard":\{},
+  "strokes":[\{"points":[\{"x":1000,"y":1600},\{"x":1000,"y":2400}]}],"marks":\{
+  "labels":[\{"span":\{"stroke":0,"first":0,"last":1},"part":"oval"},
+  \{"span":\{"stroke":0,"first":0,"last":1},"part":"stem"}],"gaps":[\{"line":0,"x":2000}],
+  "remarks":[\{"id":"a","span":\{"stroke":0,"first":0,"last":0},"text":"Heavy"},
+  \{"id":"a","span":\{"stroke":0,"first":1,"last":1},"text":"Shaky"}]}}}
+  """
+
+test "a sheet like that which was opened earlier is kept, and its remarks are told apart" {
+  tab = open_tab("/")
+  tab.store_file("sheets/twins", twins.bytes)
+  wait(1s)
+  for button in ["Sheets", "Open Twins", "Label"] { tab.click(button) }
+  expect tab.texts(css(".tally li"))
+    == ["1 stem", "0 ovals", "0 joins", "0 letter spaces", "Word gaps: 0 found, 1 marked"]
+  expect tab.texts(css("#remarks q")) == ["Heavy", "Shaky"]
+  tab.click("Remove remark B")
+  wait(1s)
+  tab.reload()
+  expect tab.texts(css("#remarks q")) == ["Heavy"]
+  expect tab.attribute(css("#paper .remark .wash"), "d") == "M1000 1600h0"
 }
 
 test "a printout has the marked sheet and its notes, and no controls" {
