@@ -1,6 +1,7 @@
 import widgets/dialog
 import widgets/tabs
 import widgets/toasts
+import ./rules/entry { Entry }
 import ./sample/example
 import ./state/desk
 import ./state/keys
@@ -12,6 +13,9 @@ import ./views/write { WriteStep }
 
 // No sheet is deleted without a yes.
 claim before portfolio.remove(_) { dialog.confirm returned true }
+
+// An entry is made only to be added under a new id, and never to take the place of one that's kept.
+claim never uses Entry.new except [portfolio.add]
 
 view Page() {
   <div id="top" class="studio" on.keydown={keys.press(event)}>

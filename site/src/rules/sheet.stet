@@ -169,6 +169,10 @@ pub fn Sheet.remove_remark(edit self, id: Str) {
 // Puts back the marks of an earlier moment, for Undo and Redo.
 pub fn Sheet.restore(edit self, marks: Marks) {
   require marks.fit(@strokes), marks.are_distinct()
+  require every now in @marks.remarks {
+    every earlier in marks.remarks { earlier.id != now.id or earlier.span == now.span }
+  }
+
   claim @marks == marks
 
   @is_sealed = true

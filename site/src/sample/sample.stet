@@ -37,6 +37,8 @@ pub fn problem_with(text: Str) -> Text? {
 }
 
 pub fn generate(recipe: Recipe) -> Sheet {
+  claim result.is_sealed
+
   var rng = random.new(recipe.seed), scribe = Scribe()
   for line, text in recipe.lines {
     for word in lay_out(spell(text), line, recipe, edit rng) { scribe.write_word(word) }

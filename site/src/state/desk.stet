@@ -64,8 +64,8 @@ pub fn begin_sample(recipe: Recipe) {
   )
 }
 
-pub fn write(stroke: Stroke) { portfolio.change(it => it.write(stroke)) }
+pub fn write(stroke: Stroke) { portfolio.change(:write(stroke)) }
 
-pub fn take_back_stroke() { portfolio.change(it => it.take_back_stroke()) }
+pub fn take_back_stroke() { portfolio.change(:take_back_stroke) }
 
-pub fn set_standard(standard: Standard) { portfolio.change(it => it.standard = standard) }
+pub fn set_standard(standard: Standard) { portfolio.change(:set_standard(standard)) }

@@ -1,9 +1,10 @@
 // What the calligrapher has selected, the marks that she puts on it, and her Undo.
 import page
 import extra/undo
+import ../rules/change { Change }
 import ../rules/ink { Span }
 import ../rules/picking { portion_beside }
-import ../rules/sheet { GapMark, Label, Marks, Part, Remark, Sheet }
+import ../rules/sheet { GapMark, Label, Marks, Part, Remark }
 import ./desk
 import ./portfolio
 
@@ -62,16 +63,16 @@ pub fn select_beside(is_forward: Bool) {
 }
 
 pub fn label_selection(part: Part) {
-  if @can_label and @selected_span is some(span) { change(it => it.label(Label { span, part })) }
+  if @can_label and @selected_span is some(span) { change(:label(Label { span, part })) }
 }
 
 pub fn mark_selected_gap() {
-  if @selected_gap is some(gap) { change(it => it.mark_gap(gap)) }
+  if @selected_gap is some(gap) { change(:mark_gap(gap)) }
 }
 
 pub fn remove_selected_mark() {
-  if @selected_span is some(span) { change(it => it.unlabel(span)) }
-  if @selected_gap is some(gap) { change(it => it.unmark_gap(gap)) }
+  if @selected_span is some(span) { change(:unlabel(span)) }
+  if @selected_gap is some(gap) { change(:unmark_gap(gap)) }
 }
 
 pub fn set_draft(text: Str) { @draft = text }
@@ -80,28 +81,28 @@ pub fn pin_draft() {
   span = @selected_span else return
   if @draft.is_blank() { return }
   remark = Remark { id: page.uuid(), span, text: @draft.trim() }
-  change(it => it.add_remark(remark))
+  change(:add_remark(remark))
   @draft = ""
 }
 
 pub fn reword_remark(id: Str, text: Str) {
-  if not text.is_blank() { change(it => it.reword_remark(id, text.trim())) }
+  if not text.is_blank() { change(:reword_remark(id, text.trim())) }
 }
 
-pub fn remove_remark(id: Str) { change(it => it.remove_remark(id)) }
+pub fn remove_remark(id: Str) { change(:remove_remark(id)) }
 
-fn change(make_change: fn(edit Sheet)) {
+fn change(wanted: Change) {
   before = copy desk.sheet.marks
-  portfolio.change(make_change)
+  portfolio.change(wanted)
   if desk.sheet.marks != before { @history.record(before) }
 }
 
 pub fn step_back() {
   var marks = copy desk.sheet.marks
-  if @history.undo(edit marks) { portfolio.change(it => it.restore(marks)) }
+  if @history.undo(edit marks) { portfolio.change(:restore(marks)) }
 }
 
 pub fn step_forward() {
   var marks = copy desk.sheet.marks
-  if @history.redo(edit marks) { portfolio.change(it => it.restore(marks)) }
+  if @history.redo(edit marks) { portfolio.change(:restore(marks)) }
 }

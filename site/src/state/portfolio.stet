@@ -1,16 +1,9 @@
 // All the sheets in this browser. Beginning a sheet never costs an earlier one.
-import json { Json }
 import page
 import storage
+import ../rules/change { Change }
+import ../rules/entry { Entry }
 import ../rules/sheet { Sheet }
-
-// `laid_over` is the id of the sheet that this is another try at.
-pub data Entry { title: Text, begun: Moment, sheet: Sheet, laid_over: Text? = none }
-pub Entry is Json { is_saved = true }
-
-pub fn Entry.name(self) -> Text {
-  if @title.is_blank() { "Untitled sheet" } else { @title.trim() }
-}
 
 var outside_changes = 0
 
@@ -39,14 +32,12 @@ pub fn open(id: Str) { @chosen.set(id) }
 
 pub fn add(title: Str, sheet: Sheet, laid_over: Text? = none) {
   id = page.uuid()
-  @store.set(id, Entry { title, begun: Clock.now(), sheet, laid_over })
+  @store.set(id, Entry(title, Clock.now(), sheet, laid_over))
   open(id)
 }
 
 pub fn remove(id: Str) { @store.remove(id) }
 
-pub fn rename(title: Str) { @store.change(@open_id, entry => entry.title = title) }
+pub fn rename(title: Str) { @store.change(@open_id, entry => entry.rename(title)) }
 
-pub fn change(make_change: fn(edit Sheet)) {
-  @store.change(@open_id, entry => make_change(edit entry.sheet))
-}
+pub fn change(wanted: Change) { @store.change(@open_id, entry => entry.apply(wanted)) }

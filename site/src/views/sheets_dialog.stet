@@ -4,9 +4,10 @@ import uploads
 import widgets/dialog
 import widgets/relative_time { RelativeTime }
 import ../rules/critique { measure }
+import ../rules/entry { Entry }
 import ../rules/ink { paper_height, paper_width }
 import ../rules/sheet { Sheet }
-import ../state/portfolio { Entry }
+import ../state/portfolio
 import ../state/sheet_files
 import ./paper { Ink }
 

@@ -1,6 +1,6 @@
-import test_tabs { css }
+import test_tabs { css, open_tab, wait }
 import ../fixtures { exercise, tab_with }
-import ../gestures { blank_tab, drag, point_at, stroke_count }
+import ../gestures { blank_tab, click_at, drag, point_at, stroke_count }
 
 with test_tabs
 
@@ -43,4 +43,27 @@ test "another try is a new sheet, with the first one showing through" {
   tab.click("Sheets")
   tab.click("Open Exercise")
   expect stroke_count(tab) == 6
+}
+
+test "a stroke that's under way when another tab seals the sheet isn't added" {
+  set_time_limit(120s)
+  tab = blank_tab()
+  drag(tab, [(2000, 1600), (2000, 2400)])
+  ink = tab.attribute(css("#paper > .ink path"), "d")
+  wait(1s)
+  other = open_tab("/")
+  other.click("Hand it over")
+  click_at(other, 2000, 2000)
+
+  point_at(tab, 4000, 1600)
+  tab.pointer_down()
+  point_at(tab, 4000, 2400)
+  expect stroke_count(tab) == 2
+  other.click("Stem")
+  wait(1s)
+  tab.pointer_up()
+  wait(1s)
+  for either in [tab, other] {
+    expect stroke_count(either) == 1 and either.attribute(css("#paper > .ink path"), "d") == ink
+  }
 }

@@ -1,0 +1,35 @@
+// A sheet as the portfolio keeps it. No other module can assign to its sheet, so the only way to
+// edit one that's kept is by a Change.
+import json { Json }
+import ./change { Change, keeps_remarks, keeps_writing }
+import ./sheet { Sheet }
+
+pub type Entry {
+  pub readonly title: Text,
+  pub readonly begun: Moment,
+  pub readonly sheet: Sheet,
+  // The id of the sheet that this is another try at.
+  pub readonly laid_over: Text? = none,
+}
+  claim every method except [apply] { @sheet == old @sheet }
+
+pub Entry is Json { is_saved = true }
+
+pub fn Entry.new(title: Str, begun: Moment, sheet: Sheet, laid_over: Text?) -> Entry {
+  claim result.sheet == sheet
+
+  Entry { title, begun, sheet, laid_over }
+}
+
+pub fn Entry.name(self) -> Text {
+  if @title.is_blank() { "Untitled sheet" } else { @title.trim() }
+}
+
+pub fn Entry.rename(edit self, title: Str) { @title = title }
+
+pub fn Entry.apply(edit self, change: Change) {
+  claim keeps_writing(old @sheet, @sheet)
+  claim keeps_remarks(old @sheet, @sheet, change)
+
+  change.apply_to(edit @sheet)
+}
