@@ -1,29 +1,69 @@
 // A ghost is a corrected copy of a portion, which shows where it belonged.
 import ./critique { Reading }
 import ./height { Reach }
-import ./ink { Bounds, Point }
-import ./ruling { degree, line_nearest, midline_y, run_per_rise }
+import ./ink { Bounds, Point, Stroke, paper_width }
+import ./midline { crossings, stretch_over }
+import ./ruling { Standard, degree, line_nearest, midline_y, run_per_rise }
 import ./sheet { Sheet }
+import ./slant
 
 // A portion that's flatter than this has no lean to correct, and was probably mislabelled.
 const flattest = 15 * degree
 
-// The portion that `label` covers, with all of its departures put right.
+// The portion that `label` covers, with all of its departures put right. Putting one right can
+// upset another, so the slant and then the space are measured again on the ghost itself.
 pub fn ghost(sheet: Sheet, readings: [Reading], label: Size) -> List<Point> {
-  var points = sheet.marks.labels[label].span.points(sheet.strokes)
+  written = sheet.marks.labels[label].span.points(sheet.strokes)
   own = readings.filter(reading => reading.label == label)
-  var lean = sheet.standard.slant()
+
+  // It's reshaped in the middle of the paper, where no edge can bend it.
+  away = paper_width / 2 - Bounds.around(written).middle_x()
+  points = reshaped(shifted(written, away), own, sheet.standard)
+  var back = -away
   for reading in own {
+    :space(space) = reading.value else continue
+    body = stretch_over(crossings([Stroke { points: copy points }], space.line), space.line)
+      else continue
+    miss = reading.miss + body.left + back - space.right
+    if reading.departs() or miss.abs() > reading.allowed { back -= miss }
+  }
+
+  bounds = Bounds.around(points)
+  shifted(points, back.clamp(-bounds.left, paper_width - bounds.right))
+}
+
+// Puts right the slant and the height that these readings found.
+fn reshaped(take points: List<Point>, readings: [Reading], standard: Standard) -> List<Point> {
+  aim = standard.slant()
+  var lean = aim
+  for reading in readings {
     match reading.value {
-      :slant(angle) if reading.departs() => points = leaned(points, angle, lean)
+      :slant(angle) if reading.departs() => points = leaned(points, angle, aim)
       :slant(angle) => lean = angle
       :height(reach) if reading.departs() => points = stretched(points, reach, lean)
-      :space(_) if reading.departs() => points = shifted(points, -reading.miss)
       else => {}
     }
   }
 
-  points
+  // That's enough for a straight stem, but one that's bowed or hooked may still miss.
+  is_stem = readings.any(reading => reading.value is :slant(_))
+  if is_stem and not has_allowed_slant(points, standard) { ruled(points, aim) } else { points }
+}
+
+fn has_allowed_slant(points: [Point], standard: Standard) -> Bool {
+  angle = slant.lean(points) else return false
+  (angle - standard.slant()).abs() <= standard.strictness.slant
+}
+
+// A straight stem at the angle `aim`, from guide to guide, where the portion stands.
+fn ruled(points: [Point], aim: Int) -> List<Point> {
+  bounds = Bounds.around(points)
+  reach = Reach.of(bounds)
+  (top, foot) = (reach.top.guide.y(reach.line), reach.foot.guide.y(reach.line))
+  List.filled_by(points.size, i => {
+    y = top + (foot - top) * i / (points.size - 1)
+    Point.near(F64(bounds.middle_x()) + run_per_rise(aim) * F64(bounds.middle_y() - y), F64(y))
+  })
 }
 
 // It pivots where it crosses the midline, so its spacing stays as it was.
@@ -33,7 +73,7 @@ fn leaned(points: [Point], from: Int, to: Int) -> List<Point> {
   points.map(point => Point.near(F64(point.x) + shear * F64(pivot - point.y), F64(point.y)))
 }
 
-// It grows along the line of `lean`, so its slant stays as it was.
+// It grows along the line of `lean`, so a straight stem's slant stays as it was.
 fn stretched(points: [Point], reach: Reach, lean: Int) -> List<Point> {
   bounds = Bounds.around(points)
   (top, foot) = (reach.top.guide.y(reach.line), reach.foot.guide.y(reach.line))
