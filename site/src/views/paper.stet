@@ -10,6 +10,15 @@ pub fn point_under(event: PointerEvent) -> Point {
   Point.near(event.x * scale, event.y * scale, pressure)
 }
 
+test "only a stylus has a pressure, and its lightest isn't taken for a mouse's" {
+  mouse = PointerEvent { x: 100.0, y: 50.0, width: 900.0, pressure: 0.5 }
+  expect point_under(mouse) == Point { x: 2000, y: 1000, pressure: 0 }
+  expect point_under(PointerEvent { ..mouse, touch: true }).pressure == 0
+  for (pressure, percent) in [(0.0, 1), (0.25, 25), (1.0, 100)] {
+    expect point_under(PointerEvent { ..mouse, pen: true, pressure }).pressure == percent
+  }
+}
+
 // `under` is drawn beneath the ink, and `children` over it.
 pub view Paper(sheet: Sheet, children: view(), under: view() = view() {}, ...svg) {
   <svg id="paper" viewBox="0 0 {paper_width} {paper_height}" role="img" ...>

@@ -3,8 +3,7 @@ import icons { Icon }
 import ../drawing/nib
 import ../rules/critique { measure, worst }
 import ../rules/ghost { ghost }
-import ../rules/ink { Stroke }
-import ../rules/pen
+import ../rules/pen { Pen, Tool }
 import ../rules/sheet { Sheet }
 import ../state/desk
 import ./paper { Ink, Paper, Slider, point_under }
@@ -55,34 +54,20 @@ pub view WriteStep() {
   </aside>
 }
 
-// A stroke that the pen hasn't yet left.
-data WetStroke { pointer: Int, stroke: Stroke }
+fn tool_of(event: PointerEvent) -> Tool {
+  if event.pen { :stylus } else if event.touch { :touch } else { :mouse }
+}
 
 view WritingPaper() {
-  var wet: WetStroke? = none
-  var has_seen_stylus = false
+  var pen = Pen()
 
   fn begin(event: PointerEvent) {
-    // Once a stylus is in use, a touch is the writer's palm.
     if desk.sheet.is_sealed or event.button != 0 { return }
-    if event.touch and (@has_seen_stylus or @wet is not none) { return }
-    if event.pen { @has_seen_stylus = true }
-    @wet = WetStroke { pointer: event.id, stroke: Stroke { points: [point_under(event)] } }
-  }
-
-  fn follow(event: PointerEvent) {
-    if edit @wet is some(wet) and wet.pointer == event.id {
-      pen.extend(edit wet.stroke, point_under(event))
-    }
+    @pen.press(event.id, tool_of(event), point_under(event))
   }
 
   fn finish(event: PointerEvent) {
-    if @wet is some(wet) and wet.pointer == event.id { desk.write(wet.stroke) }
-    drop_stroke(event)
-  }
-
-  fn drop_stroke(event: PointerEvent) {
-    if @wet?.pointer == event.id { @wet = none }
+    if @pen.lift(event.id) is some(stroke) { desk.write(stroke) }
   }
 
   <Paper
@@ -90,16 +75,16 @@ view WritingPaper() {
     aria-label="Ruled paper to write on"
     class.writable={not desk.sheet.is_sealed}
     on.pointerdown={begin(event)}
-    on.pointermove={follow(event)}
+    on.pointermove={@pen.move(event.id, point_under(event))}
     on.pointerup={finish(event)}
-    on.pointercancel={drop_stroke(event)}
+    on.pointercancel={_ = @pen.lift(event.id)}
   >
     view under() {
       if not desk.sheet.is_sealed and desk.sheet_beneath is some(earlier) {
         <ShowingThrough sheet={earlier}/>
       }
     }
-    if @wet is some(wet) { <Ink strokes={[wet.stroke]}/> }
+    if @pen.wet is some(wet) { <Ink strokes={[wet.stroke]}/> }
   </Paper>
 }
 
