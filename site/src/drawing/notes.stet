@@ -28,6 +28,18 @@ pub data Note {
 }
 
 pub fn notes_for(sheet: Sheet, readings: [Reading]) -> List<Note> {
+  spec marked = worst(readings)
+  claim result.size == marked.size + sheet.marks.remarks.size
+  claim every rank in 0..marked.size { result[rank].kind == :departure }
+
+  // Each remark has a note, in order, with its own words on its own points.
+  claim every position, remark in sheet.marks.remarks {
+    note = result[marked.size + position]
+    note.kind == :remark
+      and note.text == remark.text
+      and note.points == remark.span.points(sheet.strokes)
+  }
+
   var room = Room(sheet.strokes), notes = List<Note>()
   for rank, reading in worst(readings) {
     points = sheet.marks.labels[reading.label].span.points(sheet.strokes)

@@ -41,6 +41,8 @@ pub fn Span.fits(self, strokes: [Stroke]) -> Bool {
 
 pub fn Span.points(self, strokes: [Stroke]) -> List<Point> {
   require @fits(strokes)
+  claim result.size == @last - @first + 1
+  claim every i, point in result { point == strokes[@stroke].points[@first + i] }
 
   strokes[@stroke].points[@first..@last + 1]
 }
@@ -48,6 +50,9 @@ pub fn Span.points(self, strokes: [Stroke]) -> List<Point> {
 // Whether the two share over half of the shorter one. Neighbours that were selected a little
 // generously don't clash.
 pub fn Span.clashes_with(self, other: Span) -> Bool {
+  claim if self == other and @first < @last { result }
+  claim if @stroke != other.stroke or @last <= other.first or other.last <= @first { not result }
+
   shared = min(@last, other.last) - max(@first, other.first)
   @stroke == other.stroke and 2 * shared > min(@last - @first, other.last - other.first)
 }

@@ -96,12 +96,14 @@ pub fn Sheet.sealed(take strokes: List<Stroke>, standard: Standard = Standard {}
 }
 
 pub fn Sheet.write(edit self, stroke: Stroke) {
-  claim if not @is_sealed { @strokes == old @strokes + [stroke] }
+  claim if not old @is_sealed { not @is_sealed and @strokes == old @strokes + [stroke] }
 
   if not @is_sealed { @strokes.push(stroke) }
 }
 
 pub fn Sheet.take_back_stroke(edit self) {
+  claim if not old @is_sealed { @strokes == (old @strokes)[..max(0, old @strokes.size - 1)] }
+
   if not @is_sealed { @strokes.pop() }
 }
 
