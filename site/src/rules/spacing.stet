@@ -27,11 +27,13 @@ pub fn Rhythm.of(sheet: Sheet) -> Rhythm {
   claim every space in result.spaces { space.stretch.right - space.stretch.left >= 1 * mm }
 
   // A gap takes out no space but the one that it's in.
-  claim every space in all_spaces(sheet) {
-    result.spaces.has(space) or word_gaps(sheet).any(gap => gap.overlaps(space.stretch))
-  }
+  claim result.spaces == all_spaces(sheet).filter(space => is_within_a_word(space.stretch, sheet))
 
   gaps = word_gaps(sheet)
+  prove every space in all_spaces(sheet) {
+    gaps.any(gap => gap.overlaps(space.stretch)) != is_within_a_word(space.stretch, sheet)
+  }
+
   spaces = all_spaces(sheet).filter(space => not gaps.any(gap => gap.overlaps(space.stretch)))
   Rhythm { usual: median_width(spaces), spaces }
 }
@@ -48,6 +50,8 @@ pub fn median(numbers: [Int]) -> Int {
 }
 
 fn all_spaces(sheet: Sheet) -> List<Space> {
+  claim every space in result { space.stretch.width() >= touching }
+
   var spaces = List<Space>()
   for line in 0..line_count { spaces.append(spaces_on(sheet, line)) }
   spaces
