@@ -73,3 +73,9 @@ test "other ink that's within 1 mm of a stem is part of its letter, and doesn't 
   expect widths(sheet_of([(upright(1000), :stem), (upright(x), none), (upright(1600), :stem)])).size
     == counted
 }
+
+test "a flourish that sweeps under two words doesn't make a letter space of their gap" {
+  flourish = through([(600, 1900), (600, 3000), (4200, 3000), (4200, 1900)])
+  words = [1000, 1400, 1800, 3300, 3700].map(x => (upright(x), some(Part.stem)))
+  expect widths(sheet_of(words + [(flourish, none)])) == [400, 400, 400]
+}
