@@ -50,11 +50,12 @@ fn Placed.stroke(self, line: Line) -> Stroke {
 
 fn plain_gaps(placed: [Placed]) -> List<(Int, Int)> {
   var gaps = List<(Int, Int)>()
-  for one in placed {
-    for other in placed {
-      (from, to) = (one.right, other.left)
-      is_bare = placed.all(ink => ink.right <= from or ink.left >= to)
-      if is_bare and to - from >= 700 and not gaps.has((from, to)) { gaps.push((from, to)) }
+  sides = Set.of(placed.flat_map(ink => [ink.left, ink.right]))
+  for from in sides {
+    for to in sides {
+      is_bare = not sides.any(x => from < x < to)
+      is_one_shape = placed.any(ink => ink.left == from and ink.right == to)
+      if is_bare and to - from >= 700 and not is_one_shape { gaps.push((from, to)) }
     }
   }
 
@@ -96,4 +97,14 @@ test "the gaps and the spaces agree with a plain model" (
     == plain_gaps(placed).map(((left, right)) => Stretch { line, left, right })
   expect Rhythm.of(sheet).spaces.map(space => space.stretch)
     == plain_spaces(placed, marks).map(((left, right)) => Stretch { line, left, right })
+}
+
+test "a flourish over or under any writing changes none of its spaces" (
+  writing: Writing,
+  is_over: Bool,
+) {
+  parts = place(writing).map(ink => (ink.stroke(0), ink.shape.part))
+  y = if is_over { 700 } else { 3300 }
+  flourish = through([(0, 4000 - y), (0, y), (18_000, y), (18_000, 4000 - y)])
+  expect Rhythm.of(sheet_of(parts + [(flourish, none)])) == Rhythm.of(sheet_of(parts))
 }
