@@ -1,8 +1,8 @@
 // The gaps between words: those that the calligrapher has marked, and those too wide to be anything
 // else.
-import ./ink { Stroke, mm }
-import ./midline { Stretch, crossings, stretch_over }
-import ./ruling { Line, line_count }
+import ./ink { mm }
+import ./midline { Crossing, Stretch, crossings }
+import ./ruling { line_count }
 import ./sheet { Sheet }
 
 // The stretch lies across no gap that has been marked, and no part of one that has been found.
@@ -21,32 +21,24 @@ pub fn word_gaps(sheet: Sheet) -> List<Stretch> {
   marked + found_gaps(sheet)
 }
 
+// The wide stretches of the midline that no ink crosses, whatever passes over or under them.
 pub fn found_gaps(sheet: Sheet) -> List<Stretch> {
   var gaps = List<Stretch>()
-  for line in 0..line_count { gaps.append(bare_stretches(sheet.strokes, line)) }
-  gaps.filter(gap => gap.width() >= sheet.standard.word_gap_mm * mm)
+  for line in 0..line_count {
+    found = crossings(sheet.strokes, line).sorted_by(crossing => crossing.x)
+    for i in 1..found.size {
+      bare = Stretch { line, left: found[i - 1].x, right: found[i].x }
+      if bare.width() >= sheet.standard.word_gap_mm * mm and not is_inside_a_stroke(bare, found) {
+        gaps.push(bare)
+      }
+    }
+  }
+
+  gaps
 }
 
-// The stretches between strokes that no stroke reaches across.
-fn bare_stretches(strokes: [Stroke], line: Line) -> List<Stretch> {
-  found = crossings(strokes, line)
-  var inked = List<Stretch>()
-  for stroke in 0..strokes.size {
-    inked.push(
-      stretch_over(found.filter(crossing => crossing.stroke == stroke), line) else continue
-    )
-  }
-
-  inked.sort_by(stretch => stretch.left)
-  first = inked.first() else return []
-  var bare = List<Stretch>(), reached = first.right
-  for stretch in inked {
-    if stretch.left > reached {
-      bare.push(Stretch { line, left: reached, right: stretch.left })
-    }
-
-    reached = max(reached, stretch.right)
-  }
-
-  bare
+// One stroke is at both of its ends, as in a capital "O" or a long join.
+fn is_inside_a_stroke(bare: Stretch, found: [Crossing]) -> Bool {
+  at_right = found.filter(crossing => crossing.x == bare.right).map(crossing => crossing.stroke)
+  found.any(crossing => crossing.x == bare.left and at_right.has(crossing.stroke))
 }

@@ -1,6 +1,8 @@
 // Compares the gaps and the spaces with a plain model, on generated lines of writing. The model
 // knows where each shape meets the midline because it put it there, and measures no ink.
 import ./helpers { sheet_of, through }
+import ./ink { Stroke }
+import ./ruling { Line }
 import ./sheet { GapMark, Part }
 import ./spacing { Rhythm }
 
