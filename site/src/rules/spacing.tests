@@ -79,3 +79,8 @@ test "a flourish that sweeps under two words doesn't make a letter space of thei
   words = [1000, 1400, 1800, 3300, 3700].map(x => (upright(x), some(Part.stem)))
   expect widths(sheet_of(words + [(flourish, none)])) == [400, 400, 400]
 }
+
+test "the space after an a whose stem cuts into its oval runs from the oval's side" {
+  stem = upright(each(1710, 1680))
+  expect widths(sheet_of([(oval_at(1600), :oval), (stem, :stem), (upright(2200), :stem)])) == [400]
+}
