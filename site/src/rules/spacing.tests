@@ -84,3 +84,12 @@ test "the space after an a whose stem cuts into its oval runs from the oval's si
   stem = upright(each(1710, 1680))
   expect widths(sheet_of([(oval_at(1600), :oval), (stem, :stem), (upright(2200), :stem)])) == [400]
 }
+
+type Inset = Int where -200 < it < 200
+
+test "whatever stands inside an oval, the spaces beside it are its own" (insets: List<Inset>) {
+  stems = [1000, 2300] + insets.map(inset => 1600 + inset)
+  parts = stems.map(x => (upright(x), some(Part.stem))) + [(oval_at(1600), some(Part.oval))]
+  ends = Rhythm.of(sheet_of(parts)).spaces.map(space => (space.stretch.left, space.stretch.right))
+  expect ends.filter(((left, right)) => left < 1400 or right > 1800) == [(1000, 1400), (1800, 2300)]
+}
