@@ -62,7 +62,12 @@ fn spaces_on(sheet: Sheet, line: Line) -> List<Space> {
   bodies = bodies_on(sheet.marks.labels, found, line)
   var spaces = List<Space>()
   for i in 1..bodies.size {
-    stretch = Stretch { line, left: bodies[i - 1].stretch.right, right: bodies[i].stretch.left }
+    // The body that began last may end before an earlier one does, as a stem inside its oval would.
+    var stretch = Stretch { line, left: bodies[i - 1].stretch.right, right: bodies[i].stretch.left }
+    for body in bodies[..i] {
+      if stretch.left < body.stretch.right <= stretch.right { stretch.left = body.stretch.right }
+    }
+
     if stretch.width() >= touching and is_open(stretch, found, sheet.marks.labels) {
       spaces.push(Space { stretch, next: bodies[i].label })
     }
