@@ -178,3 +178,10 @@ test "a stem with a turn at its foot keeps that turn in its ghost" {
   points = ghost(sheet, measure(sheet), 0)
   expect [0, 20, 40].map(i => Int(points[i].x)) == [5000, 5000, 5200]
 }
+
+test "a stem that runs through two lines has a ghost that's within the allowances" {
+  stems = [1000, 1400, 1800].map(x => upright(x))
+    + [through([(2400, 1600), (2400, 5400)]), through([(2200, 4600), (2200, 5400)])]
+  sheet = sheet_of(stems.map(stem => (stem, some(Part.stem))))
+  expect faults_of_ghost(sheet, measure(sheet), 3) == []
+}
