@@ -1,4 +1,5 @@
 import ./helpers { oval_at, sheet_of, through, upright }
+import ./ink { Point }
 import ./sheet { GapMark, Part }
 
 test "even, upright writing has no departures" {
@@ -27,3 +28,15 @@ test "word gaps get no reading, and don't move the width that the others are hel
 }
 
 expect measure(Sheet()) == []
+
+// The ghost and the rows that show a portion's readings rely on this.
+test "no portion has two readings of one measure, however far it wanders" (
+  corners: List<Point>,
+  part: Part,
+) {
+  wanderer = through([(2000, 1600), (2000, 2400)] + corners.map(at => (Int(at.x), Int(at.y))))
+  pickets = List.filled_by(30, i => (through([(600 * i, 0), (600 * i, 10_000)]), some(Part.stem)))
+  keys = measure(sheet_of(pickets + [(wanderer, some(part))]))
+    .map(reading => (reading.label, reading.measure()))
+  expect Set.of(keys).size == keys.size
+}
