@@ -1,7 +1,7 @@
 // The spaces between neighbouring stems and ovals, which give the writing its rhythm.
-import ./ink { mm }
+import ./ink { Bounds, mm }
 import ./midline { Crossing, Stretch, crossings, stretch_over }
-import ./ruling { Line, line_count }
+import ./ruling { Line, line_count, line_nearest }
 import ./sheet { Label, Sheet }
 import ./word_gaps { is_within_a_word, word_gaps }
 
@@ -59,7 +59,7 @@ fn all_spaces(sheet: Sheet) -> List<Space> {
 
 fn spaces_on(sheet: Sheet, line: Line) -> List<Space> {
   found = crossings(sheet.strokes, line)
-  bodies = bodies_on(sheet.marks.labels, found, line)
+  bodies = bodies_on(sheet, found, line)
   var spaces = List<Space>()
   for i in 1..bodies.size {
     // The body that began last may end before an earlier one does, as a stem inside its oval would.
@@ -79,9 +79,11 @@ fn spaces_on(sheet: Sheet, line: Line) -> List<Space> {
 // Where a stem or an oval stands on the midline.
 data Body { stretch: Stretch, label: Size }
 
-fn bodies_on(labels: [Label], found: [Crossing], line: Line) -> List<Body> {
+fn bodies_on(sheet: Sheet, found: [Crossing], line: Line) -> List<Body> {
   var bodies = List<Body>()
-  for position, label in labels {
+  for position, label in sheet.marks.labels {
+    // One that strays into another line belongs to the line that its height is measured on.
+    if line_nearest(Bounds.around(label.span.points(sheet.strokes)).middle_y()) != line { continue }
     own = found.filter(crossing => crossing.is_in(label.span))
 
     // An oval that's open, as a "c" is, has no second side to measure from.
