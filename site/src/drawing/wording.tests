@@ -22,3 +22,9 @@ expect says([through([(1000, 1600), (1000, 3200)])])
 
 expect says([1000, 1400, 1800, 2000].map(x => upright(x)))
   == ["2.0 mm too tight: The space before it is 2.0 mm, and the usual one is 4.0 mm."]
+
+test "an upright stem isn't called too slanted when the aim is a backhand" {
+  var sheet = sheet_of([(upright(1000), :stem)])
+  sheet.standard.slant_degrees = 95
+  expect worst(measure(sheet)).map(reading => verdict(reading)) == ["5.0° too upright"]
+}
