@@ -28,3 +28,16 @@ test "an upright stem isn't called too slanted when the aim is a backhand" {
   sheet.standard.slant_degrees = 95
   expect worst(measure(sheet)).map(reading => verdict(reading)) == ["5.0° too upright"]
 }
+
+test "at any aim, a stem is too upright just when it lies between the aim and upright" {
+  for aim in 45..=95 {
+    for angle in 0..180 {
+      if angle == aim { continue }
+      miss = (angle - aim) * degree
+      words = verdict(Reading { label: 0, value: :slant(angle * degree), miss, allowed: 1 })
+      if words.ends_with("too slanted") { expect angle < min(aim, 90) }
+      if words.ends_with("too far back") { expect angle > max(aim, 90) }
+      expect words.ends_with("too upright") == (min(aim, 90) <= angle <= max(aim, 90))
+    }
+  }
+}
