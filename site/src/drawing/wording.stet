@@ -14,16 +14,16 @@ expect degrees(-83) == "8.3°" and millimetres(-145) == "1.5 mm" and millimetres
 pub fn verdict(reading: Reading) -> Text {
   is_over = reading.miss > 0
   match reading.value {
-    :slant(angle) => "{degrees(reading.miss)} {slant_fault(is_over, angle > 90 * degree)}"
+    :slant(angle) => "{degrees(reading.miss)} {slant_fault(is_over, angle)}"
     :height(reach) => "{millimetres(reading.miss)} {height_fault(is_over, reach.is_worse_at_top())}"
     :space(_) => "{millimetres(reading.miss)} {if is_over { "too wide" } else { "too tight" }}"
   }
 }
 
-table slant_fault(is_over: Bool, leans_back: Bool) -> Str {
-  true  | false => "too upright"
-  true  | true  => "too far back"
-  false | _     => "too slanted"
+fn slant_fault(is_over: Bool, angle: Int) -> Str {
+  if is_over and angle > 90 * degree { return "too far back" }
+  if not is_over and angle < 90 * degree { return "too slanted" }
+  "too upright"
 }
 
 table height_fault(is_over: Bool, is_top: Bool) -> Str {
