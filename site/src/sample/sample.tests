@@ -68,3 +68,8 @@ test "a master's hand has no departures when it's labelled by clicks, either" {
 
   expect measure(clicked).size == measure(known).size and worst(measure(clicked)) == []
 }
+
+test "a master's house number has no departures" {
+  sheet = generate(Recipe { lines: ["110 Mint Lane"], writer: :master, seed: 0 })
+  expect worst(measure(sheet)).map(reading => reading.miss) == []
+}
