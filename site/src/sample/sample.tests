@@ -73,3 +73,15 @@ test "a master's house number has no departures" {
   sheet = generate(Recipe { lines: ["110 Mint Lane"], writer: :master, seed: 0 })
   expect worst(measure(sheet)).map(reading => reading.miss) == []
 }
+
+const characters = "abcdefghijklmnopqrstuvwxyzABCDEFGHIJKLMNOPQRSTUVWXYZ0123456789&-.,'"
+
+test "a master's hand has no departures between any two characters" {
+  set_time_limit(120s)
+  for first in characters.chars {
+    for second in characters.chars {
+      sheet = generate(Recipe { lines: ["m {first}{second}"], writer: :master, seed: 0 })
+      expect worst(measure(sheet)).map(reading => "{first}{second} {reading.miss}") == []
+    }
+  }
+}
