@@ -87,8 +87,8 @@ pub table glyph(letter: Char) -> Glyph? {
   'X'         => apart(112, "at 40 M -40,175 C -50,205 -36,225 -16,225 C 40,225 10,0 82,0 exit M 92,225 C 50,215 10,10 -38,0")
   'Y'         => apart(128, "at 54 {curl} L 0,120 C 0,90 8,72 24,72 C 48,72 64,115 74,165 at 128 M 0,225 stem L 0,-55 C 0,-92 -7,-125 -23,-125 plain C -52,-125 -36,-50 8,6 exit")
   'Z'         => apart(112, "M 22,170 C 0,190 14,225 44,225 C 70,225 90,208 118,225 C 84,160 56,0 16,0 C -4,0 -4,26 18,26 C 44,26 72,0 110,0 exit")
-  '0'         => apart(50, "M 34,162 oval C 10,162 0,115 0,72 C 0,28 10,0 30,0 C 54,0 64,47 64,90 C 64,134 54,162 34,162")
-  '1'         => apart(20, "M -6,116 L 26,162 stem L 26,0")
+  '0'         => apart(60, "M 34,162 oval C 10,162 0,115 0,72 C 0,28 10,0 30,0 C 54,0 64,47 64,90 C 64,134 54,162 34,162")
+  '1'         => apart(0, "M -32,116 L 0,162 stem L 0,0")
   '2'         => apart(50, "M 6,112 C -6,170 62,180 60,122 C 58,76 10,48 -2,0 C 20,20 44,-14 66,14")
   '3'         => apart(50, "M 6,138 C 26,186 96,150 22,92 C 80,92 70,0 26,0 C 8,0 -2,12 0,30")
   '4'         => apart(58, "M 46,162 L -8,36 L 74,36 M 48,162 stem L 48,0")
