@@ -85,3 +85,15 @@ test "a master's hand has no departures between any two characters" {
     }
   }
 }
+
+// Ink that would run off the paper is flattened against its edge.
+fn is_clear_of_the_edges(sheet: Sheet) -> Bool {
+  sheet.strokes.all(stroke => stroke.points.all(point => 0 < point.x < paper_width))
+}
+
+test "the last loop of a long name isn't flattened against the paper's edge" {
+  (name, standard) = ("Mrs Anna Campbell", Standard { slant_degrees: 52 })
+  expect problem_with(name) is none
+  recipe = Recipe { lines: [name], writer: :beginner, seed: each(0..10), standard }
+  expect is_clear_of_the_edges(generate(recipe))
+}
