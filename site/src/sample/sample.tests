@@ -97,3 +97,21 @@ test "the last loop of a long name isn't flattened against the paper's edge" {
   recipe = Recipe { lines: [name], writer: :beginner, seed: each(0..10), standard }
   expect is_clear_of_the_edges(generate(recipe))
 }
+
+test "the longest line that's accepted stays on the paper, whatever it begins and ends with" (
+  seed: u16,
+  writer: Writer,
+  ends: (u8, u8),
+) {
+  // These lean out the furthest.
+  (firsts, lasts) = (["f", "j", "p", "y", "J", "M"], ["l", "f", "d", "T", "F", "N", "W", "'"])
+  last = lasts[Int(ends.1) % lasts.size]
+  var line: Text = firsts[Int(ends.0) % firsts.size]
+  for filler in ["m ", "i"] {
+    while problem_with(line + filler + last) is none { line += filler }
+  }
+
+  expect line.size >= 12
+  standard = Standard { slant_degrees: 52 }
+  expect is_clear_of_the_edges(generate(Recipe { lines: [line + last], writer, seed, standard }))
+}
