@@ -1,6 +1,6 @@
 // Generates a learner's attempt at an address, with the slips that a learner makes.
 import random { Rng }
-import ../rules/ink { mm, paper_width }
+import ../rules/ink { extent, mm, paper_width }
 import ../rules/ruling { Line, Standard, degree, line_count }
 import ../rules/sheet { Sheet }
 import ./alphabet { Glyph, glyph }
@@ -9,8 +9,11 @@ import ./scribe { Letter, Scribe, unit }
 const letter_space = 56 * unit
 const word_space = 136 * unit
 
-// This leaves room for the slips, and for loops that lean out past the ends.
+// That's along the midline. Loops lean out past its ends, and furthest in Spencerian.
 const widest_line = 152 * mm
+const flattest = Standard { slant_degrees: 52 }
+
+const margin = 1 * mm
 
 // `slips` is the percentage of letters that go plainly wrong, and `wobble` scales all the others.
 pub table Writer | title: Str   | slips: Int | wobble: Int {
@@ -33,7 +36,11 @@ pub fn problem_with(text: Str) -> Text? {
     if letter != ' ' and glyph(letter) is none { return "The sample hand has no “{letter}”." }
   }
 
-  if width_of(spell(text)) > widest_line { "That's too long for the envelope." } else { none }
+  var rng = random.new(0)
+  faultless = Recipe { lines: [], writer: :master, seed: 0, standard: flattest }
+  fits = width_of(spell(text)) <= widest_line
+    and moved_onto_paper(lay_out(spell(text), 0, faultless, edit rng)) is not none
+  if fits { none } else { "That's too long for the envelope." }
 }
 
 pub fn generate(recipe: Recipe) -> Sheet {
@@ -41,7 +48,7 @@ pub fn generate(recipe: Recipe) -> Sheet {
 
   var rng = random.new(recipe.seed), scribe = Scribe()
   for line, text in recipe.lines {
-    for word in lay_out(spell(text), line, recipe, edit rng) { scribe.write_word(word) }
+    for word in lay_out_to_fit(spell(text), line, recipe, edit rng) { scribe.write_word(word) }
   }
 
   var sheet = Sheet.sealed(scribe.strokes, recipe.standard)
@@ -69,6 +76,30 @@ fn spell(text: Str) -> List<List<Glyph>> {
 fn width_of(words: [List<Glyph>]) -> Int {
   letters = words.sum(word => word.sum(shape => shape.width * unit + letter_space) - letter_space)
   letters + (words.size - 1) * word_space
+}
+
+// A writer whose slips make a line too long for the paper begins it again.
+fn lay_out_to_fit(
+  words: [List<Glyph>],
+  line: Line,
+  recipe: Recipe,
+  edit rng: Rng,
+) -> List<List<Letter>> {
+  for _ in 0..1000 {
+    return moved_onto_paper(lay_out(words, line, recipe, edit rng)) else continue
+  }
+
+  panic("the line wasn't checked")
+}
+
+// Moves the words as little as will keep their ink within the margins, if anything will.
+fn moved_onto_paper(words: [List<Letter>]) -> List<List<Letter>>? {
+  xs = words.flat_map(word => word.flat_map(letter => letter.ink_xs()))
+  if xs.is_empty() { return List<List<Letter>>() }
+  (left, right) = extent(xs)
+  if right - left > paper_width - 2 * margin { return none }
+  shift = max(0, margin - left) + min(0, paper_width - margin - right)
+  words.map(word => word.map(letter => Letter { ..letter, x: letter.x + shift }))
 }
 
 fn lay_out(words: [List<Glyph>], line: Line, recipe: Recipe, edit rng: Rng) -> List<List<Letter>> {

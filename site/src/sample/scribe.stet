@@ -1,6 +1,6 @@
 // Follows the alphabet's paths with a pen, and notes which points make up each stem, oval and join.
 import vectors { Vec2, vec2 }
-import ../rules/ink { Point, Span, Stroke }
+import ../rules/ink { Point, Span, Stroke, paper_width }
 import ../rules/ruling { Guide, Line, run_per_rise, x_height }
 import ../rules/sheet { Label, Part }
 import ./alphabet { Glyph }
@@ -19,6 +19,14 @@ fn Letter.place(self, x: Int, y: Int) -> Place {
   rise = F64(y * unit + @growth * y.clamp(0, 100) / 100)
   run = (rise - F64(x_height / 2)) * run_per_rise(@slant)
   vec2(F64(@x + x * unit) + run, F64(Guide.base.y(@line)) - rise)
+}
+
+// Where its ink would go, even if that's off the paper. It's tried out in the middle to find that.
+pub fn Letter.ink_xs(self) -> List<Int> {
+  middle = paper_width / 2
+  var scribe = Scribe()
+  scribe.write_word([Letter { ..self, x: middle }])
+  scribe.strokes.flat_map(stroke => stroke.points.map(point => point.x - middle + @x))
 }
 
 pub type Scribe {
