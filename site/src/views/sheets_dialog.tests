@@ -56,3 +56,13 @@ test "a sample has the hand that was asked for, and opens at the step that it ne
   tab.click(role(:tab, "Critique"))
   expect tab.value("Slant to aim for") == "83"
 }
+
+test "a tab stays on the sheet that it opened with when another tab begins a new one" {
+  other = open_tab("/")
+  wait(1s)
+  tab = open_tab("/")
+  wait(1s)
+  other.click("Blank sheet")
+  wait(1s)
+  expect tab.value("Sheet title") == "Example: the Linden envelope"
+}
