@@ -66,3 +66,26 @@ test "a tab stays on the sheet that it opened with when another tab begins a new
   wait(1s)
   expect tab.value("Sheet title") == "Example: the Linden envelope"
 }
+
+test "nothing that another tab does to another sheet changes what this one shows" {
+  other = open_tab("/")
+  wait(1s)
+  tab = open_tab("/")
+  for button in ["Label", "Next portion", "Remove remark A"] { tab.click(button) }
+  wait(1s)
+  expect tab.is_enabled("Undo") and tab.is_enabled("Stem")
+
+  before = tab.texts(css(".step"))
+  for buttons in [
+    "Blank sheet",
+    "Upright",
+    "Sample, Write it",
+    "Next portion, Stem",
+    "Critique, Try it again",
+    "Sheets, Delete Practice 1, Delete",
+  ] {
+    for button in buttons.split_text(", ") { other.click(button) }
+    wait(1s)
+    expect tab.texts(css(".step")) == before and tab.is_enabled("Undo")
+  }
+}
