@@ -59,3 +59,14 @@ test "Undo in one tab can't erase a remark from another" {
   wait(1s)
   expect tab.texts(css("#remarks q")) == ["Mine", "Theirs"] and tab.is_disabled("Undo")
 }
+
+test "a half-written remark is still there after a look at another sheet" {
+  tab = tab_with(exercise(), "Label")
+  tab.press("n")
+  tab.type("Your remark", "Nearly")
+  for button in ["Blank sheet", "Sheets", "Open Exercise", "Label", "Next portion"] {
+    tab.click(button)
+  }
+
+  expect tab.value("Your remark") == "Nearly"
+}
