@@ -70,3 +70,28 @@ test "a half-written remark is still there after a look at another sheet" {
 
   expect tab.value("Your remark") == "Nearly"
 }
+
+test "no way of leaving loses what she has typed, in a new remark or a reworded one" {
+  set_time_limit(120s)
+  field = each("Remark A", "Your remark")
+  var tab = open_tab("/")
+  for button in ["Label", "Next portion", "Reword remark A"] { tab.click(button) }
+  tab.type(field, "Nearly")
+  wait(1s)
+  match each("step", "sheet", "reload", "close") {
+    "step" => tab.click("Write")
+    "sheet" => {
+      for button in ["Blank sheet", "Sheets", "Open Example: the Linden envelope"] {
+        tab.click(button)
+      }
+    }
+    "reload" => tab.reload()
+    else => {
+      tab.close()
+      tab = open_tab("/")
+    }
+  }
+
+  for button in ["Label", "Next portion"] { tab.click(button) }
+  expect tab.value(field) == "Nearly"
+}
