@@ -7,15 +7,13 @@ import ../rules/picking { portion_beside }
 import ../rules/sheet { GapMark, Label, Marks, Part, Remark }
 import ./desk
 import ./portfolio
+import ./unfinished
 
 pub type Selection = ink(Span) | gap(GapMark)
 
 var picked: Selection? = none
 var picked_in_sitting = ""
 var history = undo.History<Marks>.new()
-
-// A remark that has yet to be pinned.
-pub var draft = ""
 
 pub live selection: Selection? = if @picked_in_sitting == portfolio.sitting {
   @picked
@@ -50,12 +48,6 @@ task forget_history {
   @history.clear()
 }
 
-task forget_draft {
-  restart on portfolio.open_id
-
-  @draft = ""
-}
-
 pub fn select(next: Selection?) { (@picked, @picked_in_sitting) = (next, portfolio.sitting) }
 
 pub fn select_beside(is_forward: Bool) {
@@ -75,14 +67,12 @@ pub fn remove_selected_mark() {
   if @selected_gap is some(gap) { change(:unmark_gap(gap)) }
 }
 
-pub fn set_draft(text: Str) { @draft = text }
-
 pub fn pin_draft() {
   span = @selected_span else return
-  if @draft.is_blank() { return }
-  remark = Remark { id: page.uuid(), span, text: @draft.trim() }
+  if unfinished.remark.is_blank() { return }
+  remark = Remark { id: page.uuid(), span, text: unfinished.remark.trim() }
   change(:add_remark(remark))
-  @draft = ""
+  unfinished.set_remark("")
 }
 
 pub fn reword_remark(id: Str, text: Str) {

@@ -4,6 +4,7 @@ import ../drawing/notes { Note }
 import ../rules/sheet { Remark }
 import ../state/desk
 import ../state/marking
+import ../state/unfinished
 import ./marked_paper { Loupe }
 
 pub view RemarkForm() {
@@ -19,10 +20,10 @@ pub view RemarkForm() {
       aria-label="Your remark"
       placeholder="Your remark on this portion"
       autocomplete="off"
-      value={marking.draft}
-      on.input={marking.set_draft(value)}
+      value={unfinished.remark}
+      on.input={unfinished.set_remark(value)}
     />
-    <button disabled={marking.draft.is_blank()}><Icon name={icons.pin}/>"Pin"</button>
+    <button disabled={unfinished.remark.is_blank()}><Icon name={icons.pin}/>"Pin"</button>
   </form>
 }
 
@@ -48,33 +49,37 @@ pub view Remarks(notes: [Note], on.point: Text?) {
 }
 
 view RemarkText(remark: Remark, mark: Str) {
-  var is_rewording = false
-  var text = ""
+  fn begin() {
+    unfinished.set_rewording(remark.id, remark.text)
+    Window.focus("reword-{mark}")
+  }
+
+  fn end() { unfinished.end_rewording(remark.id) }
 
   fn save() {
-    marking.reword_remark(remark.id, @text)
-    @is_rewording = false
+    marking.reword_remark(remark.id, unfinished.rewordings.get(remark.id) else return)
+    end()
   }
 
   <div>
-    if @is_rewording {
-      <form on.submit={save()} on.keydown.escape={@is_rewording = false}>
-        <input aria-label="Remark {mark}" autofocus autocomplete="off" value={edit @text}/>
+    if unfinished.rewordings.get(remark.id) is some(text) {
+      <form on.submit={save()} on.keydown.escape={end()}>
+        <input
+          id="reword-{mark}"
+          aria-label="Remark {mark}"
+          autocomplete="off"
+          value={text}
+          on.input={unfinished.set_rewording(remark.id, value)}
+        />
         <span class="note-buttons">
-          <button class="link" disabled={@text.is_blank()}>"Save"</button>
-          <button class="link" type="button" on.click={@is_rewording = false}>"Cancel"</button>
+          <button class="link" disabled={text.is_blank()}>"Save"</button>
+          <button class="link" type="button" on.click={end()}>"Cancel"</button>
         </span>
       </form>
     } else {
       <q>{remark.text}</q>
       <span class="note-buttons">
-        <button
-          class="link"
-          aria-label="Reword remark {mark}"
-          on.click={(@is_rewording, @text) = (true, remark.text)}
-        >
-          "Reword"
-        </button>
+        <button class="link" aria-label="Reword remark {mark}" on.click={begin()}>"Reword"</button>
         <button
           class="link"
           aria-label="Remove remark {mark}"

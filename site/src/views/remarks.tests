@@ -95,3 +95,31 @@ test "no way of leaving loses what she has typed, in a new remark or a reworded 
   for button in ["Label", "Next portion"] { tab.click(button) }
   expect tab.value(field) == "Nearly"
 }
+
+test "a rewording takes the focus, and ends when it's cancelled or saved" {
+  tab = open_tab("/")
+  (key, kept) = each(("escape", "Lovely. Make every oval like this one."), ("enter", "Better"))
+  tab.click("Reword remark A")
+  expect tab.is_focused("Remark A")
+  tab.type("Remark A", "Better")
+  tab.press(key)
+  wait(1s)
+  tab.reload()
+  expect tab.texts(css("#remarks q"))[0] == kept
+}
+
+test "a remark can be typed and pinned while the browser's storage is full" {
+  tab = tab_with(exercise(), "Label")
+  tab.set_storage_full(true)
+  for key in ["n", "r", "s", "o", "enter"] { tab.press(key) }
+  expect tab.texts(css("#remarks q")) == ["so"] and tab.value("Your remark") == ""
+}
+
+test "what was typed on a sheet is deleted with it" {
+  tab = tab_with(exercise(), "Label")
+  tab.press("n")
+  tab.type("Your remark", "Nearly")
+  expect (tab.stored(:local, "unfinished") else "").contains("Nearly")
+  for button in ["Sheets", "Delete Exercise", "Delete"] { tab.click(button) }
+  expect tab.stored(:local, "unfinished") == "\{}"
+}

@@ -9,6 +9,7 @@ import ../rules/ink { paper_height, paper_width }
 import ../rules/sheet { Sheet }
 import ../state/portfolio
 import ../state/sheet_files
+import ../state/unfinished
 import ./paper { Ink }
 
 pub view SheetsDialog(on.close) {
@@ -85,5 +86,6 @@ action ask_to_delete(id: Text, name: Text) {
   detail = "Its writing and its marks will be gone for good."
   if await dialog.confirm("Delete “{name}”?", detail, accept: "Delete", is_destructive: true) {
     portfolio.remove(id)
+    unfinished.forget(id)
   }
 }
