@@ -67,3 +67,13 @@ test "a stroke that's under way when another tab seals the sheet isn't added" {
     expect stroke_count(either) == 1 and either.attribute(css("#paper > .ink path"), "d") == ink
   }
 }
+
+test "a click on writing that has been handed over selects it, even after a reload" {
+  tab = blank_tab()
+  drag(tab, [(2000, 1600), (2000, 2400)])
+  tab.click("Hand it over")
+  wait(1s)
+  tab.reload()
+  click_at(tab, 2000, 2000)
+  expect stroke_count(tab) == 1 and tab.is_enabled("Stem")
+}
