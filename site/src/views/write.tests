@@ -77,3 +77,30 @@ test "a click on writing that has been handed over selects it, even after a relo
   click_at(tab, 2000, 2000)
   expect stroke_count(tab) == 1 and tab.is_enabled("Stem")
 }
+
+test "writing that has been handed over can't be altered, however it's reached" {
+  set_time_limit(120s)
+  var tab = blank_tab()
+  drag(tab, [(2000, 1600), (2000, 2400)])
+  tab.click("Hand it over")
+  wait(1s)
+  match each("here", "undo", "another tab", "a file") {
+    "undo" => tab.press("ctrl+z")
+    "another tab" => tab = open_tab("/")
+    "a file" => {
+      tab.click("Save file")
+      file = tab.downloads()[0]
+      tab = open_tab("/", browser: "the calligrapher's")
+      tab.add_file(file.name, "application/json", file.body)
+      tab.click("Sheets")
+      tab.drop_files(css(".drop-zone"), [file.name])
+    }
+    else => {}
+  }
+
+  tab.click("Write")
+  drag(tab, [(4000, 1600), (4000, 2400)])
+  expect stroke_count(tab) == 1
+  tab.press("ctrl+z")
+  expect stroke_count(tab) == 1
+}
