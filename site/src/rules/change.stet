@@ -7,6 +7,7 @@ import ./sheet { GapMark, Label, Marks, Remark, Sheet }
 pub type Change =
   | write(Stroke)
   | take_back_stroke
+  | hand_over
   | set_standard(Standard)
   | label(Label)
   | unlabel(Span)
@@ -48,6 +49,7 @@ pub fn Change.apply_to(self, edit sheet: Sheet) {
   match self {
     :write(stroke) => sheet.write(stroke)
     :take_back_stroke => sheet.take_back_stroke()
+    :hand_over => sheet.hand_over()
     :set_standard(standard) => sheet.standard = standard
     :label(label) => sheet.label(label)
     :unlabel(span) => sheet.unlabel(span)

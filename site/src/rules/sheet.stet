@@ -1,5 +1,5 @@
 // A sheet holds the assistant's writing and, apart from it, the calligrapher's marks. A mark only
-// refers to the writing, and the first one seals it for good.
+// refers to the writing, which is sealed for good when it's handed over or first marked.
 import json { Json }
 import ./ink { Span, Stroke, X }
 import ./ruling { Line, Standard }
@@ -105,6 +105,12 @@ pub fn Sheet.take_back_stroke(edit self) {
   claim if not old @is_sealed { @strokes == (old @strokes)[..max(0, old @strokes.size - 1)] }
 
   if not @is_sealed { @strokes.pop() }
+}
+
+pub fn Sheet.hand_over(edit self) {
+  claim @is_sealed and @strokes == old @strokes
+
+  @is_sealed = true
 }
 
 // The new label takes the place of any that it clashes with, so a stem never counts twice.

@@ -68,4 +68,9 @@ pub fn write(stroke: Stroke) { portfolio.change(:write(stroke)) }
 
 pub fn take_back_stroke() { portfolio.change(:take_back_stroke) }
 
+pub fn hand_over() {
+  portfolio.change(:hand_over)
+  go_to(:label)
+}
+
 pub fn set_standard(standard: Standard) { portfolio.change(:set_standard(standard)) }

@@ -27,7 +27,9 @@ pub view WriteStep() {
     if desk.sheet.is_sealed {
       <section>
         <h2>"The ink is dry"</h2>
-        <p>"A sample, or a sheet that has been marked, stays just as it was written."</p>
+        <p>
+          "A sample, or a sheet that has been handed over or marked, stays just as it was written."
+        </p>
         <p>
           "To practise, lay a blank sheet over it. The writing and its ghost strokes show through."
         </p>
@@ -40,14 +42,10 @@ pub view WriteStep() {
           "Use a stylus, a mouse or a finger. Small letters fill the tinted band, t and d reach the "
           "dotted line, and downstrokes follow the sloping guides."
         </p>
-        <p>"You can take strokes back until the sheet gets its first mark."</p>
+        <p>"You can take strokes back until you hand the sheet over, or it gets a mark."</p>
       </section>
       <section><SlantControls/></section>
-      <button
-        class="primary"
-        disabled={desk.sheet.strokes.is_empty()}
-        on.click={desk.go_to(:label)}
-      >
+      <button class="primary" disabled={desk.sheet.strokes.is_empty()} on.click={desk.hand_over()}>
         "Hand it over"<Icon name={icons.arrow_right}/>
       </button>
     }

@@ -52,7 +52,7 @@ test "a stroke that's under way when another tab seals the sheet isn't added" {
   ink = tab.attribute(css("#paper > .ink path"), "d")
   wait(1s)
   other = open_tab("/")
-  other.click("Hand it over")
+  other.click("Label")
   click_at(other, 2000, 2000)
 
   point_at(tab, 4000, 1600)
