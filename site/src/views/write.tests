@@ -104,3 +104,14 @@ test "writing that has been handed over can't be altered, however it's reached" 
   tab.press("ctrl+z")
   expect stroke_count(tab) == 1
 }
+
+test "writing that's wiped by holding Ctrl+Z can be put back" {
+  tab = blank_tab()
+  for x in [2000, 3000, 4000] { drag(tab, [(x, 1600), (x, 2400)]) }
+  for key in ["ctrl", "z"] { tab.key_down(key) }
+  for _ in 0..5 { tab.key_repeat("z") }
+  for key in ["z", "ctrl"] { tab.key_up(key) }
+  expect stroke_count(tab) == 0
+  for _ in 0..5 { tab.press("ctrl+shift+z") }
+  expect stroke_count(tab) == 3
+}
