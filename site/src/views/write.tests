@@ -115,3 +115,26 @@ test "writing that's wiped by holding Ctrl+Z can be put back" {
   for _ in 0..5 { tab.press("ctrl+shift+z") }
   expect stroke_count(tab) == 3
 }
+
+test "a stroke that's taken back can be put back as it was, whatever comes between" {
+  set_time_limit(120s)
+  tab = blank_tab()
+  drag(tab, [(2000, 1600), (2000, 2400)])
+  ink = tab.attribute(css("#paper > .ink path"), "d")
+  tab.click("Take back a stroke")
+  between = each("a step", "a stray dot", "a sheet")
+  match between {
+    "a step" => for step in ["Label", "Write"] { tab.click(step) }
+    "a stray dot" => click_at(tab, 6000, 2000)
+    else => {
+      tab.click("Blank sheet")
+      tab.press("ctrl+shift+z")
+      expect stroke_count(tab) == 0
+      for button in ["Sheets", "Open Practice 1"] { tab.click(button) }
+    }
+  }
+
+  tab.press("ctrl+shift+z")
+  expect stroke_count(tab) == 1 + Int(between == "a stray dot")
+  expect tab.attribute(css("#paper > .ink path:last-child"), "d") == ink
+}
