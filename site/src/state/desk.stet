@@ -15,9 +15,15 @@ pub table Step | title: Str {
 
 pub var step = Step.critique
 
+// The strokes that have been taken back from each sheet, with the latest last.
+var taken_back = Map<Text, List<Stroke>>()
+
 pub live sheet: Sheet = portfolio.open_entry?.sheet else Sheet()
 pub live title: Text = portfolio.open_entry?.title else ""
 pub live readings = measure(@sheet)
+
+pub live can_take_back = not @sheet.is_sealed and not @sheet.strokes.is_empty()
+pub live can_put_back = not @sheet.is_sealed and (@taken_back.get(portfolio.open_id)?.size else 0) > 0
 
 pub live sheet_beneath: Sheet? =
   portfolio.entries.get(portfolio.open_entry?.laid_over else "")?.sheet
@@ -66,7 +72,15 @@ pub fn begin_sample(recipe: Recipe) {
 
 pub fn write(stroke: Stroke) { portfolio.change(:write(stroke)) }
 
-pub fn take_back_stroke() { portfolio.change(:take_back_stroke) }
+pub fn take_back_stroke() {
+  if not @can_take_back { return }
+  @taken_back.get_or_insert(portfolio.open_id, []).push(@sheet.strokes[@sheet.strokes.size - 1])
+  portfolio.change(:take_back_stroke)
+}
+
+pub fn put_back_stroke() {
+  if @can_put_back and @taken_back[portfolio.open_id].pop() is some(stroke) { write(stroke) }
+}
 
 pub fn hand_over() {
   portfolio.change(:hand_over)

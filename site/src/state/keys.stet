@@ -15,6 +15,7 @@ type Action =
   | undo
   | redo
   | take_back
+  | put_back
 
 var listener = shortcuts.Listener()
 
@@ -30,14 +31,20 @@ pub fn press(event: KeyEvent) {
     :undo => marking.step_back()
     :redo => marking.step_forward()
     :take_back => desk.take_back_stroke()
+    :put_back => desk.put_back_stroke()
   }
 }
 
 table commands(step: Step) -> List<Command<Action>> {
-  :write    => [Command { id: Action.take_back, label: "Take back a stroke", keys: "mod+z" }]
+  :write    => writing
   :label    => labelling + undoing
   :critique => undoing
 }
+
+const writing: List<Command<Action>> = [
+  Command { id: :take_back, label: "Take back a stroke", keys: "mod+z" },
+  Command { id: :put_back, label: "Put it back", keys: "mod+shift+z" },
+]
 
 const labelling: List<Command<Action>> = [
   Command { id: :label(:stem), label: "Stem", keys: "s" },

@@ -13,12 +13,11 @@ import ./standard { SlantControls }
 pub view WriteStep() {
   <div class="table-top">
     <SheetBar>
-      <button
-        class="ghost"
-        disabled={desk.sheet.is_sealed or desk.sheet.strokes.is_empty()}
-        on.click={desk.take_back_stroke()}
-      >
+      <button class="ghost" disabled={not desk.can_take_back} on.click={desk.take_back_stroke()}>
         <Icon name={icons.eraser}/>"Take back a stroke"
+      </button>
+      <button class="ghost" disabled={not desk.can_put_back} on.click={desk.put_back_stroke()}>
+        <Icon name={icons.redo_2}/>"Put it back"
       </button>
     </SheetBar>
     <Slider><WritingPaper/></Slider>

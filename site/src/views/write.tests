@@ -134,7 +134,8 @@ test "a stroke that's taken back can be put back as it was, whatever comes betwe
     }
   }
 
-  tab.press("ctrl+shift+z")
+  tab.click("Put it back")
+  expect tab.is_disabled("Put it back")
   expect stroke_count(tab) == 1 + Int(between == "a stray dot")
   expect tab.attribute(css("#paper > .ink path:last-child"), "d") == ink
 }
