@@ -67,3 +67,10 @@ test "a finger writes until a stylus has, and a mouse writes even then" {
     expect (pen.lift(1) is not none) == writes
   }
 }
+
+test "a click of the trackpad doesn't cost the stylus its stroke" {
+  var pen = Pen()
+  pen.press(1, :stylus, Point { x: 500, y: 0 })
+  pen.press(2, :mouse, Point { x: 9000, y: 6000 })
+  expect pen.lift(2) is none and pen.lift(1) == Stroke { points: [Point { x: 500, y: 0 }] }
+}
