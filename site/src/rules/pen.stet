@@ -27,6 +27,9 @@ pub fn Pen.press(edit self, pointer: Int, tool: Tool, at: Point) {
     @wet == WetStroke { pointer, tool, stroke: Stroke { points: [at] } }
   }
 
+  // Nothing but a stylus can cost another pointer its stroke.
+  claim if tool != :stylus and old @wet is some(wet) and wet.pointer != pointer { @wet == wet }
+
   if tool == :touch and (@has_seen_stylus or @wet is not none) { return }
   @wet = WetStroke { pointer, tool, stroke: Stroke { points: [at] } }
   if tool == :stylus { @has_seen_stylus = true }
