@@ -21,7 +21,8 @@ pub fn Pen.new() -> Pen { Pen {} }
 // A stylus takes over from a palm that landed first, and the palm's stroke is dropped.
 pub fn Pen.press(edit self, pointer: Int, tool: Tool, at: Point) {
   claim @has_seen_stylus == (old @has_seen_stylus or tool == :stylus)
-  claim if tool == :touch and (old @has_seen_stylus or old @wet is not none) {
+  spec is_palm = tool == :touch and (old @has_seen_stylus or old @wet is not none)
+  claim if is_palm or (tool == :mouse and old @wet is some(wet) and wet.pointer != pointer) {
     @wet == old @wet
   } else {
     @wet == WetStroke { pointer, tool, stroke: Stroke { points: [at] } }
@@ -31,6 +32,7 @@ pub fn Pen.press(edit self, pointer: Int, tool: Tool, at: Point) {
   claim if tool != :stylus and old @wet is some(wet) and wet.pointer != pointer { @wet == wet }
 
   if tool == :touch and (@has_seen_stylus or @wet is not none) { return }
+  if tool == :mouse and @wet is some(wet) and wet.pointer != pointer { return }
   @wet = WetStroke { pointer, tool, stroke: Stroke { points: [at] } }
   if tool == :stylus { @has_seen_stylus = true }
 }
