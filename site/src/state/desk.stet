@@ -23,7 +23,9 @@ pub live title: Text = portfolio.open_entry?.title else ""
 pub live readings = measure(@sheet)
 
 pub live can_take_back = not @sheet.is_sealed and not @sheet.strokes.is_empty()
-pub live can_put_back = not @sheet.is_sealed and (@taken_back.get(portfolio.open_id)?.size else 0) > 0
+
+pub live can_put_back =
+  not @sheet.is_sealed and (@taken_back.get(portfolio.open_id)?.size else 0) > 0
 
 pub live sheet_beneath: Sheet? =
   portfolio.entries.get(portfolio.open_entry?.laid_over else "")?.sheet

@@ -26,8 +26,8 @@ pub live open_id: Text = if @entries.has(@chosen.value) {
 
 pub live open_entry = @entries.get(@open_id)
 
-// This changes when another sheet is opened, or another tab changes this one. A selection or an Undo
-// from before then may no longer fit the sheet.
+// This changes when another sheet is opened, or another tab changes this one. A selection or an
+// Undo from before then may no longer fit the sheet.
 pub live sitting = "{@open_id} {@outside_changes}"
 
 // A tab that opens on the newest sheet stays on it, even once there's a newer one.

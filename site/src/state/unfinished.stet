@@ -31,4 +31,6 @@ fn keep(next: Typing) {
   @by_sheet.change(all => all[sheet_id] = next)
 }
 
-pub fn forget(sheet_id: Str) { @by_sheet.change(all => all.retain((id, _) => id != sheet_id)) }
+pub fn forget(sheet_id: Str) {
+  @by_sheet.change(all => all.retain((id, _) => id != sheet_id))
+}
