@@ -66,9 +66,11 @@ async function writeWithStylus() {
     }
   }
 
+  const click = name => evaluate(`[...document.querySelectorAll("button")]
+    .find(button => button.textContent === "${name}").click()`)
+
   await until(`document.querySelector("#paper") !== null`)
-  await evaluate(`[...document.querySelectorAll("button")]
-    .find(button => button.textContent === "Blank sheet").click()`)
+  await click("Blank sheet")
   await until(`document.querySelector("#paper.writable") !== null`)
   const paper = await evaluate(`document.querySelector("#paper").getBoundingClientRect().toJSON()`)
 
@@ -101,6 +103,15 @@ async function writeWithStylus() {
     .map(outline => outline.getBBox())
     .map(box => ({ mm: Math.round((box.x + box.width / 2) / 100), width: box.width }))`)
   assert.deepEqual(outlines, [{ mm: 20, width: 16 }, { mm: 30, width: 88 }])
+
+  // The palm is still a palm after a look at the Label step.
+  await click("Label")
+  await until(`document.querySelector("#paper.selectable") !== null`)
+  await click("Write")
+  await until(`document.querySelector("#paper.writable") !== null`)
+  await touch("touchStart", at(9000, 6000))
+  await touch("touchEnd")
+  assert.equal(await evaluate(`document.querySelectorAll("#paper > .ink path").length`), 2)
 }
 
 try {
