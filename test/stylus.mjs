@@ -104,14 +104,25 @@ async function writeWithStylus() {
     .map(box => ({ mm: Math.round((box.x + box.width / 2) / 100), width: box.width }))`)
   assert.deepEqual(outlines, [{ mm: 20, width: 16 }, { mm: 30, width: 88 }])
 
-  // The palm is still a palm after a look at the Label step.
-  await click("Label")
-  await until(`document.querySelector("#paper.selectable") !== null`)
-  await click("Write")
-  await until(`document.querySelector("#paper.writable") !== null`)
-  await touch("touchStart", at(9000, 6000))
-  await touch("touchEnd")
-  assert.equal(await evaluate(`document.querySelectorAll("#paper > .ink path").length`), 2)
+  const count = selector => evaluate(`document.querySelectorAll("${selector}").length`)
+  async function restPalmOn(button, kind) {
+    await click(button)
+    await until(`document.querySelector("#paper.${kind}") !== null`)
+    await touch("touchStart", at(9000, 6000))
+    await touch("touchEnd")
+  }
+
+  // It's still a palm on every paper that the stylus goes on to.
+  await restPalmOn("Label", "selectable")
+  await stylus("mousePressed", at(2000, 2000), 0.5)
+  await stylus("mouseReleased", at(2000, 2000), 0)
+  await restPalmOn("Label", "selectable")
+  const selected = await count("#paper .selection")
+  await restPalmOn("Write", "writable")
+  const onReturn = await count("#paper > .ink path")
+  await restPalmOn("Blank sheet", "writable")
+  const onNextSheet = await count("#paper > .ink path")
+  assert.deepEqual({ selected, onReturn, onNextSheet }, { selected: 1, onReturn: 2, onNextSheet: 0 })
 }
 
 try {
