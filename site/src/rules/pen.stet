@@ -56,6 +56,8 @@ pub fn Pen.lift(edit self, pointer: Int) -> Stroke? {
   @wet.take()?.stroke
 }
 
+pub fn Pen.wipe(edit self) { @wet = none }
+
 // The points are about evenly spaced, so that a quick stroke can be selected as finely as a slow
 // one, and a pause has no weight in a measurement.
 fn extend(edit stroke: Stroke, to: Point) {

@@ -20,9 +20,11 @@ data Press { pointer: Int, at: Point, start: Spot, end: Size? = none, earlier: S
 pub view LabelPaper(children: view()) {
   var press: Press? = none
   var hovered: Span? = none
+  var has_seen_stylus = false
 
   fn begin(event: PointerEvent) {
-    if event.button != 0 or (event.touch and @press is not none) { return }
+    if event.button != 0 or (event.touch and (@has_seen_stylus or @press is not none)) { return }
+    if event.pen { @has_seen_stylus = true }
     at = point_under(event)
     @hovered = none
     if spot_under(event) is some(start) {

@@ -41,6 +41,7 @@ pub view WriteStep() {
           "Use a stylus, a mouse or a finger. Small letters fill the tinted band, t and d reach the "
           "dotted line, and downstrokes follow the sloping guides."
         </p>
+        <p>"Once a stylus has written, touches are ignored until you reload the page."</p>
         <p>"You can take strokes back until you hand the sheet over, or it gets a mark."</p>
       </section>
       <section><SlantControls/></section>
@@ -55,8 +56,12 @@ fn tool_of(event: PointerEvent) -> Tool {
   if event.pen { :stylus } else if event.touch { :touch } else { :mouse }
 }
 
+// One pen serves every sheet, so that it remembers a stylus.
+var pen = Pen()
+
 view WritingPaper() {
-  var pen = Pen()
+  // A stroke that was under way when the last paper went away will never hear its pointer lift.
+  task begin_dry { @pen.wipe() }
 
   fn begin(event: PointerEvent) {
     if desk.sheet.is_sealed or event.button != 0 { return }

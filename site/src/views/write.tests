@@ -139,3 +139,13 @@ test "a stroke that's taken back can be put back as it was, whatever comes betwe
   expect stroke_count(tab) == 1 + Int(between == "a stray dot")
   expect tab.attribute(css("#paper > .ink path:last-child"), "d") == ink
 }
+
+test "a stroke that's under way doesn't follow the writer to the next sheet" {
+  tab = blank_tab()
+  point_at(tab, 2000, 1600)
+  tab.pointer_down()
+  expect stroke_count(tab) == 1
+  tab.press_in("Blank sheet", "enter")
+  tab.pointer_up()
+  expect tab.value("Sheet title") == "Practice 2" and stroke_count(tab) == 0
+}
