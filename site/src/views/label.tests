@@ -111,3 +111,14 @@ test "a dot can have a remark, but not a label" {
   expect stroke_count(tab) == 1 and tab.count(css("#paper .label")) == 0
   expect tab.texts(css("#remarks q")) == ["a"]
 }
+
+test "a word gap can be marked with just the keyboard" {
+  tab = tab_with(exercise(), "Label")
+  for key in ["n", "n", "n", "shift+n", "g"] { tab.press(key) }
+  expect tab.texts(css(".tally li"))[3..] == ["3 letter spaces", "Word gaps: 1 found, 1 marked"]
+
+  // She goes on from the portion that she had come to, whose wide space no longer counts.
+  tab.press("n")
+  expect tab.count(css(`.selection[d^="M2350 1600 "]`)) == 1
+  expect tab.texts(css(".reading b")) == ["Slant.", "Height."]
+}
