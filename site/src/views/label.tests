@@ -2,6 +2,9 @@ import test_tabs { css }
 import ../fixtures { exercise, tab_with }
 import ../gestures { blank_tab, click_at, drag, stroke_count }
 import ../rules/helpers { sheet_of, through }
+import ../rules/sheet { GapMark }
+import ../rules/spacing { Rhythm }
+import ../sample/sample { Recipe }
 
 with test_tabs
 
@@ -121,4 +124,23 @@ test "a word gap can be marked with just the keyboard" {
   tab.press("n")
   expect tab.count(css(`.selection[d^="M2350 1600 "]`)) == 1
   expect tab.texts(css(".reading b")) == ["Slant.", "Height."]
+}
+
+test "the keys reach every letter space and every marked gap, in either direction" {
+  set_time_limit(120s)
+  var sheet = sample.generate(Recipe { lines: ["in", "a mill", "on"], writer: :beginner, seed: 1 })
+  sheet.mark_gap(GapMark { line: 1, x: 300 })
+  spaces = Rhythm.of(sheet).spaces.size
+  expect spaces >= 6
+
+  tab = tab_with(sheet, "Label")
+  step = each("shift+n", "shift+p")
+  for (key, counted, marked) in [("g", 0, spaces + 1), ("x", spaces, 0)] {
+    for _ in 0..=spaces {
+      tab.press(step)
+      tab.press(key)
+    }
+
+    expect tab.count(css("#paper .calipers")) == counted and tab.count(css(".marked-gap")) == marked
+  }
 }
