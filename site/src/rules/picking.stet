@@ -2,6 +2,7 @@
 import ./ink { Bounds, Point, Span, Stroke, mm, paper_width }
 import ./ruling { line_nearest, midline_y, run_per_rise }
 import ./sheet { GapMark, Sheet }
+import ./spacing { Rhythm }
 
 // A stroke has turned once it has come back this far, so a tremble isn't a turn.
 const least_turn = 1 * mm
@@ -118,9 +119,31 @@ fn writing_order(span: Span) -> (Int, Int, Int) { (span.stroke, span.first, span
 // What a click on bare paper selects: the place on the midline that's along the slant from it, or a
 // marked gap that's close to there.
 pub fn gap_near(sheet: Sheet, pointer: Point) -> GapMark {
-  line = line_nearest(pointer.y)
-  run = run_per_rise(sheet.standard.slant()) * F64(pointer.y - midline_y(line))
-  x = (F64(pointer.x) + run).round().to_int_clamped(0, paper_width)
-  sheet.marks.gaps.first_where(gap => gap.line == line and (gap.x - x).abs() <= 2 * mm)
-    else GapMark { line, x }
+  place = onto_midline(sheet, pointer)
+  sheet.marks.gaps.first_where(gap => gap.line == place.line and (gap.x - place.x).abs() <= 2 * mm)
+    else place
+}
+
+fn onto_midline(sheet: Sheet, point: Point) -> GapMark {
+  line = line_nearest(point.y)
+  run = run_per_rise(sheet.standard.slant()) * F64(point.y - midline_y(line))
+  GapMark { line, x: (F64(point.x) + run).round().to_int_clamped(0, paper_width) }
+}
+
+// Where a portion stands on the midline.
+pub fn place_of(sheet: Sheet, span: Span) -> GapMark {
+  bounds = Bounds.around(span.points(sheet.strokes))
+  onto_midline(sheet, Point { x: bounds.middle_x(), y: bounds.middle_y() })
+}
+
+// The letter space or marked gap that's after this place, or before it, going round at the ends. A
+// mark anywhere else would change no measurement.
+pub fn gap_beside(sheet: Sheet, current: GapMark?, is_forward: Bool) -> GapMark? {
+  var gaps = sheet.marks.gaps + Rhythm.of(sheet).spaces
+    .map(space => GapMark { line: space.stretch.line, x: space.stretch.middle() })
+  gaps.sort_by(gap => (gap.line, gap.x))
+  if not is_forward { gaps.reverse() }
+  from = current else return gaps.first()
+  gaps.first_where(gap => gap != from and ((gap.line, gap.x) > (from.line, from.x)) == is_forward)
+    else gaps.first()
 }

@@ -10,6 +10,8 @@ type Action =
   | remove
   | next
   | previous
+  | next_space
+  | previous_space
   | remark
   | deselect
   | undo
@@ -26,6 +28,8 @@ pub fn press(event: KeyEvent) {
     :remove => marking.remove_selected_mark()
     :next => marking.select_beside(true)
     :previous => marking.select_beside(false)
+    :next_space => marking.select_gap_beside(true)
+    :previous_space => marking.select_gap_beside(false)
     :remark => Window.focus("remark")
     :deselect => marking.select(none)
     :undo => marking.step_back()
@@ -54,6 +58,8 @@ const labelling: List<Command<Action>> = [
   Command { id: :remove, label: "Remove label", keys: "x" },
   Command { id: :next, label: "Next portion", keys: "n" },
   Command { id: :previous, label: "Previous portion", keys: "p" },
+  Command { id: :next_space, label: "Next space", keys: "shift+n" },
+  Command { id: :previous_space, label: "Previous space", keys: "shift+p" },
   Command { id: :remark, label: "Write a remark", keys: "r" },
   Command { id: :deselect, label: "Select nothing", keys: "escape" },
 ]

@@ -3,7 +3,7 @@ import page
 import extra/undo
 import ../rules/change { Change }
 import ../rules/ink { Span }
-import ../rules/picking { portion_beside }
+import ../rules/picking { gap_beside, place_of, portion_beside }
 import ../rules/sheet { GapMark, Label, Marks, Part, Remark }
 import ./desk
 import ./portfolio
@@ -14,6 +14,9 @@ pub type Selection = ink(Span) | gap(GapMark)
 var picked: Selection? = none
 var picked_in_sitting = ""
 var history = undo.History<Marks>.new()
+
+// The portion that she left to go to a gap, from which she steps on afterward.
+var portion_left: Span? = none
 
 pub live selection: Selection? = if @picked_in_sitting == portfolio.sitting {
   @picked
@@ -48,10 +51,19 @@ task forget_history {
   @history.clear()
 }
 
-pub fn select(next: Selection?) { (@picked, @picked_in_sitting) = (next, portfolio.sitting) }
+pub fn select(next: Selection?) {
+  if @selected_gap is none { @portion_left = @selected_span }
+  (@picked, @picked_in_sitting) = (next, portfolio.sitting)
+}
 
 pub fn select_beside(is_forward: Bool) {
-  select(:ink(portion_beside(desk.sheet, @selected_span, is_forward) else return))
+  from = if @selected_gap is none { @selected_span } else { @portion_left }
+  select(:ink(portion_beside(desk.sheet, from, is_forward) else return))
+}
+
+pub fn select_gap_beside(is_forward: Bool) {
+  from = if @selected_span is some(span) { place_of(desk.sheet, span) } else { @selected_gap }
+  select(:gap(gap_beside(desk.sheet, from, is_forward) else return))
 }
 
 pub fn label_selection(part: Part) {

@@ -52,6 +52,22 @@ pub view LabelButtons() {
     >
       <Icon name={icons.chevron_right}/>
     </KeyButton>
+    <KeyButton
+      label="Previous space"
+      shortcut="Shift+P"
+      class="ghost"
+      on.click={marking.select_gap_beside(false)}
+    >
+      <Icon name={icons.chevrons_left}/>
+    </KeyButton>
+    <KeyButton
+      label="Next space"
+      shortcut="Shift+N"
+      class="ghost"
+      on.click={marking.select_gap_beside(true)}
+    >
+      <Icon name={icons.chevrons_right}/>
+    </KeyButton>
     if marking.selected_span is some(span) { <Trimmer key={span.stroke} span={span}/> }
   </div>
 }
