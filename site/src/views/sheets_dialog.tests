@@ -1,4 +1,5 @@
 import test_tabs { css, open_tab, role, wait }
+import ../fixtures { exercise, saved }
 import ../gestures { blank_tab, drag, stroke_count }
 
 with test_tabs
@@ -88,4 +89,18 @@ test "nothing that another tab does to another sheet changes what this one shows
     wait(1s)
     expect tab.texts(css(".step")) == before and tab.is_enabled("Undo")
   }
+}
+
+test "a kept sheet that can't be read is owned up to, and left as it is" {
+  (good, bad) = each((`"last":20`, `"last":99`), (`"stem"`, `"serif"`), ("}", ""))
+  damaged = saved(exercise()).replace(good, bad)
+  tab = blank_tab()
+  tab.click("Sheets")
+  expect tab.count(role(:alert)) == 0
+  tab.store_file("sheets/damaged", damaged.bytes)
+  wait(1s)
+  tab.reload()
+  tab.click("Sheets")
+  expect tab.texts(role(:alert)) == ["This browser also holds 1 sheet that this page can't read."]
+  expect tab.stored_file("sheets/damaged")?.text() == damaged
 }
