@@ -14,6 +14,7 @@ live chosen = storage.slot<Text>("open-sheet", "", area: :session)
 
 pub live is_loading = @store.is_loading
 pub live entries = @store.all
+pub live unreadable_count = @store.unreadable.size
 
 pub live newest_first =
   @entries.map((id, entry) => (-entry.begun.ms(), id)).sorted().map(pair => pair.1)

@@ -37,6 +37,12 @@ pub view SheetsDialog(on.close) {
           <Icon name={icons.folder_open}/>"Open a sheet file"
         </uploads.FileButton>
       </uploads.DropZone>
+      if portfolio.unreadable_count > 0 {
+        sheets = portfolio.unreadable_count.with_noun("sheet", "sheets")
+        <p class="danger" role="alert">
+          "This browser also holds {sheets} that this page can't read."
+        </p>
+      }
       <ul class="sheets" tabindex="-1">
         for id in portfolio.newest_first {
           entry = portfolio.entries.get(id) else continue
