@@ -39,12 +39,37 @@ spec fn takes_away(change: Change, id: Str) -> Bool {
   }
 }
 
+// What was asked for is on the sheet afterward.
+pub spec fn takes_effect(was: Sheet, now: Sheet, change: Change) -> Bool {
+  match change {
+    :write(stroke) => was.is_sealed or now.strokes == was.strokes + [stroke]
+    :take_back_stroke => was.is_sealed or now.strokes == was.strokes[..max(0, was.strokes.size - 1)]
+    :hand_over => now.is_sealed
+    :set_standard(standard) => now.standard == standard
+    :label(label) => now.marks.labels.has(label)
+    :unlabel(span) => now.marks.labels.all(label => not label.span.clashes_with(span))
+    :mark_gap(gap) => now.marks.gaps.has(gap)
+    :unmark_gap(gap) => not now.marks.gaps.has(gap)
+    :add_remark(remark) => now.marks.remarks.has(remark)
+    :reword_remark(id, text) =>
+      now.marks.remarks.all(remark => remark.id != id or remark.text == text)
+    :remove_remark(id) => now.marks.remarks.all(remark => remark.id != id)
+    :restore(marks) => now.marks == marks
+  }
+}
+
 pub fn Change.apply_to(self, edit sheet: Sheet) {
+  claim takes_effect(old sheet, sheet, self)
   claim keeps_writing(old sheet, sheet)
   claim keeps_remarks(old sheet, sheet, self)
 
   // Marking a sheet leaves its ink alone, even with the mark that seals it.
   claim if self is not :write(_) | :take_back_stroke { sheet.strokes == old sheet.strokes }
+
+  // A gap that she has marked can't slip back into the rhythm.
+  claim every gap in old sheet.marks.gaps {
+    sheet.marks.gaps.has(gap) or self == :unmark_gap(gap) or self is :restore(_)
+  }
 
   match self {
     :write(stroke) => sheet.write(stroke)

@@ -1,7 +1,7 @@
 // A sheet as the portfolio keeps it. No other module can assign to its sheet, so the only way to
 // edit one that's kept is by a Change.
 import json { Json }
-import ./change { Change, keeps_remarks, keeps_writing }
+import ./change { Change, keeps_remarks, keeps_writing, takes_effect }
 import ./sheet { Sheet }
 
 pub type Entry {
@@ -28,6 +28,7 @@ pub fn Entry.name(self) -> Text {
 pub fn Entry.rename(edit self, title: Str) { @title = title }
 
 pub fn Entry.apply(edit self, change: Change) {
+  claim takes_effect(old @sheet, @sheet, change)
   claim keeps_writing(old @sheet, @sheet)
   claim keeps_remarks(old @sheet, @sheet, change)
 

@@ -126,6 +126,7 @@ pub fn Sheet.label(edit self, label: Label) {
 }
 
 pub fn Sheet.unlabel(edit self, span: Span) {
+  claim @marks.labels == (old @marks.labels).filter(label => not label.span.clashes_with(span))
   claim @marks.remarks == old @marks.remarks
 
   @marks.labels.retain(label => not label.span.clashes_with(span))
@@ -140,6 +141,7 @@ pub fn Sheet.mark_gap(edit self, gap: GapMark) {
 }
 
 pub fn Sheet.unmark_gap(edit self, gap: GapMark) {
+  claim not @marks.gaps.has(gap)
   claim @marks.remarks == old @marks.remarks
 
   @marks.gaps.retain(other => other != gap)
