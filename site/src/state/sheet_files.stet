@@ -8,8 +8,8 @@ import ./portfolio
 // A sheet that's covered in writing is well under a megabyte.
 const largest_file = 5_000_000
 
-data SheetFile { title: Text, sheet: Sheet }
-SheetFile is Json { is_saved = true }
+pub data SheetFile { title: Text, sheet: Sheet }
+pub SheetFile is Json { is_saved = true }
 
 pub fn download() {
   entry = portfolio.open_entry else return
