@@ -20,9 +20,9 @@ fn two_tabs(sheet: Sheet, step: Str) -> (BrowserTab, BrowserTab) {
   (first, second)
 }
 
-fn two_strokes() -> Sheet {
+fn unsealed(stroke_count: Int) -> Sheet {
   var sheet = Sheet(Standard { slant_degrees: 90 })
-  for x in [1000, 1400] { sheet.write(upright(x)) }
+  for i in 0..stroke_count { sheet.write(upright(1000 + 400 * i)) }
   sheet
 }
 
@@ -38,6 +38,11 @@ fn write(tab: BrowserTab, x: Int) {
   wait(1s)
 }
 
+fn shown(tab: BrowserTab) -> SheetFile {
+  tab.click("Save file")
+  json.decode<SheetFile>(tab.downloads().last()?.text() else "")
+}
+
 // Every sheet but the example, as it's found after a reload, in the order of their titles.
 fn kept_sheets(tab: BrowserTab) -> List<SheetFile> {
   tab.reload()
@@ -49,9 +54,7 @@ fn kept_sheets(tab: BrowserTab) -> List<SheetFile> {
   for row in 1..=rows {
     tab.click("Sheets")
     tab.click(css(".sheets li:nth-child({row}) .plain"))
-    if tab.value("Sheet title").starts_with("Example") { continue }
-    tab.click("Save file")
-    kept.push(json.decode<SheetFile>(tab.downloads().last()?.text() else ""))
+    if not tab.value("Sheet title").starts_with("Example") { kept.push(shown(tab)) }
   }
 
   kept.sorted_by(found => found.title)
@@ -84,7 +87,7 @@ test "a late save doesn't erase another tab's remark" {
 
 test "a late save doesn't alter writing that another tab has handed over" {
   set_time_limit(120s)
-  (a, b) = two_tabs(two_strokes(), "Write")
+  (a, b) = two_tabs(unsealed(2), "Write")
   a.set_storage_full(true)
   write(a, 1800)
   a.set_storage_full(false)
@@ -95,7 +98,7 @@ test "a late save doesn't alter writing that another tab has handed over" {
   kept = kept_sheets(a)
   expect kept.map(found => found.title) == both_titles
   sheets = kept.map(found => found.sheet).sorted_by(sheet => sheet.strokes.size)
-  expect sheets[0].is_sealed and sheets[0].strokes == two_strokes().strokes
+  expect sheets[0].is_sealed and sheets[0].strokes == unsealed(2).strokes
   expect remarks_on(sheets[0]) == [("Heavy", whole_stroke(0))]
   expect not sheets[1].is_sealed
   expect sheets[1].strokes.map(stroke => Int(stroke.points[0].x)) == [1000, 1400, 1800, 2200]
@@ -112,4 +115,55 @@ test "tabs that take turns share one sheet" {
   kept = kept_sheets(a)
   expect kept.map(found => found.title) == ["Exercise"]
   expect remarks_on(kept[0].sheet) == [("Mine", whole_stroke(0)), ("Theirs", whole_stroke(2))]
+}
+
+type Deed = take_back | label | pin
+data Turn { is_second_tab: Bool, deed: Deed, is_storage_full: Bool }
+type Turns = List<Turn> where it.size <= 6
+
+fn Deed.do_in(self, tab: BrowserTab, words: Str) {
+  tab.click(if self == :take_back { "Write" } else { "Label" })
+  tab.press(if self == :take_back { "ctrl+z" } else { "n" })
+  if self == :label { tab.press("s") }
+  if self == :pin {
+    tab.type("Your remark", words)
+    tab.click("Pin")
+  }
+
+  wait(1s)
+}
+
+test "whatever two tabs do, and however late they save, no remark or sealed writing is lost" (
+  turns: Turns,
+) {
+  set_time_limit(120s)
+  (a, b) = two_tabs(unsealed(8), "Write")
+  var seen = List<Sheet>()
+  for i, turn in turns {
+    tab = if turn.is_second_tab { b } else { a }
+    tab.set_storage_full(turn.is_storage_full)
+    turn.deed.do_in(tab, "Turn {i}")
+    tab.set_storage_full(false)
+    seen.push(shown(tab).sheet)
+  }
+
+  // A tab's next change saves whatever it couldn't before.
+  for tab in [a, b] {
+    Deed.pin.do_in(tab, "Last")
+    seen.push(shown(tab).sheet)
+  }
+
+  last_shown = [shown(a).sheet, shown(b).sheet]
+  kept = kept_sheets(a).map(found => found.sheet)
+  expect last_shown.all(sheet => kept.has(sheet))
+  for earlier in seen.filter(sheet => sheet.is_sealed) {
+    expect kept.any(
+      sheet => sheet.is_sealed
+        and sheet.strokes == earlier.strokes
+        and earlier.marks.remarks.all(remark => sheet.marks.remarks.has(remark))
+    )
+  }
+
+  // There's no copy but for a tab that needed one.
+  expect kept.size <= if turns.any(turn => turn.is_storage_full) { 2 } else { 1 }
 }
