@@ -21,9 +21,9 @@ view Page() {
   <div id="top" class="studio" on.keydown={keys.press(event)}>
     <Masthead/>
     <main>
-      if portfolio.entries.size == 1 and desk.title == example.title { <Welcome/> }
+      if portfolio.sheets.size == 1 and desk.title == example.title { <Welcome/> }
       <tabs.Panel id="steps" class="step">
-        if portfolio.open_id != "" { <CurrentStep key={portfolio.open_id}/> }
+        if portfolio.visit is some(visit) { <CurrentStep key={visit}/> }
       </tabs.Panel>
     </main>
     <dialog.ConfirmDialog/>

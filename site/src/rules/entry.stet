@@ -10,6 +10,12 @@ pub type Entry {
   pub readonly sheet: Sheet,
   // The id of the sheet that this is another try at.
   pub readonly laid_over: Text? = none,
+  // All of a sheet's versions have one id. Until it's saved again, that's the key that it's under.
+  pub readonly id: Text? = none,
+  pub readonly saves: Size = 0,
+  // The keys of the versions that this was made from, if they may still be stored.
+  pub readonly replaces: List<Text> = [],
+  pub readonly is_other_version: Bool = false,
 }
   claim every method except [apply] { @sheet == old @sheet }
 
@@ -26,6 +32,17 @@ pub fn Entry.name(self) -> Text {
 }
 
 pub fn Entry.rename(edit self, title: Str) { @title = title }
+
+pub fn Entry.call_other_version(edit self) {
+  @title = "{@name()} (other version)"
+  @is_other_version = true
+}
+
+pub fn Entry.succeed(edit self, id: Str, replaces: [Text]) {
+  @id = id
+  @replaces = replaces
+  @saves += 1
+}
 
 pub fn Entry.apply(edit self, change: Change) {
   claim takes_effect(old @sheet, @sheet, change)

@@ -28,18 +28,18 @@ pub live can_put_back =
   not @sheet.is_sealed and (@taken_back.get(portfolio.open_id)?.size else 0) > 0
 
 pub live sheet_beneath: Sheet? =
-  portfolio.entries.get(portfolio.open_entry?.laid_over else "")?.sheet
+  portfolio.sheets.get(portfolio.open_entry?.laid_over else "")?.entry.sheet
 
 // The desk is never bare, so a first visit shows what the page is for.
 task lay_out_example {
-  run while not portfolio.is_loading and portfolio.entries.is_empty()
+  run while not portfolio.is_loading and portfolio.sheets.is_empty()
 
   portfolio.add(example.title, example.marked_sheet())
 }
 
 // A sheet opens at the step that it's waiting for.
 task pick_up_sheet {
-  restart on portfolio.open_id
+  restart on portfolio.visit
 
   @step = if not @sheet.is_sealed {
     :write
@@ -61,7 +61,7 @@ pub fn try_again() {
 
 fn unused_title() -> Text {
   var number = 1
-  while portfolio.entries.any((_, entry) => entry.title == "Practice {number}") { number += 1 }
+  while portfolio.sheets.any((_, kept) => kept.entry.title == "Practice {number}") { number += 1 }
   "Practice {number}"
 }
 

@@ -1,5 +1,6 @@
 // Several tabs on one sheet.
 import json
+import random
 import test_tabs { BrowserTab, css, open_tab, wait }
 import ../fixtures { exercise, tab_with }
 import ../gestures { click_at, drag }
@@ -7,6 +8,7 @@ import ../rules/helpers { upright }
 import ../rules/ink { Span }
 import ../rules/ruling { Standard }
 import ../rules/sheet { Label, Sheet }
+import ../sample/example
 import ./sheet_files { SheetFile }
 
 with test_tabs
@@ -15,8 +17,10 @@ const both_titles: List<Text> = ["Exercise", "Exercise (other version)"]
 
 fn two_tabs(sheet: Sheet, step: Str) -> (BrowserTab, BrowserTab) {
   first = tab_with(sheet, step)
+  for button in ["Sheets", "Delete {example.title}", "Delete", "Close"] { first.click(button) }
+  wait(1s)
   second = open_tab("/")
-  for button in ["Sheets", "Open Exercise", step] { second.click(button) }
+  second.click(step)
   (first, second)
 }
 
@@ -43,7 +47,7 @@ fn shown(tab: BrowserTab) -> SheetFile {
   json.decode<SheetFile>(tab.downloads().last()?.text() else "")
 }
 
-// Every sheet but the example, as it's found after a reload, in the order of their titles.
+// Every sheet, as it's found after a reload, in the order of their titles.
 fn kept_sheets(tab: BrowserTab) -> List<SheetFile> {
   tab.reload()
   tab.click("Sheets")
@@ -54,7 +58,7 @@ fn kept_sheets(tab: BrowserTab) -> List<SheetFile> {
   for row in 1..=rows {
     tab.click("Sheets")
     tab.click(css(".sheets li:nth-child({row}) .plain"))
-    if not tab.value("Sheet title").starts_with("Example") { kept.push(shown(tab)) }
+    kept.push(shown(tab))
   }
 
   kept.sorted_by(found => found.title)
@@ -78,11 +82,11 @@ test "a late save doesn't erase another tab's remark" {
 
   kept = kept_sheets(a)
   expect kept.map(found => found.title) == both_titles
-  sheets = kept.map(found => found.sheet).sorted_by(sheet => sheet.marks.remarks[0].text)
-  expect sheets.all(sheet => sheet.strokes == exercise().strokes)
-  expect sheets.map(remarks_on) == [[("Mine", whole_stroke(0))], [("Theirs", whole_stroke(2))]]
-  expect sheets[0].marks.labels.has(Label { span: whole_stroke(0), part: :oval })
-  expect sheets[1].marks.labels == exercise().marks.labels
+  both = kept.map(found => found.sheet).sorted_by(sheet => sheet.marks.remarks[0].text)
+  expect both.all(sheet => sheet.strokes == exercise().strokes)
+  expect both.map(remarks_on) == [[("Mine", whole_stroke(0))], [("Theirs", whole_stroke(2))]]
+  expect both[0].marks.labels.has(Label { span: whole_stroke(0), part: :oval })
+  expect both[1].marks.labels == exercise().marks.labels
 }
 
 test "a late save doesn't alter writing that another tab has handed over" {
@@ -97,11 +101,11 @@ test "a late save doesn't alter writing that another tab has handed over" {
 
   kept = kept_sheets(a)
   expect kept.map(found => found.title) == both_titles
-  sheets = kept.map(found => found.sheet).sorted_by(sheet => sheet.strokes.size)
-  expect sheets[0].is_sealed and sheets[0].strokes == unsealed(2).strokes
-  expect remarks_on(sheets[0]) == [("Heavy", whole_stroke(0))]
-  expect not sheets[1].is_sealed
-  expect sheets[1].strokes.map(stroke => Int(stroke.points[0].x)) == [1000, 1400, 1800, 2200]
+  both = kept.map(found => found.sheet).sorted_by(sheet => sheet.strokes.size)
+  expect both[0].is_sealed and both[0].strokes == unsealed(2).strokes
+  expect remarks_on(both[0]) == [("Heavy", whole_stroke(0))]
+  expect not both[1].is_sealed
+  expect both[1].strokes.map(stroke => Int(stroke.points[0].x)) == [1000, 1400, 1800, 2200]
 }
 
 test "tabs that take turns share one sheet" {
@@ -118,8 +122,6 @@ test "tabs that take turns share one sheet" {
 }
 
 type Deed = take_back | label | pin
-data Turn { is_second_tab: Bool, deed: Deed, is_storage_full: Bool }
-type Turns = List<Turn> where it.size <= 6
 
 fn Deed.do_in(self, tab: BrowserTab, words: Str) {
   tab.click(if self == :take_back { "Write" } else { "Label" })
@@ -133,18 +135,20 @@ fn Deed.do_in(self, tab: BrowserTab, words: Str) {
   wait(1s)
 }
 
-test "whatever two tabs do, and however late they save, no remark or sealed writing is lost" (
-  turns: Turns,
-) {
+// A run is slow, so this draws its own few. rules/versions.tests tries many more orders.
+test "whatever two tabs do, and however late they save, no remark or sealed writing is lost" {
   set_time_limit(120s)
+  var rng = random.new(each(0..12))
   (a, b) = two_tabs(unsealed(8), "Write")
-  var seen = List<Sheet>()
-  for i, turn in turns {
-    tab = if turn.is_second_tab { b } else { a }
-    tab.set_storage_full(turn.is_storage_full)
-    turn.deed.do_in(tab, "Turn {i}")
+  var seen = List<Sheet>(), was_ever_full = false
+  for turn in 0..6 {
+    tab = if rng.chance(0.5) { a } else { b }
+    is_full = rng.chance(0.3)
+    tab.set_storage_full(is_full)
+    Deed.all[rng.below(Deed.all.size)].do_in(tab, "Turn {turn}")
     tab.set_storage_full(false)
     seen.push(shown(tab).sheet)
+    was_ever_full = was_ever_full or is_full
   }
 
   // A tab's next change saves whatever it couldn't before.
@@ -165,5 +169,68 @@ test "whatever two tabs do, and however late they save, no remark or sealed writ
   }
 
   // There's no copy but for a tab that needed one.
-  expect kept.size <= if turns.any(turn => turn.is_storage_full) { 2 } else { 1 }
+  expect kept.size <= if was_ever_full { 2 } else { 1 }
+}
+
+// Each tab pins a remark to a version of its own. The one that saved more keeps the title, so
+// that's returned first.
+fn part(a: BrowserTab, b: BrowserTab) -> (BrowserTab, BrowserTab) {
+  is_late_one_ahead = each(true, false)
+  a.set_storage_full(true)
+  for _ in 0..if is_late_one_ahead { 3 } else { 1 } { Deed.pin.do_in(a, "Mine") }
+  a.set_storage_full(false)
+  for _ in 0..if is_late_one_ahead { 1 } else { 3 } { Deed.pin.do_in(b, "Theirs") }
+  Deed.label.do_in(a, "")
+  if is_late_one_ahead { (a, b) } else { (b, a) }
+}
+
+test "each tab stays on its own version, with its step, its selection and its Undo" {
+  set_time_limit(120s)
+  (a, b) = two_tabs(unsealed(8), "Write")
+  (ahead, behind) = part(a, b)
+  expect [ahead, behind].map(tab => tab.value("Sheet title")) == both_titles
+  expect a.is_enabled("Undo") and a.is_enabled("Stem") and b.is_enabled("Undo")
+
+  // Overtaking the one that kept the title doesn't take it.
+  for _ in 0..4 { Deed.label.do_in(behind, "") }
+  for tab in [a, b] { tab.reload() }
+  expect [ahead, behind].map(tab => tab.value("Sheet title")) == both_titles
+  expect a.texts(css("#remarks q"))[0] == "Mine" and b.texts(css("#remarks q"))[0] == "Theirs"
+}
+
+test "deleting either version leaves the other as it was, and Undo doesn't reach into it" {
+  set_time_limit(120s)
+  (a, b) = two_tabs(unsealed(8), "Write")
+  (ahead, behind) = part(a, b)
+  (deleter, keeper) = each((ahead, behind), (behind, ahead))
+  left = shown(keeper)
+  for button in ["Sheets", "Delete {deleter.value("Sheet title")}", "Delete", "Close", "Label"] {
+    deleter.click(button)
+  }
+
+  wait(1s)
+  expect deleter.is_disabled("Undo") and keeper.is_enabled("Undo")
+  expect kept_sheets(keeper) == [left]
+}
+
+test "deleting a sheet doesn't take work on it that another tab has yet to save" {
+  (a, b) = two_tabs(exercise(), "Label")
+  a.set_storage_full(true)
+  Deed.pin.do_in(a, "Mine")
+  a.set_storage_full(false)
+  for button in ["Sheets", "Delete Exercise", "Delete"] { b.click(button) }
+  wait(1s)
+  Deed.pin.do_in(a, "More")
+  kept = kept_sheets(a).filter(found => found.title != example.title)
+  expect kept.map(found => (found.title, found.sheet.marks.remarks.size)) == [("Exercise", 2)]
+}
+
+test "a save that fails leaves the sheet as it was stored, and a late one makes no copy" {
+  (tab, other) = two_tabs(exercise(), "Label")
+  tab.set_storage_full(true)
+  for words in ["One", "Two"] { Deed.pin.do_in(tab, words) }
+  expect kept_sheets(other) == [SheetFile { title: "Exercise", sheet: exercise() }]
+  tab.set_storage_full(false)
+  Deed.pin.do_in(tab, "Three")
+  expect kept_sheets(tab).map(found => found.sheet.marks.remarks.size) == [3]
 }

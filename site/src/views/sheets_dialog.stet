@@ -45,7 +45,7 @@ pub view SheetsDialog(on.close) {
       }
       <ul class="sheets" tabindex="-1">
         for id in portfolio.newest_first {
-          entry = portfolio.entries.get(id) else continue
+          entry = portfolio.sheets.get(id)?.entry else continue
           <SheetRow id={id} entry={entry} on.open={on.close()}/>
         }
       </ul>

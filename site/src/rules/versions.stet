@@ -1,0 +1,78 @@
+// How tabs share a sheet without a lock. What's stored under a key never changes: a save stores the
+// sheet under a new key, and replaces just the versions that it was made from. So tabs that take
+// turns leave one version, and two that each save from the same one leave two, which are both
+// listed.
+import ./entry { Entry }
+
+pub data Version { store_key: Text, entry: Entry }
+
+// The id that it was saved with, which its other versions have too.
+pub fn Version.saved_id(self) -> Text { @entry.id else @store_key }
+
+// Its own key, and those of the versions that it has replaced which are still stored.
+pub fn Version.keys(self, stored: Map<Text, Entry>) -> List<Text> {
+  [copy @store_key] + @entry.replaces.filter(earlier => stored.has(earlier))
+}
+
+// What to store under a new key, in this version's place. `id` is the one that it's listed under.
+pub fn Version.successor(take self, id: Str, stored: Map<Text, Entry>) -> Entry {
+  claim result.sheet == old @entry.sheet
+
+  // It takes the place of no version that it wasn't made from.
+  claim every earlier in result.replaces {
+    earlier == old @store_key or (old @entry.replaces).has(earlier)
+  }
+
+  replaces = @keys(stored)
+  @entry.succeed(id, replaces)
+  @entry
+}
+
+fn is_replaced(store_key: Str, stored: Map<Text, Entry>) -> Bool {
+  stored.any((_, later) => later.replaces.has(store_key))
+}
+
+// The sheets by id, from what's stored by key. Of several versions of one sheet, that with the most
+// saves keeps its id and its title, so working on it doesn't lose it them. Any other is listed as
+// a sheet of its own, and is stored as one at its next save.
+pub fn listed(stored: Map<Text, Entry>) -> Map<Text, Version> {
+  // Whatever is stored is listed with its writing and its marks, unless a later version has them.
+  claim every store_key, entry in stored {
+    is_replaced(store_key, stored) or any _, version in result {
+      version.store_key == store_key and version.entry.sheet == entry.sheet
+    }
+  }
+
+  // Nothing else is, so tabs that take turns get no copy.
+  claim result.size == stored.keys().count(store_key => not is_replaced(store_key, stored))
+
+  latest = stored.keys().filter(store_key => not is_replaced(store_key, stored))
+  var versions = Map<Text, Version>()
+  for store_key in latest.sorted_by(key => (-stored[key].saves, copy key)) {
+    var version = Version { store_key, entry: stored[store_key] }
+    var id = version.saved_id()
+    if versions.has(id) {
+      id = other_id(store_key)
+      while versions.has(id) { id = other_id(id) }
+      version.entry.call_other_version()
+    }
+
+    versions[id] = version
+  }
+
+  versions
+}
+
+// Every tab works out the same one.
+fn other_id(store_key: Str) -> Text { "{store_key}-other" }
+
+// The id now of the sheet that a tab last showed. It stays with that very version, even if that has
+// turned out to be the other one, and then with what another tab has made of it.
+pub fn follow(versions: Map<Text, Version>, id: Str, store_key: Str) -> Text? {
+  for now, version in versions {
+    if version.store_key == store_key { return now }
+  }
+
+  if versions.has(other_id(store_key)) { return other_id(store_key) }
+  if versions.has(id) { id } else { none }
+}
