@@ -5,6 +5,7 @@ import ./rules/entry { Entry }
 import ./sample/example
 import ./state/desk
 import ./state/keys
+import ./state/other_versions  // Its task starts with the page.
 import ./state/portfolio
 import ./views/critique { CritiqueStep }
 import ./views/label { LabelStep }

@@ -234,3 +234,21 @@ test "a save that fails leaves the sheet as it was stored, and a late one makes 
   Deed.pin.do_in(tab, "Three")
   expect kept_sheets(tab).map(found => found.sheet.marks.remarks.size) == [3]
 }
+
+test "both tabs say that there's another version, even after a reload, until that's been read" {
+  set_time_limit(120s)
+  (a, b) = two_tabs(unsealed(8), "Write")
+  (_, behind) = part(a, b)
+  notice = "Two tabs changed the same sheet, so both versions were kept. "
+    + "Look under Sheets for “Exercise (other version)”."
+  expect a.is_visible(notice) and b.is_visible(notice)
+  Deed.label.do_in(behind, "")
+  a.reload()
+  expect a.count(css(".toast"), showing: notice) == 1
+  expect b.count(css(".toast"), showing: notice) == 1
+
+  a.click("OK")
+  Deed.label.do_in(behind, "")
+  a.reload()
+  expect not a.is_visible(notice) and not b.is_visible(notice)
+}
