@@ -50,6 +50,13 @@ task pick_up_sheet {
   }
 }
 
+task carry_taken_back {
+  restart on portfolio.id_change
+
+  (before, after) = portfolio.id_change else return
+  if @taken_back.swap_remove(before) is some(strokes) { @taken_back[after] = strokes }
+}
+
 pub fn go_to(next: Step) { @step = next }
 
 pub fn begin_blank() { portfolio.add(unused_title(), Sheet(@sheet.standard)) }

@@ -12,6 +12,9 @@ var last_seen: Sheet? = none
 var outside_changes = 0
 var sheets_opened = 0
 
+// The open sheet's id before and after it last turned out to be the other version.
+pub var id_change: (Text, Text)? = none
+
 // The keys of the versions that this tab has saved since all of its saves were last on disk.
 var awaiting_disk = Set<Text>()
 
@@ -59,7 +62,12 @@ fn notice_outside_change() {
 
 pub fn open(id: Str) {
   store_key = copy (@sheets.get(id) else return).store_key
-  if @followed != id { @sheets_opened += 1 }
+  if @followed != id {
+    @sheets_opened += 1
+  } else if @chosen.value != id {
+    @id_change = (@chosen.value, id)
+  }
+
   @chosen.set(id)
   @chosen_version.set(store_key)
 }

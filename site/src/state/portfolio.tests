@@ -252,3 +252,36 @@ test "both tabs say that there's another version, even after a reload, until tha
   a.reload()
   expect not a.is_visible(notice) and not b.is_visible(notice)
 }
+
+test "a half-written remark and a stroke to put back go with a sheet that becomes the other version" {
+  set_time_limit(120s)
+  (a, b) = two_tabs(unsealed(8), "Write")
+  a.set_storage_full(true)
+  Deed.take_back.do_in(a, "")
+  a.set_storage_full(false)
+  a.click("Label")
+  a.press("n")
+  a.type("Your remark", "Nearly")
+  for _ in 0..2 { Deed.label.do_in(b, "") }
+
+  expect a.value("Sheet title") == "Exercise (other version)"
+  expect a.value("Your remark") == "Nearly" and a.is_focused("Your remark")
+  a.click("Write")
+  a.click("Put it back")
+  expect shown(a).sheet == unsealed(8)
+}
+
+test "a late save of a half-written remark doesn't erase one on another sheet" {
+  (a, b) = two_tabs(exercise(), "Label")
+  for button in ["Sample", "Write it", "Label", "Next portion"] { b.click(button) }
+  a.press("n")
+  a.set_storage_full(true)
+  a.type("Your remark", "Min")
+  a.set_storage_full(false)
+  b.type("Your remark", "Theirs")
+  wait(1s)
+  expect a.value("Your remark") == "Min"
+  a.press("e")
+  wait(1s)
+  expect (a.value("Your remark"), b.value("Your remark")) == ("Mine", "Theirs")
+}

@@ -12,6 +12,14 @@ live typing: Typing = @by_sheet.value.get(portfolio.open_id) else Typing {}
 pub live remark: Text = @typing.remark
 pub live rewordings: Map<Text, Text> = @typing.rewordings
 
+// Both tabs showed what had been typed before their versions parted, so both versions keep it.
+task carry_typing {
+  restart on portfolio.id_change
+
+  (before, after) = portfolio.id_change else return
+  if not @by_sheet.value.has(after) and @by_sheet.value.get(before) is some(typed) { keep(typed) }
+}
+
 pub fn set_remark(text: Str) { keep(Typing { ..@typing, remark: text }) }
 
 pub fn set_rewording(id: Str, text: Str) {
