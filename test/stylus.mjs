@@ -2,74 +2,10 @@
 // Writes on the built page with a stylus and a resting palm. A page test has no stylus, so this asks
 // Chromium for one over its debugging pipe.
 import assert from "node:assert/strict"
-import { spawn } from "node:child_process"
-import { once } from "node:events"
-import fs from "node:fs"
-import http from "node:http"
-import os from "node:os"
-import path from "node:path"
-import { setTimeout as sleep } from "node:timers/promises"
-
-const types = { ".html": "text/html", ".js": "text/javascript", ".css": "text/css" }
-const server = http.createServer((request, response) => {
-  const name = request.url === "/" ? "index.html" : request.url
-  fs.readFile(path.join(process.env.SITE, name), (error, body) => {
-    response.writeHead(error ? 404 : 200, { "content-type": types[path.extname(name)] ?? "" })
-    response.end(body)
-  })
-})
-await once(server.listen(0, "127.0.0.1"), "listening")
-
-const profile = fs.mkdtempSync(path.join(os.tmpdir(), "stylus-"))
-const chromium = spawn(
-  process.env.CHROME_PATH ?? process.env.CHROME ?? "chromium",
-  [
-    "--headless",
-    "--no-sandbox",
-    "--disable-background-networking",
-    "--remote-debugging-pipe",
-    "--window-size=1280,900",
-    `--user-data-dir=${profile}`,
-  ],
-  { stdio: ["ignore", "ignore", "ignore", "pipe", "pipe"], timeout: 180_000 },
-)
-const exited = once(chromium, "exit")
-
-// Each message on the pipe is JSON that ends with a zero byte.
-const waiting = []
-let unread = ""
-chromium.stdio[4].setEncoding("utf8").on("data", text => {
-  const messages = (unread + text).split("\0")
-  unread = messages.pop()
-  for (const reply of messages.map(message => JSON.parse(message))) waiting[reply.id]?.(reply)
-})
-
-async function send(method, params, sessionId) {
-  chromium.stdio[3].write(JSON.stringify({ id: waiting.length, method, params, sessionId }) + "\0")
-  const reply = await Promise.race([new Promise(resolve => waiting.push(resolve)), exited])
-  assert(reply.result, `${method} failed: ${JSON.stringify(reply)}`)
-  return reply.result
-}
+import { openTab, run, send } from "./chromium.mjs"
 
 async function writeWithStylus() {
-  const url = `http://127.0.0.1:${server.address().port}/`
-  const { targetId } = await send("Target.createTarget", { url: "about:blank" })
-  const { sessionId } = await send("Target.attachToTarget", { targetId, flatten: true })
-  await send("Page.navigate", { url }, sessionId)
-
-  const evaluate = async expression =>
-    (await send("Runtime.evaluate", { expression, returnByValue: true }, sessionId)).result.value
-  async function until(expression) {
-    for (let tries = 0; !(await evaluate(expression)); tries++) {
-      assert(tries < 600, `this never became true: ${expression}`)
-      await sleep(50)
-    }
-  }
-
-  const click = name => evaluate(`[...document.querySelectorAll("button")]
-    .find(button => button.textContent === "${name}").click()`)
-
-  await until(`document.querySelector("#paper") !== null`)
+  const { sessionId, evaluate, until, click } = await openTab()
   await click("Blank sheet")
   await until(`document.querySelector("#paper.writable") !== null`)
   const paper = await evaluate(`document.querySelector("#paper").getBoundingClientRect().toJSON()`)
@@ -125,12 +61,4 @@ async function writeWithStylus() {
   assert.deepEqual({ selected, onReturn, onNextSheet }, { selected: 1, onReturn: 2, onNextSheet: 0 })
 }
 
-try {
-  await writeWithStylus()
-} finally {
-  chromium.kill()
-  await exited
-  server.close()
-  server.closeAllConnections()
-  await fs.promises.rm(profile, { recursive: true, force: true, maxRetries: 10 })
-}
+await run(writeWithStylus)
