@@ -43,3 +43,10 @@ pub fn sheet_of(parts: [(Stroke, Part?)]) -> Sheet {
 
   sheet
 }
+
+// Three stems, a join that leaves the last one's foot for the waist line, and three more.
+pub fn two_words(join_end: Int, second_word: Int) -> Sheet {
+  xs = [1000, 1400, 1800, second_word, second_word + 400, second_word + 800]
+  join = through([(1800, 2400), (join_end, 1600)])
+  sheet_of(xs.map(x => (upright(x), some(Part.stem))) + [(join, some(Part.join))])
+}

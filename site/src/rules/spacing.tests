@@ -1,4 +1,4 @@
-import ./helpers { oval_at, sheet_of, through, upright }
+import ./helpers { oval_at, sheet_of, through, two_words, upright }
 import ./sheet { GapMark, Part }
 
 fn widths(sheet: Sheet) -> List<Int> { Rhythm.of(sheet).spaces.map(space => space.stretch.width()) }
@@ -92,4 +92,22 @@ test "whatever stands inside an oval, the spaces beside it are its own" (insets:
   parts = stems.map(x => (upright(x), some(Part.stem))) + [(oval_at(1600), some(Part.oval))]
   ends = Rhythm.of(sheet_of(parts)).spaces.map(space => (space.stretch.left, space.stretch.right))
   expect ends.filter(((left, right)) => left < 1400 or right > 1800) == [(1000, 1400), (1800, 2300)]
+}
+
+test "an exit stroke makes no letter space of a word gap, unless it comes within 1 mm of the next stem" {
+  for join_end in [2400, 2630, 2649] {
+    expect widths(two_words(join_end, 2750)) == [400, 400, 400, 400]
+  }
+
+  for join_end in [2650, 2670] {
+    expect widths(two_words(join_end, 2750)) == [400, 400, 950, 400, 400]
+  }
+}
+
+test "a narrower gap after an exit stroke counts until it's marked" {
+  expect widths(two_words(2200, 2500)) == [400, 400, 400, 400]
+  var narrower = two_words(2200, 2490)
+  expect widths(narrower) == [400, 400, 690, 400, 400]
+  narrower.mark_gap(GapMark { line: 0, x: 2300 })
+  expect widths(narrower) == [400, 400, 400, 400]
 }

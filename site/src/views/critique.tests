@@ -1,6 +1,6 @@
 import test_tabs { css, open_tab }
 import ../fixtures { exercise, tab_with }
-import ../rules/helpers { sheet_of, upright }
+import ../rules/helpers { sheet_of, two_words, upright }
 
 with test_tabs
 
@@ -95,4 +95,16 @@ test "the page says what's allowed, and how many departures it has left unmarked
   tab.click("Copperplate")
   expect tab.is_visible("6 of 7")
   expect tab.has_text(css(".controls"), "4.0° of slant, 0.7 mm of height and 1.0 mm of spacing")
+}
+
+test "a word gap that an exit stroke trails into isn't called a wide space" {
+  (join_end, second_word, tally, faults) = each(
+    (2400, 2750, "4 of 4 good", ""),
+    (2670, 2750, "4 of 5 good", "5.5 mm too wide"),
+    (2200, 2490, "4 of 5 good", "2.9 mm too wide"),
+  )
+
+  tab = tab_with(two_words(join_end, second_word), "Critique")
+  expect tab.texts(css(".gauges b"))[2] == tally
+  expect tab.texts(css("#departures b")).join(", ") == faults
 }
