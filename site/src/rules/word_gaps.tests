@@ -1,9 +1,9 @@
 // Compares the gaps and the spaces with a plain model, on generated lines of writing. The model
 // knows where each shape meets the midline because it put it there, and measures no ink.
 import ./helpers { sheet_of, through }
-import ./ink { Stroke }
-import ./ruling { Line }
-import ./sheet { GapMark, Part }
+import ./ink { Point, Span, Stroke }
+import ./ruling { GapMillimetres, Line, Standard }
+import ./sheet { GapMark, Label, Part }
 import ./spacing { Rhythm }
 
 // A shape with a width crosses the midline at both of its sides. A flourish arches over what's
@@ -76,7 +76,10 @@ fn plain_spaces(placed: [Placed], marks: [Int]) -> List<(Int, Int)> {
     }
 
     has_gap = marks.any(x => from < x < to) or plain_gaps(placed).any(gap => from <= gap.0 < to)
-    if to - from >= 100 and (between == [] or between == [:join]) and not has_gap {
+
+    // Each shape is a stroke of its own, and a join is too short to connect two that are 7 mm
+    // apart.
+    if 100 <= to - from < 700 and (between == [] or between == [:join]) and not has_gap {
       spaces.push((from, to))
     }
   }
@@ -109,4 +112,61 @@ test "a flourish over or under any writing changes none of its spaces" (
   y = if is_over { 700 } else { 3300 }
   flourish = through([(0, 4000 - y), (0, y), (18_000, y), (18_000, 4000 - y)])
   expect Rhythm.of(sheet_of(parts + [(flourish, none)])) == Rhythm.of(sheet_of(parts))
+}
+
+// How far short of a stem a join stops, if the pen is lifted between them.
+table Shortfall | length: Int {
+  unlifted      | 0
+  crossing      | -150
+  meeting       | 0
+  barely_near   | 100
+  barely_off    | 101
+  far           | 140
+}
+
+type Excess = Int where -1 <= it <= 500
+
+// Two upright stems, and a join that rises between them from the baseline to `join_top`. Each is
+// just its two ends, as a quick hand leaves it.
+test "a space as wide as a word gap counts just when ink connects its sides" (
+  word_gap_mm: GapMillimetres,
+  excess: Excess,
+  before: Shortfall,
+  after: Shortfall,
+  is_to_waist: Bool,
+  line: Line,
+) {
+  (left, right) = (1000, 1000 + 100 * word_gap_mm + excess)
+  (waist, base) = (1600 + 3000 * line, 2400 + 3000 * line)
+  join_top = if is_to_waist { waist } else { waist + 200 }
+  var strokes = List<Stroke>(), labels = List<Label>()
+  for (part, from, to, is_lifted) in [
+    (Part.stem, (left, waist), (left, base), true),
+    (
+      Part.join,
+      (left + before.length, base),
+      (right - after.length, join_top),
+      before != :unlifted,
+    ),
+    (Part.stem, (right, waist), (right, base), after != :unlifted),
+  ] {
+    ends: List<Point> = [Point { x: from.0, y: from.1 }, Point { x: to.0, y: to.1 }]
+    if is_lifted {
+      strokes.push(Stroke { points: ends })
+    } else {
+      strokes[strokes.size - 1].points += ends
+    }
+
+    last = strokes[strokes.size - 1].points.size - 1
+    labels.push(Label { span: Span.between(strokes.size - 1, last - 1, last), part })
+  }
+
+  var sheet = Sheet.sealed(strokes, Standard { word_gap_mm })
+  for label in labels { sheet.label(label) }
+
+  // A bare stretch that's as wide as a gap is one, whatever the join goes on to touch.
+  is_counted =
+    found_gaps(sheet).is_empty() and (excess < 0 or max(before.length, after.length) <= 100)
+  expect Rhythm.of(sheet).spaces.map(space => space.stretch)
+    == if is_counted { [Stretch { line, left, right }] } else { [] }
 }
