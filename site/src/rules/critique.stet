@@ -5,7 +5,7 @@ import ./midline { Stretch }
 import ./ruling { degree }
 import ./sheet { Sheet }
 import ./slant { lean, slants }
-import ./spacing { Rhythm }
+import ./spacing { Rhythm, is_narrow_or_connected }
 import ./word_gaps { is_within_a_word }
 
 // More corrections than this at once would only discourage.
@@ -110,6 +110,10 @@ pub fn measure(sheet: Sheet) -> List<Reading> {
     if reading.value is :space(stretch) { is_within_a_word(stretch, sheet) }
   }
 
+  claim every reading in result {
+    if reading.value is :space(stretch) { is_narrow_or_connected(stretch, sheet) }
+  }
+
   slant_readings(sheet) + height_readings(sheet) + space_readings(sheet)
 }
 
@@ -162,7 +166,9 @@ fn height_readings(sheet: Sheet) -> List<Reading> {
 
 fn space_readings(sheet: Sheet) -> List<Reading> {
   claim every reading in result {
-    reading.value is :space(stretch) and is_within_a_word(stretch, sheet)
+    reading.value is :space(stretch)
+      and is_within_a_word(stretch, sheet)
+      and is_narrow_or_connected(stretch, sheet)
   }
 
   claim are_spaces_of(result, sheet)

@@ -1,7 +1,8 @@
 // The spaces between neighbouring stems and ovals, which give the writing its rhythm.
-import ./ink { Bounds, mm }
+import ./ink { Bounds, Span, mm }
 import ./midline { Crossing, Stretch, crossings, stretch_over }
-import ./ruling { Line, line_count, line_nearest }
+import ./nearness { come_within }
+import ./ruling { Guide, Line, line_count, line_nearest }
 import ./sheet { Label, Sheet }
 import ./word_gaps { is_within_a_word, word_gaps }
 
@@ -14,9 +15,17 @@ pub data Space { stretch: Stretch, next: Size }
 // `usual` is the middle width, which the others are held to. It's 0 if there are no spaces.
 pub data Rhythm { spaces: List<Space>, usual: Int }
 
+// It's narrower than a word gap, or else ink connects the stems or ovals at its two ends.
+pub spec fn is_narrow_or_connected(stretch: Stretch, sheet: Sheet) -> Bool {
+  found = crossings(sheet.strokes, stretch.line)
+  stretch.right - stretch.left < sheet.standard.word_gap_mm * mm
+    or is_connected(stretch, bodies_on(sheet, found, stretch.line), found, sheet)
+}
+
 pub fn Rhythm.of(sheet: Sheet) -> Rhythm {
   // Gaps between words never count toward letter spacing.
   claim every space in result.spaces { is_within_a_word(space.stretch, sheet) }
+  claim every space in result.spaces { is_narrow_or_connected(space.stretch, sheet) }
   claim result.usual == median_width(result.spaces)
 
   // No more than half of the spaces can be called tight, and no more than half wide.
@@ -51,6 +60,7 @@ pub fn median(numbers: [Int]) -> Int {
 
 fn all_spaces(sheet: Sheet) -> List<Space> {
   claim every space in result { space.stretch.width() >= touching }
+  claim every space in result { is_narrow_or_connected(space.stretch, sheet) }
 
   var spaces = List<Space>()
   for line in 0..line_count { spaces.append(spaces_on(sheet, line)) }
@@ -68,7 +78,9 @@ fn spaces_on(sheet: Sheet, line: Line) -> List<Space> {
       if stretch.left < body.stretch.right <= stretch.right { stretch.left = body.stretch.right }
     }
 
-    if stretch.width() >= touching and is_open(stretch, found, sheet.marks.labels) {
+    if stretch.width() < touching or not is_open(stretch, found, sheet.marks.labels) { continue }
+    is_narrow = stretch.width() < sheet.standard.word_gap_mm * mm
+    if is_narrow or is_connected(stretch, bodies, found, sheet) {
       spaces.push(Space { stretch, next: bodies[i].label })
     }
   }
@@ -97,9 +109,47 @@ fn bodies_on(sheet: Sheet, found: [Crossing], line: Line) -> List<Body> {
 // Two bodies are neighbours if nothing lies between them, or just one join. Any other ink may be a
 // letter that hasn't been labelled, or the tail of one word and the lead-in of the next.
 fn is_open(stretch: Stretch, found: [Crossing], labels: [Label]) -> Bool {
-  match found.filter(crossing => stretch.left + touching < crossing.x < stretch.right - touching) {
+  match crossings_inside(stretch, found) {
     [] => true
     [only] => labels.any(label => label.part == :join and only.is_in(label.span))
     else => false
   }
+}
+
+fn crossings_inside(stretch: Stretch, found: [Crossing]) -> List<Crossing> {
+  found.filter(crossing => stretch.left + touching < crossing.x < stretch.right - touching)
+}
+
+// One stroke holds the bodies at both ends, or the stroke of the join between them touches both. A
+// word's exit stroke touches only the first.
+fn is_connected(stretch: Stretch, bodies: [Body], found: [Crossing], sheet: Sheet) -> Bool {
+  labels = sheet.marks.labels
+  before =
+    bodies.filter(body => body.stretch.right == stretch.left).map(body => labels[body.label].span)
+  after =
+    bodies.filter(body => body.stretch.left == stretch.right).map(body => labels[body.label].span)
+  if before.any(one => after.any(other => one.stroke == other.stroke)) { return true }
+
+  joins_in(stretch, found, sheet)
+    .any(join => touches(join.stroke, before, sheet) and touches(join.stroke, after, sheet))
+}
+
+fn touches(stroke: Size, side: [Span], sheet: Sheet) -> Bool {
+  side.any(span => come_within(touching, sheet.strokes[stroke].points, span.points(sheet.strokes)))
+}
+
+// The join that crosses the midline there. If no ink does, it's any that reaches into the space.
+fn joins_in(stretch: Stretch, found: [Crossing], sheet: Sheet) -> List<Span> {
+  inside = crossings_inside(stretch, found)
+  space = Bounds {
+    left: stretch.left,
+    top: Guide.ascender.y(stretch.line),
+    right: stretch.right,
+    bottom: Guide.descender.y(stretch.line),
+  }
+
+  sheet.marks.labels
+    .filter(label => label.part == :join and inside.all(crossing => crossing.is_in(label.span)))
+    .map(label => label.span)
+    .filter(span => Bounds.around(span.points(sheet.strokes)).overlaps(space))
 }

@@ -111,3 +111,32 @@ test "a narrower gap after an exit stroke counts until it's marked" {
   narrower.mark_gap(GapMark { line: 0, x: 2300 })
   expect widths(narrower) == [400, 400, 400, 400]
 }
+
+test "a join connects a wide space though it crosses the midline close to a stem, or not at all" {
+  hook = through([(1000, 2400), (1090, 1900)])
+  (start, reach) = (each((1000, 2400), (1090, 1900)), each(1750, 1600))
+  join = through([start, (1090, 1900), (reach, 1600)])
+  sheet = sheet_of([(upright(1000), :stem), (hook, none), (join, :join), (upright(1750), :stem)])
+  expect widths(sheet) == if reach == 1750 { [750] } else { [] }
+}
+
+test "an underline that touches two words doesn't connect them" {
+  (exit, underline) = (through([(1000, 2400), (1600, 1600)]), through([(900, 2450), (2100, 2450)]))
+  expect widths(sheet_of([
+    (upright(1000), :stem),
+    (exit, :join),
+    (underline, each(none, some(Part.join))),
+    (upright(1950), :stem),
+  ])) == []
+}
+
+test "a join has to come near the stem or oval itself, and not just the stroke that it's in" {
+  lead_in = through([(1650, 1600), (1950, 1600), (1950, 2400)])
+  var sheet = sheet_of([
+    (upright(1000), :stem),
+    (through([(1000, 2400), (1600, 1600)]), :join),
+    (lead_in, none),
+  ])
+  sheet.label(Label { span: Span.between(2, 20, 40), part: :stem })
+  expect widths(sheet) == []
+}

@@ -83,7 +83,7 @@ view Measurements(label: Size) {
   <h2>"This {part.name}"</h2>
   if part == :join {
     <p>
-      "It has no slant or height to keep. The space across it counts toward the rhythm, once it has a stem or an oval on each side."
+      "It has no slant or height to keep. The space across it counts toward the rhythm, once it has a stem or an oval on each side. One that's as wide as a word gap counts only if ink connects the two."
     </p>
   }
   for reading in desk.readings.filter(reading => reading.label == label)
