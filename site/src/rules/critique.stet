@@ -1,8 +1,8 @@
 // Every measurement of a sheet, and how each compares with the standard.
-import ./height { Reach }
+import ./height { End, Reach }
 import ./ink { Bounds }
 import ./midline { Stretch }
-import ./ruling { degree }
+import ./ruling { Guide, Line, degree }
 import ./sheet { Sheet }
 import ./slant { lean, slants }
 import ./spacing { Rhythm, is_narrow_or_connected }
@@ -72,6 +72,19 @@ spec fn takes_height_from_portion(reading: Reading, sheet: Sheet) -> Bool {
     and reading.allowed == sheet.standard.strictness.height
 }
 
+// An end whose guide she has chosen is measured from that guide and no other.
+spec fn heeds_chosen_guides(reading: Reading, sheet: Sheet) -> Bool {
+  :height(reach) = reading.value else return true
+  label = sheet.marks.labels.get(reading.label) else return false
+  bounds = Bounds.around(label.span.points(sheet.strokes))
+  is_measured_from(label.aim.top, reach.top, reach.line, bounds.top)
+    and is_measured_from(label.aim.foot, reach.foot, reach.line, bounds.bottom)
+}
+
+spec fn is_measured_from(chosen: Guide?, end: End, line: Line, y: Int) -> Bool {
+  if chosen is some(guide) { end.guide == guide and end.above == guide.y(line) - y } else { true }
+}
+
 // A stem or an oval has one height reading, and a join has none.
 spec fn has_its_height(readings: [Reading], sheet: Sheet, position: Int) -> Bool {
   label = sheet.marks.labels.get(position) else return false
@@ -94,6 +107,7 @@ pub fn measure(sheet: Sheet) -> List<Reading> {
   claim every reading in result { takes_slant_from_stem(reading, sheet) }
   claim every position in 0..sheet.marks.labels.size { has_its_slant(result, sheet, position) }
   claim every reading in result { takes_height_from_portion(reading, sheet) }
+  claim every reading in result { heeds_chosen_guides(reading, sheet) }
   claim every position in 0..sheet.marks.labels.size { has_its_height(result, sheet, position) }
   claim are_spaces_of(result.filter(reading => reading.value is :space(_)), sheet)
 
@@ -143,6 +157,7 @@ fn slant_readings(sheet: Sheet) -> List<Reading> {
 fn height_readings(sheet: Sheet) -> List<Reading> {
   claim every reading in result { reading.value is :height(_) }
   claim every reading in result { takes_height_from_portion(reading, sheet) }
+  claim every reading in result { heeds_chosen_guides(reading, sheet) }
   claim every position in 0..sheet.marks.labels.size { has_its_height(result, sheet, position) }
 
   allowed = sheet.standard.strictness.height

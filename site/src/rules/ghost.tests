@@ -2,8 +2,9 @@ import math { tau }
 import ../sample/sample { Recipe }
 import ./critique { measure }
 import ./helpers { oval_at, sheet_of, through, upright }
-import ./ruling { Strictness }
-import ./sheet { Part }
+import ./ink { Span }
+import ./ruling { Aim, Strictness }
+import ./sheet { Label, Part }
 
 fn ends(sheet: Sheet, label: Size) -> List<(Int, Int)> {
   points = ghost(sheet, measure(sheet), label)
@@ -45,8 +46,12 @@ test "any scribble can be measured and given a ghost" (a: Point, b: Point, c: Po
 // What would still be wrong if the assistant traced this ghost exactly.
 fn faults_of_ghost(sheet: Sheet, readings: [Reading], label: Size) -> List<Text> {
   traced = Stroke { points: ghost(sheet, readings, label) }
-  var alone = sheet_of([(traced, sheet.marks.labels[label].part)])
-  alone.standard = sheet.standard
+  var alone = Sheet.sealed([copy traced], sheet.standard)
+  alone.label(Label {
+    ..sheet.marks.labels[label],
+    span: Span.between(0, 0, traced.points.size - 1),
+  })
+
   var again = measure(alone)
 
   // Its space is from the same neighbour as before, and is held to the same usual width.
@@ -145,6 +150,21 @@ test "the ghost of any stem or oval is within the allowances" (
 ) {
   sheet = attempt.sheet(standard)
   expect faults_of_ghost(sheet, measure(sheet), 3) == []
+}
+
+test "whichever guides are chosen, the ghost is within the allowances of those" (
+  attempt: Attempt,
+  standard: Standard,
+  aim: Aim,
+) {
+  var sheet = attempt.sheet(standard)
+  sheet.label(Label { ..sheet.marks.labels[3], aim })
+  expect faults_of_ghost(sheet, measure(sheet), 3) == []
+
+  bounds = Bounds.around(ghost(sheet, measure(sheet), 3))
+  for (chosen, y) in [(aim.top, bounds.top), (aim.foot, bounds.bottom)] {
+    if chosen is some(guide) { expect (guide.y(1) - y).abs() <= standard.strictness.height }
+  }
 }
 
 test "growing a small, flat oval doesn't push its ghost into the space before it" {

@@ -20,6 +20,16 @@ pub table Guide | title: Str       | rise: Int {
   descender     | "descender line" | -10 * mm
 }
 
+pub Guide is Json
+
+// The guides that each end of a stem or an oval can aim for, from the small letters outward.
+pub const top_guides: List<Guide> = [:waist, :t_line, :ascender]
+pub const foot_guides: List<Guide> = [:base, :descender]
+
+// The guides that the calligrapher has chosen for a portion. With none, an end's is the nearest.
+pub data Aim is Json { top: Guide? = none, foot: Guide? = none }
+  where top is not some(:base | :descender) and foot is not some(:waist | :t_line | :ascender)
+
 pub fn Guide.y(self, line: Line) -> Int { first_baseline + line * line_pitch - @rise }
 
 // Halfway up the small letters, where spacing is measured.

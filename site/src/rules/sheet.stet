@@ -2,7 +2,7 @@
 // refers to the writing, which is sealed for good when it's handed over or first marked.
 import json { Json }
 import ./ink { Span, Stroke, X }
-import ./ruling { Line, Standard }
+import ./ruling { Aim, Line, Standard }
 
 pub table Part | title: Str {
   stem         | "Stem"
@@ -12,7 +12,9 @@ pub table Part | title: Str {
 
 pub Part is Json
 
-pub data Label is Json { span: Span, part: Part } where span.first < span.last
+// A join has no height, so it has no guides to aim for.
+pub data Label is Json { span: Span, part: Part, aim: Aim = Aim {} }
+  where span.first < span.last and (part != :join or (aim.top is none and aim.foot is none))
 
 // A place on a line's midline where one word ends and the next begins.
 pub data GapMark is Json { line: Line, x: X }

@@ -43,7 +43,7 @@ test "an address that's written backward measures the same" {
   sheet = generate(Recipe { lines: address, writer: :beginner, seed: each(0..5) })
   var backward =
     Sheet.sealed(sheet.strokes.map(stroke => Stroke { points: stroke.points.reversed() }))
-  for Label { span, part } in sheet.marks.labels {
+  for Label { span, part, .. } in sheet.marks.labels {
     end = sheet.strokes[span.stroke].points.size - 1
     backward.label(Label {
       span: Span.between(span.stroke, end - span.first, end - span.last),
@@ -61,7 +61,7 @@ test "a master's hand has no departures when it's labelled by clicks, either" {
   lines: List<Text> = ["abcdefghijklm", "nopqrstuvwxyz", "Al Hal May 104"]
   known = generate(Recipe { lines, writer: :master, seed: 0 })
   var clicked = Sheet.sealed(known.strokes)
-  for Label { span, part } in known.marks.labels {
+  for Label { span, part, .. } in known.marks.labels {
     middle = Spot { stroke: span.stroke, point: (span.first + span.last) / 2 }
     clicked.label(Label { span: portion_at(clicked, middle), part })
   }
