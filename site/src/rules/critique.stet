@@ -66,7 +66,7 @@ spec fn has_its_slant(readings: [Reading], sheet: Sheet, position: Int) -> Bool 
 spec fn takes_height_from_portion(reading: Reading, sheet: Sheet) -> Bool {
   :height(reach) = reading.value else return true
   label = sheet.marks.labels.get(reading.label) else return false
-  reach == Reach.of(Bounds.around(label.span.points(sheet.strokes)))
+  reach == Reach.of(Bounds.around(label.span.points(sheet.strokes)), label.aim)
     and (reading.miss == reach.top.above or reading.miss == reach.foot.above)
     and reading.miss.abs() == max(reach.top.above.abs(), reach.foot.above.abs())
     and reading.allowed == sheet.standard.strictness.height
@@ -167,7 +167,7 @@ fn height_readings(sheet: Sheet) -> List<Reading> {
     invariant every earlier in 0..position { has_its_height(readings, sheet, earlier) }
 
     if label.part == :join { continue }
-    reach = Reach.of(Bounds.around(label.span.points(sheet.strokes)))
+    reach = Reach.of(Bounds.around(label.span.points(sheet.strokes)), label.aim)
     readings.push(Reading {
       label: position,
       value: :height(reach),

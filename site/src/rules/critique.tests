@@ -1,6 +1,7 @@
 import ./helpers { oval_at, sheet_of, through, upright }
 import ./ink { Point }
-import ./sheet { GapMark, Part }
+import ./ruling { Aim }
+import ./sheet { GapMark, Label, Part }
 
 test "even, upright writing has no departures" {
   sheet = sheet_of([(upright(1000), :stem), (oval_at(1600), :oval), (upright(2200), :stem)])
@@ -17,6 +18,15 @@ test "departures are ranked by how many times over the allowance they are" {
   expect worst(measure(sheet)).map(reading => reading.miss) == [-210, -99]
   sheet.standard.strictness = :exacting
   expect worst(measure(sheet)).map(reading => reading.miss) == [-210, -99, -70]
+}
+
+test "a chosen guide sets a departure's rank" {
+  tall = through([(1000, 1300), (1000, 2400)])  // It's 2 mm under the t line.
+  short = through([(3000, 1850), (3000, 2400)])
+  var sheet = sheet_of([(short, :stem), (tall, :stem)])
+  expect worst(measure(sheet)).map(reading => reading.miss) == [-250, -200]
+  sheet.label(Label { ..sheet.marks.labels[1], aim: Aim { top: :waist } })
+  expect worst(measure(sheet)).map(reading => reading.miss) == [300, -250]
 }
 
 test "word gaps get no reading, and don't move the width that the others are held to" {

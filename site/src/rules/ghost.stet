@@ -3,8 +3,8 @@ import ./critique { Reading }
 import ./height { Reach }
 import ./ink { Bounds, Point, Stroke, paper_width }
 import ./midline { crossings, stretch_over }
-import ./ruling { Standard, degree, line_nearest, midline_y, run_per_rise }
-import ./sheet { Sheet }
+import ./ruling { Aim, Standard, degree, line_nearest, midline_y, run_per_rise }
+import ./sheet { Label, Sheet }
 import ./slant
 
 // A portion that's flatter than this has no lean to correct, and was probably mislabelled.
@@ -13,12 +13,13 @@ const flattest = 15 * degree
 // The portion that `label` covers, with all of its departures put right. Putting one right can
 // upset another, so the slant and then the space are measured again on the ghost itself.
 pub fn ghost(sheet: Sheet, readings: [Reading], label: Size) -> List<Point> {
-  written = sheet.marks.labels[label].span.points(sheet.strokes)
+  Label { span, aim: guides, .. } = sheet.marks.labels[label]
+  written = span.points(sheet.strokes)
   own = readings.filter(reading => reading.label == label)
 
   // It's reshaped in the middle of the paper, where no edge can bend it.
   away = paper_width / 2 - Bounds.around(written).middle_x()
-  points = reshaped(shifted(written, away), own, sheet.standard)
+  points = reshaped(shifted(written, away), own, sheet.standard, guides)
   var back = -away
   for reading in own {
     :space(space) = reading.value else continue
@@ -33,7 +34,12 @@ pub fn ghost(sheet: Sheet, readings: [Reading], label: Size) -> List<Point> {
 }
 
 // Puts right the slant and the height that these readings found.
-fn reshaped(take points: List<Point>, readings: [Reading], standard: Standard) -> List<Point> {
+fn reshaped(
+  take points: List<Point>,
+  readings: [Reading],
+  standard: Standard,
+  guides: Aim,
+) -> List<Point> {
   aim = standard.slant()
   var lean = aim
   for reading in readings {
@@ -47,7 +53,11 @@ fn reshaped(take points: List<Point>, readings: [Reading], standard: Standard) -
 
   // That's enough for a straight stem, but one that's bowed or hooked may still miss.
   is_stem = readings.any(reading => reading.value is :slant(_))
-  if is_stem and not has_allowed_slant(points, standard) { ruled(points, aim) } else { points }
+  if is_stem and not has_allowed_slant(points, standard) {
+    ruled(points, aim, guides)
+  } else {
+    points
+  }
 }
 
 fn has_allowed_slant(points: [Point], standard: Standard) -> Bool {
@@ -56,9 +66,9 @@ fn has_allowed_slant(points: [Point], standard: Standard) -> Bool {
 }
 
 // A straight stem at the angle `aim`, from guide to guide, where the portion stands.
-fn ruled(points: [Point], aim: Int) -> List<Point> {
+fn ruled(points: [Point], aim: Int, guides: Aim) -> List<Point> {
   bounds = Bounds.around(points)
-  reach = Reach.of(bounds)
+  reach = Reach.of(bounds, guides)
   (top, foot) = (reach.top.guide.y(reach.line), reach.foot.guide.y(reach.line))
   List.filled_by(points.size, i => {
     y = top + (foot - top) * i / (points.size - 1)

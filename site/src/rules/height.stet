@@ -1,6 +1,6 @@
 // How a stem or an oval sits between the guides.
 import ./ink { Bounds }
-import ./ruling { Guide, Line, line_nearest }
+import ./ruling { Aim, Guide, Line, foot_guides, line_nearest, top_guides }
 
 // `above` is how far the end is above its guide, and is negative if it's below.
 pub data End { guide: Guide, above: Int }
@@ -14,22 +14,32 @@ spec fn is_held_to_nearest(end: End, guides: [Guide], line: Line, y: Int) -> Boo
     and every guide in guides { end.above.abs() <= (guide.y(line) - y).abs() }
 }
 
-// The page doesn't know which letter was meant, so each end is held to the nearest guide that such
-// an end could be aiming for.
-pub fn Reach.of(bounds: Bounds) -> Reach {
+// The page doesn't know which letter was meant, so unless it has been told an end's guide, that's
+// the nearest that such an end could be aiming for.
+pub fn Reach.of(bounds: Bounds, aim: Aim = Aim {}) -> Reach {
   claim result.line == line_nearest(bounds.middle_y())
-  claim is_held_to_nearest(result.top, [:waist, :t_line, :ascender], result.line, bounds.top)
-  claim is_held_to_nearest(result.foot, [:base, :descender], result.line, bounds.bottom)
+  claim if aim.top is some(guide) {
+    result.top.guide == guide and result.top.above == guide.y(result.line) - bounds.top
+  } else {
+    is_held_to_nearest(result.top, [:waist, :t_line, :ascender], result.line, bounds.top)
+  }
+
+  claim if aim.foot is some(guide) {
+    result.foot.guide == guide and result.foot.above == guide.y(result.line) - bounds.bottom
+  } else {
+    is_held_to_nearest(result.foot, [:base, :descender], result.line, bounds.bottom)
+  }
 
   line = line_nearest(bounds.middle_y())
   Reach {
     line,
-    top: nearest_end([:waist, :t_line, :ascender], line, bounds.top),
-    foot: nearest_end([:base, :descender], line, bounds.bottom),
+    top: end_at(bounds.top, line, aim.top, top_guides),
+    foot: end_at(bounds.bottom, line, aim.foot, foot_guides),
   }
 }
 
-fn nearest_end(guides: [Guide], line: Line, y: Int) -> End {
+fn end_at(y: Int, line: Line, chosen: Guide?, guides: [Guide]) -> End {
+  if chosen is some(guide) { return End { guide, above: guide.y(line) - y } }
   ends = guides.map(guide => End { guide, above: guide.y(line) - y })
   ends.min_by(end => end.above.abs()) else panic("an end needs a guide to aim for")
 }
