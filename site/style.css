@@ -49,6 +49,7 @@ h2 { margin: 0; font: 600 1.3rem var(--font-heading); letter-spacing: 0 }
 .trimmer { display: flex; flex: 1 1 14rem; align-items: center; gap: 12px; padding-inline: 12px }
 .trimmer > div { flex: 1 }
 #selected { outline: none }
+.aim { display: grid; gap: 4px }
 @media (pointer: coarse) { kbd { display: none } }
 :is(.label-buttons, .tally) i { flex: none; width: 12px; height: 12px; border-radius: 50%; background: var(--tone) }
 .tally { display: flex; flex-wrap: wrap; gap: 6px 18px; margin: 0; padding: 0; list-style: none }

@@ -1,15 +1,16 @@
 // All that the page can do to a sheet once it has been begun. These are values and not closures, so
 // the claims here cover every change, including any that's added later.
 import ./ink { Span, Stroke }
-import ./ruling { Standard }
-import ./sheet { GapMark, Label, Marks, Remark, Sheet }
+import ./ruling { Aim, Standard }
+import ./sheet { GapMark, Label, Marks, Part, Remark, Sheet }
 
 pub type Change =
   | write(Stroke)
   | take_back_stroke
   | hand_over
   | set_standard(Standard)
-  | label(Label)
+  | label(span: Span, part: Part)
+  | aim(span: Span, aim: Aim)
   | unlabel(Span)
   | mark_gap(GapMark)
   | unmark_gap(GapMark)
@@ -46,7 +47,9 @@ pub spec fn takes_effect(was: Sheet, now: Sheet, change: Change) -> Bool {
     :take_back_stroke => was.is_sealed or now.strokes == was.strokes[..max(0, was.strokes.size - 1)]
     :hand_over => now.is_sealed
     :set_standard(standard) => now.standard == standard
-    :label(label) => now.marks.labels.has(label)
+    :label(span, part) => now.marks.labels.any(label => label.span == span and label.part == part)
+    :aim(span, aim) =>
+      now.marks.labels.all(label => label.span != span or label.part == :join or label.aim == aim)
     :unlabel(span) => now.marks.labels.all(label => not label.span.clashes_with(span))
     :mark_gap(gap) => now.marks.gaps.has(gap)
     :unmark_gap(gap) => not now.marks.gaps.has(gap)
@@ -58,10 +61,22 @@ pub spec fn takes_effect(was: Sheet, now: Sheet, change: Change) -> Bool {
   }
 }
 
+// A portion keeps its guides for as long as it's a stem or an oval, and a new one has none chosen.
+spec fn keeps_aims(was: Sheet, now: Sheet) -> Bool {
+  every after in now.marks.labels {
+    if was.marks.labels.any(before => before.span == after.span) and after.part != :join {
+      was.marks.labels.any(before => before.span == after.span and before.aim == after.aim)
+    } else {
+      after.aim.top is none and after.aim.foot is none
+    }
+  }
+}
+
 pub fn Change.apply_to(self, edit sheet: Sheet) {
   claim takes_effect(old sheet, sheet, self)
   claim keeps_writing(old sheet, sheet)
   claim keeps_remarks(old sheet, sheet, self)
+  claim if self is not :aim(_, _) | :restore(_) { keeps_aims(old sheet, sheet) }
 
   // Marking a sheet leaves its ink alone, even with the mark that seals it.
   claim if self is not :write(_) | :take_back_stroke { sheet.strokes == old sheet.strokes }
@@ -76,7 +91,11 @@ pub fn Change.apply_to(self, edit sheet: Sheet) {
     :take_back_stroke => sheet.take_back_stroke()
     :hand_over => sheet.hand_over()
     :set_standard(standard) => sheet.standard = standard
-    :label(label) => sheet.label(label)
+    :label(span, part) => {
+      aim = if part == :join { none } else { sheet.marks.label_on(span)?.aim }
+      sheet.label(Label { span, part, aim: aim else Aim {} })
+    }
+    :aim(span, aim) => sheet.aim(span, aim)
     :unlabel(span) => sheet.unlabel(span)
     :mark_gap(gap) => sheet.mark_gap(gap)
     :unmark_gap(gap) => sheet.unmark_gap(gap)

@@ -62,6 +62,11 @@ fn Marks.are_distinct(self) -> Bool {
   }
 }
 
+// The label that's on just this portion.
+pub fn Marks.label_on(self, span: Span) -> Label? {
+  @labels.first_where(label => label.span == span)
+}
+
 pub type Sheet {
   pub readonly strokes: List<Stroke>,
   pub readonly is_sealed: Bool,
@@ -125,6 +130,22 @@ pub fn Sheet.label(edit self, label: Label) {
   @unlabel(label.span)
   @is_sealed = true
   @marks.labels.push(label)
+}
+
+// Chooses the guides of the stem or oval that's on just this portion.
+pub fn Sheet.aim(edit self, span: Span, aim: Aim) {
+  claim @marks.labels.size == old @marks.labels.size
+  claim every i, before in old @marks.labels {
+    now = @marks.labels[i]
+    now.span == before.span
+      and now.part == before.part
+      and now.aim == if before.span == span and before.part != :join { aim } else { before.aim }
+  }
+
+  claim @marks.remarks == old @marks.remarks
+
+  position = @marks.labels.find_where(label => label.span == span) else return
+  if @marks.labels[position].part != :join { @marks.labels[position].aim = aim }
 }
 
 pub fn Sheet.unlabel(edit self, span: Span) {

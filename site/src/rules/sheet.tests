@@ -71,3 +71,17 @@ test "any marks of the first version are mended, and lose no remark" (
   for label in labels { sheet.label(label) }
   expect marks.labels == sheet.marks.labels
 }
+
+test "a saved label has the nearest guides unless it names others that it could aim for" {
+  span = `"span":{"stroke":0,"first":0,"last":1}`
+  expect json.try_decode<Label>(`{` + span + `,"part":"stem"}`)?.aim == Aim {}
+  for (part, aim, is_read) in [
+    ("oval", `{"top":"t_line","foot":"descender"}`, true),
+    ("stem", `{"top":"base"}`, false),
+    ("stem", `{"foot":"waist"}`, false),
+    ("join", `{"top":"waist"}`, false),
+  ] {
+    expect (json.try_decode<Label>("\{{span},\"part\":\"{part}\",\"aim\":{aim}}") is not none)
+      == is_read
+  }
+}

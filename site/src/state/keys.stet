@@ -6,6 +6,8 @@ import ./marking
 
 type Action =
   | label(Part)
+  | aim_top
+  | aim_foot
   | gap
   | remove
   | next
@@ -24,6 +26,8 @@ var listener = shortcuts.Listener()
 pub fn press(event: KeyEvent) {
   match @listener.press(event, commands(desk.step)) else return {
     :label(part) => marking.label_selection(part)
+    :aim_top => marking.aim_top_further()
+    :aim_foot => marking.aim_foot_further()
     :gap => marking.mark_selected_gap()
     :remove => marking.remove_selected_mark()
     :next => marking.select_beside(true)
@@ -54,6 +58,8 @@ const labelling: List<Command<Action>> = [
   Command { id: :label(:stem), label: "Stem", keys: "s" },
   Command { id: :label(:oval), label: "Oval", keys: "o" },
   Command { id: :label(:join), label: "Join", keys: "j" },
+  Command { id: :aim_top, label: "Next guide for its top", keys: "t" },
+  Command { id: :aim_foot, label: "Next guide for its foot", keys: "f" },
   Command { id: :gap, label: "Word gap", keys: "g" },
   Command { id: :remove, label: "Remove label", keys: "x" },
   Command { id: :next, label: "Next portion", keys: "n" },

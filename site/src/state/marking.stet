@@ -4,7 +4,8 @@ import extra/undo
 import ../rules/change { Change }
 import ../rules/ink { Span }
 import ../rules/picking { gap_beside, place_of, portion_beside }
-import ../rules/sheet { GapMark, Label, Marks, Part, Remark }
+import ../rules/ruling { Aim, Guide, foot_guides, top_guides }
+import ../rules/sheet { GapMark, Marks, Part, Remark }
 import ./desk
 import ./portfolio
 import ./unfinished
@@ -32,6 +33,15 @@ pub live selected_span: Span? = if @selection is some(:ink(span))
 }
 
 pub live selected_gap: GapMark? = if @selection is some(:gap(gap)) { gap } else { none }
+
+// It's none unless a stem or an oval is selected.
+pub live selected_aim: Aim? = if @selected_span is some(span)
+    and desk.sheet.marks.label_on(span) is some(label)
+    and label.part != :join {
+  label.aim
+} else {
+  none
+}
 
 pub live can_label = @selected_span is some(span) and span.first < span.last
 pub live can_mark_gap = @selected_gap is some(gap) and not desk.sheet.marks.gaps.has(gap)
@@ -67,7 +77,22 @@ pub fn select_gap_beside(is_forward: Bool) {
 }
 
 pub fn label_selection(part: Part) {
-  if @can_label and @selected_span is some(span) { change(:label(Label { span, part })) }
+  if @can_label and @selected_span is some(span) { change(:label(span, part)) }
+}
+
+pub fn aim_top(top: Guide?) { aim_selection(Aim { ..@selected_aim else return, top }) }
+pub fn aim_foot(foot: Guide?) { aim_selection(Aim { ..@selected_aim else return, foot }) }
+
+pub fn aim_top_further() { aim_top(guide_after((@selected_aim else return).top, top_guides)) }
+pub fn aim_foot_further() { aim_foot(guide_after((@selected_aim else return).foot, foot_guides)) }
+
+// After the last of them, it's the nearest again.
+fn guide_after(chosen: Guide?, guides: [Guide]) -> Guide? {
+  guides.get(if chosen is some(guide) and guides.find(guide) is some(at) { at + 1 } else { 0 })
+}
+
+fn aim_selection(aim: Aim) {
+  if @selected_span is some(span) { change(:aim(span, aim)) }
 }
 
 pub fn mark_selected_gap() {

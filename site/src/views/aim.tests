@@ -1,5 +1,5 @@
 import test_tabs { BrowserTab, css, open_tab, wait }
-import ../fixtures { tab_with }
+import ../fixtures { exercise, tab_with }
 import ../rules/helpers { sheet_of, through }
 
 with test_tabs
@@ -55,4 +55,45 @@ test "a foot's guide lasts through labelling it again, a reload and a saved file
   other.click("Sheets")
   other.drop_files(css(".drop-zone"), ["sent.json"])
   expect faults(other) == ["6.0 mm too high"]
+}
+
+fn chosen(tab: BrowserTab) -> List<Text> { tab.texts(css(".aim [aria-pressed=true]")) }
+
+test "T and F step through the guides, and the choice shows whenever its portion is selected" {
+  tab = tab_with(exercise(), "Label")
+  tab.press("n")
+  expect chosen(tab) == ["nearest", "nearest"]
+  for (key, top, foot) in [
+    ("t", "waist line", "nearest"),
+    ("f", "waist line", "baseline"),
+    ("t", "t line", "baseline"),
+    ("n", "nearest", "nearest"),
+    ("p", "t line", "baseline"),
+    ("t", "ascender line", "baseline"),
+    ("f", "ascender line", "descender line"),
+    ("t", "nearest", "descender line"),
+    ("f", "nearest", "nearest"),
+  ] {
+    tab.press(key)
+    expect chosen(tab) == [top, foot]
+  }
+
+  tab.press_in("Top: t line", "enter")
+  expect tab.texts(css(".reading.departs")) == ["Height. Its top is 5.0 mm below the t line."]
+  tab.click("Top: nearest")
+  expect tab.count(css(".reading.departs")) == 0
+}
+
+test "a join or unlabelled ink has no guides to choose, and a new label begins with none" {
+  tab = tab_with_stem(1300, 2400)
+  tab.press("t")
+  match each("j", "x", "trim") {
+    "trim" => tab.type("First point", "1")
+    key => tab.press(key)
+  }
+
+  tab.press("f")
+  expect tab.count(css(".aim")) == 0
+  tab.click("Stem")
+  expect chosen(tab) == ["nearest", "nearest"]
 }

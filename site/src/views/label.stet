@@ -9,6 +9,7 @@ import ../rules/word_gaps { found_gaps }
 import ../state/desk
 import ../state/marking
 import ../state/portfolio
+import ./aim { AimControls }
 import ./label_buttons { LabelButtons }
 import ./label_paper { LabelPaper }
 import ./marked_paper { NotesOnPaper }
@@ -40,6 +41,7 @@ pub view LabelStep() {
   <aside>
     <section id="selected" tabindex="-1">
       <Selected/>
+      if marking.selected_aim is some(aim) { <AimControls aim={aim}/> }
       if marking.selected_span is not none { <RemarkForm/> }
     </section>
     <Tally/>
