@@ -1,6 +1,6 @@
-import test_tabs { css, open_tab, wait }
+import test_tabs { BrowserTab, css, open_tab, wait }
 import ../fixtures { exercise, tab_with }
-import ../rules/ink { Span }
+import ../rules/ink { Point, Span, Stroke }
 import ../rules/sheet { Remark }
 
 with test_tabs
@@ -73,4 +73,28 @@ test "a printout has the marked sheet and its notes, and no controls" {
   tab.set_printing(true)
   expect not tab.is_visible("Print") and not tab.is_visible("Reword remark A")
   expect tab.is_visible(css("#paper")) and tab.texts(css(".notes li")).size == 8
+}
+
+fn drop_file(tab: BrowserTab, body: [u8]) {
+  tab.add_file("sent.json", "application/json", body)
+  tab.click("Sheets")
+  tab.drop_files(css(".drop-zone"), ["sent.json"])
+}
+
+test "a sheet with 85 m of ink opens in another browser" {
+  set_time_limit(300s)
+  strokes = List.filled_by(500, row => Stroke {
+    points: List.filled_by(341, step => Point { x: 500 + 50 * step, y: 1000 + 16 * row }),
+  })
+
+  tab = tab_with(Sheet.sealed(strokes), "Label")
+  tab.click("Save file")
+  file = tab.downloads()[0]
+  expect file.body.size > 5_000_000
+
+  other = open_tab("/", browser: "the assistant's")
+  drop_file(other, file.body)
+  expect other.value("Sheet title") == "Exercise"
+  other.click("Save file")
+  expect json.decode<SheetFile>(other.downloads()[0].text()).sheet.strokes == strokes
 }
