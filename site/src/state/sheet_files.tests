@@ -98,3 +98,17 @@ test "a sheet with 85 m of ink opens in another browser" {
   other.click("Save file")
   expect json.decode<SheetFile>(other.downloads()[0].text()).sheet.strokes == strokes
 }
+
+test "a file opens at any size up to 20,000,000 bytes, and over that it's called too large" {
+  set_time_limit(120s)
+  size = each(5_000_001, 20_000_000, 20_000_001)
+  text = json.encode(SheetFile { title: "Padded", sheet: exercise() })
+  tab = open_tab("/")
+  drop_file(tab, (text + " ".repeat(size - text.size)).bytes)
+  if size <= 20_000_000 {
+    expect tab.value("Sheet title") == "Padded" and tab.count(css(".toast")) == 0
+  } else {
+    expect tab.is_visible("That file is over 20 MB, which is too large to open.")
+    expect tab.count(css(".toast")) == 1 and tab.count(css(".sheets li")) == 1
+  }
+}
