@@ -5,8 +5,7 @@ import widgets/toasts
 import ../rules/sheet { Sheet }
 import ./portfolio
 
-// A sheet that's covered in writing is well under a megabyte.
-const largest_file = 5_000_000
+const largest_file = 20_000_000
 
 pub data SheetFile { title: Text, sheet: Sheet }
 pub SheetFile is Json { is_saved = true }
@@ -19,7 +18,12 @@ pub fn download() {
 
 // It's opened as a new sheet. Returns false, and says why, if it can't be.
 pub fn open(file: File) -> Bool {
-  text = if Files.size(file) <= largest_file { await Files.read_text(file) } else { none }
+  if Files.size(file) > largest_file {
+    toasts.show("That file is over 20 MB, which is too large to open.", kind: :error)
+    return false
+  }
+
+  text = await Files.read_text(file)
   opened = json.try_decode<SheetFile>(text else "") else {
     toasts.show("That isn't a sheet that was saved from this page.", kind: :error)
     return false
