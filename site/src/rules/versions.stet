@@ -28,8 +28,16 @@ pub fn Version.successor(take self, id: Str, stored: Map<Text, Entry>) -> Entry 
   @entry
 }
 
-fn is_replaced(store_key: Str, stored: Map<Text, Entry>) -> Bool {
+spec fn is_replaced(store_key: Str, stored: Map<Text, Entry>) -> Bool {
   stored.any((_, later) => later.replaces.has(store_key))
+}
+
+fn latest_keys(stored: Map<Text, Entry>) -> List<Text> {
+  claim result == stored.keys().filter(store_key => not is_replaced(store_key, stored))
+
+  replaced = Set.of(stored.values().flat_map(entry => entry.replaces))
+  prove every store_key in stored.keys() { replaced.has(store_key) == is_replaced(store_key, stored) }
+  stored.keys().filter(store_key => not replaced.has(store_key))
 }
 
 // The sheets by id, from what's stored by key. Of several versions of one sheet, that with the most
@@ -46,9 +54,17 @@ pub fn listed(stored: Map<Text, Entry>) -> Map<Text, Version> {
   // Nothing else is, so tabs that take turns get no copy.
   claim result.size == stored.keys().count(store_key => not is_replaced(store_key, stored))
 
-  latest = stored.keys().filter(store_key => not is_replaced(store_key, stored))
+  ranked = latest_keys(stored).sorted_by(key => (-stored[key].saves, copy key))
+  prove every store_key, _ in stored { is_replaced(store_key, stored) or ranked.has(store_key) }
   var versions = Map<Text, Version>()
-  for store_key in latest.sorted_by(key => (-stored[key].saves, copy key)) {
+  for rank, store_key in ranked {
+    invariant versions.size == rank
+    invariant every earlier in ranked[..rank] {
+      any _, version in versions {
+        version.store_key == earlier and version.entry.sheet == stored[earlier].sheet
+      }
+    }
+
     var version = Version { store_key, entry: stored[store_key] }
     var id = version.saved_id()
     if versions.has(id) {
