@@ -36,7 +36,10 @@ fn latest_keys(stored: Map<Text, Entry>) -> List<Text> {
   claim result == stored.keys().filter(store_key => not is_replaced(store_key, stored))
 
   replaced = Set.of(stored.values().flat_map(entry => entry.replaces))
-  prove every store_key in stored.keys() { replaced.has(store_key) == is_replaced(store_key, stored) }
+  prove every store_key in stored.keys() {
+    replaced.has(store_key) == is_replaced(store_key, stored)
+  }
+
   stored.keys().filter(store_key => not replaced.has(store_key))
 }
 

@@ -83,8 +83,13 @@ pub fn label_selection(part: Part) {
 pub fn aim_top(top: Guide?) { aim_selection(Aim { ..@selected_aim else return, top }) }
 pub fn aim_foot(foot: Guide?) { aim_selection(Aim { ..@selected_aim else return, foot }) }
 
-pub fn aim_top_further() { aim_top(guide_after((@selected_aim else return).top, top_guides)) }
-pub fn aim_foot_further() { aim_foot(guide_after((@selected_aim else return).foot, foot_guides)) }
+pub fn aim_top_further() {
+  aim_top(guide_after((@selected_aim else return).top, top_guides))
+}
+
+pub fn aim_foot_further() {
+  aim_foot(guide_after((@selected_aim else return).foot, foot_guides))
+}
 
 // After the last of them, it's the nearest again.
 fn guide_after(chosen: Guide?, guides: [Guide]) -> Guide? {
