@@ -40,6 +40,10 @@ test "a stem that's relabelled as a join has no slant, until that's undone" {
   click_at(tab, 1400, 2000)
   tab.click("Join")
   tab.click("Join")
+
+  // It stands 3 mm from each side of an 8 mm space, which counts only if that's under a word gap.
+  expect tab.texts(css(".tally li"))[..4] == ["4 stems", "1 oval", "1 join", "2 letter spaces"]
+  tab.type("Find word gaps from", "9")
   expect tab.texts(css(".tally li"))[..4] == ["4 stems", "1 oval", "1 join", "3 letter spaces"]
   expect tab.count(css(".reading")) == 0
   tab.click("Undo")
