@@ -41,6 +41,9 @@ h2 { margin: 0; font: 600 1.3rem var(--font-heading); letter-spacing: 0 }
 .sheet-bar > input { flex: 1 1 16rem; width: auto; padding-inline: 4px; border-color: transparent; background: none; box-shadow: none; font: italic 1.35rem var(--font-heading) }
 .sheet-bar label { margin-right: 10px }
 .sheet-bar > input:hover { border-color: var(--border) }
+.earlier-try span { max-width: 13rem; overflow: hidden; text-overflow: ellipsis }
+.tries { max-width: min(26rem, 90vw) }
+.tries span { display: grid; overflow-wrap: anywhere; white-space: normal }
 
 /* Labelling */
 

@@ -1,6 +1,6 @@
 // A small sheet whose critique has been worked out by hand.
 import json
-import test_tabs { BrowserTab, open_tab, wait }
+import test_tabs { BrowserTab, css, open_tab, wait }
 import ./rules/helpers { oval_at, sheet_of, through, upright }
 import ./rules/sheet { Sheet }
 
@@ -17,8 +17,8 @@ pub fn exercise() -> Sheet {
   ])
 }
 
-pub fn saved(sheet: Sheet) -> Text {
-  `{"title":"Exercise","begun":"2027-03-01T08:00:00Z","sheet":` + json.encode(sheet) + "}"
+pub fn saved(sheet: Sheet, title: Str = "Exercise") -> Text {
+  `{"title":"` + title + `","begun":"2027-03-01T08:00:00Z","sheet":` + json.encode(sheet) + "}"
 }
 
 pub fn tab_with(sheet: Sheet, step: Str) -> BrowserTab {
@@ -28,5 +28,19 @@ pub fn tab_with(sheet: Sheet, step: Str) -> BrowserTab {
   tab.click("Sheets")
   tab.click("Open Exercise")
   tab.click(step)
+  tab
+}
+
+pub fn choose_earlier(tab: BrowserTab, name: Str) {
+  tab.click(css(".earlier-try"))
+  tab.click(css("[role=option] b", text: name))
+}
+
+// Exercise is open, and has a sheet called First as its earlier try.
+pub fn tab_with_tries(earlier: Sheet, sheet: Sheet, step: Str) -> BrowserTab {
+  tab = tab_with(sheet, step)
+  tab.store_file("sheets/first", saved(earlier, title: "First").bytes)
+  wait(1s)
+  choose_earlier(tab, "First")
   tab
 }

@@ -8,7 +8,7 @@ pub type Entry {
   pub readonly title: Text,
   pub readonly begun: Moment,
   pub readonly sheet: Sheet,
-  // The id of the sheet that this is another try at.
+  // The id of its earlier try, which may since have been deleted.
   pub readonly laid_over: Text? = none,
   // All of a sheet's versions have one id. Until it's saved again, that's the key that it's under.
   pub readonly id: Text? = none,
@@ -32,6 +32,8 @@ pub fn Entry.name(self) -> Text {
 }
 
 pub fn Entry.rename(edit self, title: Str) { @title = title }
+
+pub fn Entry.lay_over(edit self, id: Text?) { @laid_over = id }
 
 pub fn Entry.call_other_version(edit self) {
   @title = "{@name()} (other version)"

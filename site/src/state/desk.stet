@@ -27,8 +27,7 @@ pub live can_take_back = not @sheet.is_sealed and not @sheet.strokes.is_empty()
 pub live can_put_back =
   not @sheet.is_sealed and (@taken_back.get(portfolio.open_id)?.size else 0) > 0
 
-pub live sheet_beneath: Sheet? =
-  portfolio.sheets.get(portfolio.open_entry?.laid_over else "")?.entry.sheet
+pub live earlier_try: Sheet? = portfolio.earlier_entry?.sheet
 
 // The desk is never bare, so a first visit shows what the page is for.
 task lay_out_example {

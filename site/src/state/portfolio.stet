@@ -34,6 +34,11 @@ live followed: Text? = versions.follow(@sheets, @chosen.value, @chosen_version.v
 pub live open_id: Text = @followed else (@newest_first.first() else "")
 pub live open_entry = @sheets.get(@open_id)?.entry
 
+// Any other sheet can be the open one's earlier try, for as long as it's kept.
+pub live other_ids = @newest_first.filter(id => id != @open_id)
+pub live earlier_id: Text? = @other_ids.first_where(id => id == @open_entry?.laid_over)
+pub live earlier_entry = @sheets.get(@earlier_id else "")?.entry
+
 // This changes when another sheet is opened. Unlike the id, it stays the same when the open sheet
 // turns out to be the other version.
 pub live visit: Int? = if @followed is none { none } else { @sheets_opened }
@@ -89,6 +94,8 @@ pub fn remove(id: Str) {
 }
 
 pub fn rename(title: Str) { save(entry => entry.rename(title)) }
+
+pub fn choose_earlier(id: Text?) { save(entry => entry.lay_over(id)) }
 
 pub fn change(wanted: Change) {
   save(entry => entry.apply(wanted))

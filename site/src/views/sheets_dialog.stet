@@ -80,7 +80,7 @@ view SheetRow(id: Str, entry: Entry, on.open) {
   </li>
 }
 
-fn progress(sheet: Sheet) -> Text {
+pub fn progress(sheet: Sheet) -> Text {
   readings = measure(sheet)
   if readings.is_empty() { return "Not measured yet" }
   "{readings.count(reading => not reading.departs())} of {readings.size} measures good"

@@ -82,7 +82,7 @@ view WritingPaper() {
     on.pointercancel={_ = @pen.lift(event.id)}
   >
     view under() {
-      if not desk.sheet.is_sealed and desk.sheet_beneath is some(earlier) {
+      if not desk.sheet.is_sealed and desk.earlier_try is some(earlier) {
         <ShowingThrough sheet={earlier}/>
       }
     }
