@@ -1,7 +1,18 @@
 // Spacing is read along the midline, halfway up the small letters. Distances along it are the same
 // however the writing leans, and loops, dots and flourishes stay out of them.
-import ./ink { Span, Stroke, extent }
-import ./ruling { Line, midline_y }
+import ./ink { Bounds, Point, Span, Stroke, extent }
+import ./ruling { Line, line_nearest, midline_y, run_per_rise }
+
+// A point on one line's midline, which may be past the edge of the paper.
+pub data Place { line: Line, x: Int }
+
+// The middle of the box around some ink, slid along the slant to the midline.
+pub fn Place.of(points: [Point], slant: Int) -> Place {
+  bounds = Bounds.around(points)
+  line = line_nearest(bounds.middle_y())
+  run = run_per_rise(slant) * F64(bounds.middle_y() - midline_y(line))
+  Place { line, x: (F64(bounds.middle_x()) + run).round().to_int_clamped() }
+}
 
 // A part of one line's midline.
 pub data Stretch { line: Line, left: Int, right: Int }

@@ -1,6 +1,6 @@
 // Works out which ink the calligrapher means by a click or a drag.
 import ./ink { Bounds, Point, Span, Stroke, mm, paper_width }
-import ./ruling { line_nearest, midline_y, run_per_rise }
+import ./midline { Place }
 import ./sheet { GapMark, Sheet }
 import ./spacing { Rhythm }
 
@@ -119,21 +119,18 @@ fn writing_order(span: Span) -> (Int, Int, Int) { (span.stroke, span.first, span
 // What a click on bare paper selects: the place on the midline that's along the slant from it, or a
 // marked gap that's close to there.
 pub fn gap_near(sheet: Sheet, pointer: Point) -> GapMark {
-  place = onto_midline(sheet, pointer)
+  place = on_paper(Place.of([pointer], sheet.standard.slant()))
   sheet.marks.gaps.first_where(gap => gap.line == place.line and (gap.x - place.x).abs() <= 2 * mm)
     else place
 }
 
-fn onto_midline(sheet: Sheet, point: Point) -> GapMark {
-  line = line_nearest(point.y)
-  run = run_per_rise(sheet.standard.slant()) * F64(point.y - midline_y(line))
-  GapMark { line, x: (F64(point.x) + run).round().to_int_clamped(0, paper_width) }
-}
-
 // Where a portion stands on the midline.
 pub fn place_of(sheet: Sheet, span: Span) -> GapMark {
-  bounds = Bounds.around(span.points(sheet.strokes))
-  onto_midline(sheet, Point { x: bounds.middle_x(), y: bounds.middle_y() })
+  on_paper(Place.of(span.points(sheet.strokes), sheet.standard.slant()))
+}
+
+fn on_paper(place: Place) -> GapMark {
+  GapMark { line: place.line, x: place.x.clamp(0, paper_width) }
 }
 
 // The letter space or marked gap that's after this place, or before it, going round at the ends. A
