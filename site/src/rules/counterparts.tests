@@ -1,7 +1,4 @@
-import ./helpers { sheet_of, through, upright }
-import ./ink { Stroke }
-
-fn stems(strokes: [Stroke]) -> Sheet { sheet_of(strokes.map(stroke => (stroke, some(Part.stem)))) }
+import ./helpers { sheet_of, stems, through, upright }
 
 fn paired(earlier: [Int], later: [Int]) -> List<(Int, Int)> {
   counterparts(stems(earlier.map(upright)), stems(later.map(upright)))

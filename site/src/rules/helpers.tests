@@ -50,3 +50,14 @@ pub fn two_words(join_end: Int, second_word: Int) -> Sheet {
   join = through([(1800, 2400), (join_end, 1600)])
   sheet_of(xs.map(x => (upright(x), some(Part.stem))) + [(join, some(Part.join))])
 }
+
+// An upright stroke that rises this far from the first line's baseline.
+pub fn rising(x: Int, height: Int) -> Stroke { through([(x, 2400 - height), (x, 2400)]) }
+
+pub fn backward(stroke: Stroke) -> Stroke { Stroke { points: stroke.points.reversed() } }
+
+pub fn stems(strokes: [Stroke]) -> Sheet {
+  sheet_of(strokes.map(stroke => (stroke, some(Part.stem))))
+}
+
+pub fn unlabelled(strokes: [Stroke]) -> Sheet { sheet_of(strokes.map(stroke => (stroke, none))) }

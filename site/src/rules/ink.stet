@@ -82,6 +82,10 @@ pub fn Bounds.height(self) -> Int { @bottom - @top }
 pub fn Bounds.middle_x(self) -> Int { (@left + @right) / 2 }
 pub fn Bounds.middle_y(self) -> Int { (@top + @bottom) / 2 }
 
+pub fn Bounds.widened(self, margin: Int) -> Bounds {
+  Bounds { left: @left - margin, top: @top - margin, right: @right + margin, bottom: @bottom + margin }
+}
+
 pub fn Bounds.overlaps(self, other: Bounds) -> Bool {
   @left <= other.right and other.left <= @right and @top <= other.bottom and other.top <= @bottom
 }

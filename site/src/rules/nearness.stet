@@ -5,14 +5,7 @@ import ./ink { Bounds, Point }
 pub fn come_within(reach: Int, one: [Point], other: [Point]) -> Bool {
   require one.size >= 1, other.size >= 1
 
-  Bounds { left, top, right, bottom } = Bounds.around(other)
-  nearby = Bounds {
-    left: left - reach,
-    top: top - reach,
-    right: right + reach,
-    bottom: bottom + reach,
-  }
-
+  nearby = Bounds.around(other).widened(reach)
   others = segments(other)
   segments(one).any(
     segment => Bounds.around([segment.from, segment.to]).overlaps(nearby)

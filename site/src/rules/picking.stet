@@ -40,7 +40,7 @@ pub fn follow(stroke: Stroke, from: Size, pointer: Point) -> Size {
 }
 
 // The stroke's ends, and the points where it turns from rising to falling or back.
-fn turns(stroke: Stroke) -> List<Size> {
+pub fn turns(stroke: Stroke) -> List<Size> {
   var found: List<Size> = [0], furthest: Size = 0, heading = 0
   for i, point in stroke.points {
     moved = point.y - stroke.points[furthest].y
@@ -56,7 +56,7 @@ fn turns(stroke: Stroke) -> List<Size> {
 }
 
 // Whether the stroke ends where it began, and goes round something on its way.
-fn is_ring(stroke: Stroke) -> Bool {
+pub fn is_ring(stroke: Stroke) -> Bool {
   points = stroke.points
   var twice_area = 0
   for i, point in points {
