@@ -1,8 +1,9 @@
 // A small sheet whose critique has been worked out by hand.
 import json
 import test_tabs { BrowserTab, css, open_tab, wait }
-import ./rules/helpers { oval_at, sheet_of, through, upright }
-import ./rules/sheet { Sheet }
+import ./rules/helpers { backward, oval_at, rising, sheet_of, stems, through, upright }
+import ./rules/ink { Span, Stroke }
+import ./rules/sheet { Remark, Sheet }
 
 // It's held to 90 degrees. Its spaces are 4, 4, 5.5 and 4 mm, with a word gap of 16.5 mm before the
 // last. The second stem is drawn upward at 76 degrees, and the last is 1.8 mm short.
@@ -15,6 +16,23 @@ pub fn exercise() -> Sheet {
     (oval_at(4200), :oval),
     (through([(4800, 1780), (4800, 2400)]), :stem),
   ])
+}
+
+// Its departures are "14.0° too slanted", "1.8 mm too short" and "1.5 mm too wide".
+pub fn first_try() -> Sheet {
+  leaning = through([(1500, 1600), (1300, 2400)])
+  var sheet =
+    stems([upright(1000), leaning, upright(1800), upright(2350), rising(2750, 620), upright(3150)])
+  sheet.add_remark(Remark { id: "0", span: Span.between(0, 0, 20), text: "Heavy" })
+  sheet
+}
+
+// It puts the lean and the space right, and its fifth stroke is still 1 mm short.
+pub fn second_try() -> List<Stroke> {
+  [
+    upright(1050), upright(1450), backward(upright(1850)), upright(2250), rising(2650, 700),
+    upright(3050),
+  ]
 }
 
 pub fn saved(sheet: Sheet, title: Str = "Exercise") -> Text {
@@ -33,7 +51,7 @@ pub fn tab_with(sheet: Sheet, step: Str) -> BrowserTab {
 
 pub fn choose_earlier(tab: BrowserTab, name: Str) {
   tab.click(css(".earlier-try"))
-  tab.click(css("[role=option] b", text: name))
+  tab.click(css("[role=menuitemradio] b", text: name))
 }
 
 // Exercise is open, and has a sheet called First as its earlier try.

@@ -17,6 +17,7 @@ pub type Change =
   | add_remark(Remark)
   | reword_remark(id: Text, text: Text)
   | remove_remark(id: Text)
+  | carry_over(labels: List<Label>, gaps: List<GapMark>)
   | restore(Marks)
 
 // The original writing is never altered.
@@ -57,6 +58,9 @@ pub spec fn takes_effect(was: Sheet, now: Sheet, change: Change) -> Bool {
     :reword_remark(id, text) =>
       now.marks.remarks.all(remark => remark.id != id or remark.text == text)
     :remove_remark(id) => now.marks.remarks.all(remark => remark.id != id)
+    :carry_over(labels, gaps) =>
+      labels.all(label => now.marks.has_label_over(label.span))
+        and gaps.all(gap => now.marks.gaps.has(gap))
     :restore(marks) => now.marks == marks
   }
 }
@@ -72,11 +76,24 @@ spec fn keeps_aims(was: Sheet, now: Sheet) -> Bool {
   }
 }
 
+// All that was on the sheet is still there as it was, and all that's new is among these.
+spec fn only_adds(was: Sheet, now: Sheet, labels: [Label], gaps: [GapMark]) -> Bool {
+  now.strokes == was.strokes
+    and now.standard == was.standard
+    and now.marks.remarks == was.marks.remarks
+    and was.marks.labels.all(label => now.marks.labels.has(label))
+    and was.marks.gaps.all(gap => now.marks.gaps.has(gap))
+    and now.marks.labels.all(label => was.marks.labels.has(label) or labels.has(label))
+    and now.marks.gaps.all(gap => was.marks.gaps.has(gap) or gaps.has(gap))
+}
+
 pub fn Change.apply_to(self, edit sheet: Sheet) {
   claim takes_effect(old sheet, sheet, self)
   claim keeps_writing(old sheet, sheet)
   claim keeps_remarks(old sheet, sheet, self)
-  claim if self is not :aim(_, _) | :restore(_) { keeps_aims(old sheet, sheet) }
+  claim if self is not :aim(_, _) | :carry_over(_, _) | :restore(_) { keeps_aims(old sheet, sheet) }
+  claim if self is :carry_over(labels, gaps) { only_adds(old sheet, sheet, labels, gaps) }
+  claim if self is :carry_over([], []) { sheet == old sheet }
 
   // Marking a sheet leaves its ink alone, even with the mark that seals it.
   claim if self is not :write(_) | :take_back_stroke { sheet.strokes == old sheet.strokes }
@@ -102,6 +119,10 @@ pub fn Change.apply_to(self, edit sheet: Sheet) {
     :add_remark(remark) => sheet.add_remark(remark)
     :reword_remark(id, text) => sheet.reword_remark(id, text)
     :remove_remark(id) => sheet.remove_remark(id)
+    :carry_over(labels, gaps) => {
+      sheet.add_labels(labels)
+      for gap in gaps { sheet.mark_gap(gap) }
+    }
     :restore(marks) => sheet.restore(marks)
   }
 }

@@ -67,6 +67,10 @@ pub fn Marks.label_on(self, span: Span) -> Label? {
   @labels.first_where(label => label.span == span)
 }
 
+pub fn Marks.has_label_over(self, span: Span) -> Bool {
+  @labels.any(label => label.span.clashes_with(span))
+}
+
 pub type Sheet {
   pub readonly strokes: List<Stroke>,
   pub readonly is_sealed: Bool,
@@ -130,6 +134,17 @@ pub fn Sheet.label(edit self, label: Label) {
   @unlabel(label.span)
   @is_sealed = true
   @marks.labels.push(label)
+}
+
+// Unlike `label`, this leaves out any that's on ink that's already labelled.
+pub fn Sheet.add_labels(edit self, labels: [Label]) {
+  require labels.all(label => label.span.fits(@strokes))
+
+  for label in labels {
+    if @marks.has_label_over(label.span) { continue }
+    @is_sealed = true
+    @marks.labels.push(label)
+  }
 }
 
 // Chooses the guides of the stem or oval that's on just this portion.

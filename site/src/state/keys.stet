@@ -10,6 +10,7 @@ type Action =
   | aim_foot
   | gap
   | remove
+  | carry_over
   | next
   | previous
   | next_space
@@ -30,6 +31,7 @@ pub fn press(event: KeyEvent) {
     :aim_foot => marking.aim_foot_further()
     :gap => marking.mark_selected_gap()
     :remove => marking.remove_selected_mark()
+    :carry_over => marking.carry_labels_over()
     :next => marking.select_beside(true)
     :previous => marking.select_beside(false)
     :next_space => marking.select_gap_beside(true)
@@ -62,6 +64,7 @@ const labelling: List<Command<Action>> = [
   Command { id: :aim_foot, label: "Next guide for its foot", keys: "f" },
   Command { id: :gap, label: "Word gap", keys: "g" },
   Command { id: :remove, label: "Remove label", keys: "x" },
+  Command { id: :carry_over, label: "Carry labels over", keys: "c" },
   Command { id: :next, label: "Next portion", keys: "n" },
   Command { id: :previous, label: "Previous portion", keys: "p" },
   Command { id: :next_space, label: "Next space", keys: "shift+n" },

@@ -1,6 +1,8 @@
 // What the calligrapher has selected, the marks that she puts on it, and her Undo.
 import page
 import extra/undo
+import widgets/toasts
+import ../rules/carrying { Carried }
 import ../rules/change { Change }
 import ../rules/ink { Span }
 import ../rules/picking { gap_beside, place_of, portion_beside }
@@ -47,7 +49,7 @@ pub live can_label = @selected_span is some(span) and span.first < span.last
 pub live can_mark_gap = @selected_gap is some(gap) and not desk.sheet.marks.gaps.has(gap)
 
 pub live can_remove = match @selection {
-  some(:ink(span)) => desk.sheet.marks.labels.any(label => label.span.clashes_with(span))
+  some(:ink(span)) => desk.sheet.marks.has_label_over(span)
   some(:gap(gap)) => desk.sheet.marks.gaps.has(gap)
   none => false
 }
@@ -107,6 +109,13 @@ pub fn mark_selected_gap() {
 pub fn remove_selected_mark() {
   if @selected_span is some(span) { change(:unlabel(span)) }
   if @selected_gap is some(gap) { change(:unmark_gap(gap)) }
+}
+
+pub fn carry_labels_over() {
+  earlier = desk.earlier_try else return
+  Carried { labels, gaps } = Carried.over(earlier, desk.sheet)
+  toasts.show("Carried over {labels.size} of {earlier.marks.labels.size} labels.")
+  change(:carry_over(labels, gaps))
 }
 
 pub fn pin_draft() {

@@ -25,8 +25,9 @@ test "any other sheet can be chosen, or none, and that one shows through even af
   tab.click("Try it again")
   expect strokes_beneath(tab) == 6
   tab.click(css(".earlier-try"))
-  expect tab.texts(css("[role=option] b")).sorted() == [example.title, "Exercise", "First", "None"]
-  expect tab.texts(css("[role=option][aria-selected=true] b")) == ["Exercise"]
+  expect tab.texts(css("[role=menuitemradio] b")).sorted()
+    == [example.title, "Exercise", "First", "None"]
+  expect tab.texts(css("[role=menuitemradio][aria-checked=true] b")) == ["Exercise"]
   tab.press("escape")
 
   for (name, shown, strokes) in [("First", "First", 1), ("None", "none", 0)] {

@@ -1,4 +1,4 @@
-// The controls under the paper, which act on the selection.
+// The controls under the paper, most of which act on the selection.
 import icons { Icon }
 import widgets/range_slider { Range }
 import ../rules/ink { Span }
@@ -7,7 +7,7 @@ import ../state/desk
 import ../state/marking
 
 pub view LabelButtons() {
-  <div class="label-buttons" role="group" aria-label="Label the selection">
+  <div class="label-buttons" role="group" aria-label="Label the writing">
     for part in Part.all {
       <KeyButton
         label={part.title}
@@ -33,6 +33,14 @@ pub view LabelButtons() {
       on.click={marking.remove_selected_mark()}
     >
       <Icon name={icons.eraser}/>
+    </KeyButton>
+    <KeyButton
+      label="Carry labels over"
+      shortcut="C"
+      disabled={desk.earlier_try is none}
+      on.click={marking.carry_labels_over()}
+    >
+      <Icon name={icons.copy_plus}/>
     </KeyButton>
   </div>
   <div class="select-buttons" role="group" aria-label="Move the selection">
