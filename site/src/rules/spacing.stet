@@ -70,6 +70,24 @@ fn all_spaces(sheet: Sheet) -> List<Space> {
 fn spaces_on(sheet: Sheet, line: Line) -> List<Space> {
   found = crossings(sheet.strokes, line)
   bodies = bodies_on(sheet, found, line)
+  open_spaces(sheet, bodies, found, line)
+    .filter(space => can_be_in_a_word(space.stretch, bodies, found, sheet))
+}
+
+// The spaces that are taken for word gaps because they're as wide, and no ink connects their sides.
+pub fn unconnected_gaps(sheet: Sheet, line: Line) -> List<Stretch> {
+  found = crossings(sheet.strokes, line)
+  bodies = bodies_on(sheet, found, line)
+  open_spaces(sheet, bodies, found, line)
+    .map(space => space.stretch)
+    .filter(stretch => not can_be_in_a_word(stretch, bodies, found, sheet))
+}
+
+fn can_be_in_a_word(stretch: Stretch, bodies: [Body], found: [Crossing], sheet: Sheet) -> Bool {
+  stretch.width() < sheet.standard.word_gap_mm * mm or is_connected(stretch, bodies, found, sheet)
+}
+
+fn open_spaces(sheet: Sheet, bodies: [Body], found: [Crossing], line: Line) -> List<Space> {
   var spaces = List<Space>()
   for i in 1..bodies.size {
     // The body that began last may end before an earlier one does, as a stem inside its oval would.
@@ -79,19 +97,16 @@ fn spaces_on(sheet: Sheet, line: Line) -> List<Space> {
     }
 
     if stretch.width() < touching or not is_open(stretch, found, sheet.marks.labels) { continue }
-    is_narrow = stretch.width() < sheet.standard.word_gap_mm * mm
-    if is_narrow or is_connected(stretch, bodies, found, sheet) {
-      spaces.push(Space { stretch, next: bodies[i].label })
-    }
+    spaces.push(Space { stretch, next: bodies[i].label })
   }
 
   spaces
 }
 
 // Where a stem or an oval stands on the midline.
-data Body { stretch: Stretch, label: Size }
+pub data Body { stretch: Stretch, label: Size }
 
-fn bodies_on(sheet: Sheet, found: [Crossing], line: Line) -> List<Body> {
+pub fn bodies_on(sheet: Sheet, found: [Crossing], line: Line) -> List<Body> {
   var bodies = List<Body>()
   for position, label in sheet.marks.labels {
     // One that strays into another line belongs to the line that its height is measured on.

@@ -6,7 +6,7 @@ import ../gestures { drag }
 import ../rules/helpers { rising, stems, unlabelled, upright }
 import ../rules/ink { Span }
 import ../rules/ruling { Aim, Standard }
-import ../rules/sheet { Sheet }
+import ../rules/sheet { GapMark, Label, Sheet }
 import ../state/sheet_files { SheetFile }
 
 with test_tabs
@@ -70,6 +70,37 @@ test "a carried stem has the guide that she chose" {
   expect tab.texts(css(".aim [aria-pressed=true]")) == ["waist line", "nearest"]
   tab.click("Critique")
   expect tab.texts(css("#departures b")) == ["3.0 mm too tall"]
+}
+
+test "a word gap that has narrowed is marked, and goes with the same Undo" {
+  is_marked = each(false, true)
+  var earlier = stems([1000, 1400, 2200, 2600].map(upright))
+  if is_marked {
+    earlier = stems([1000, 1400, 2000, 2400].map(upright))
+    earlier.mark_gap(GapMark { line: 0, x: 1700 })
+  }
+
+  tab = tab_with_tries(earlier, unlabelled([1050, 1450, 2100, 2500].map(upright)), "Label")
+  tab.press("c")
+  expect shown(tab).marks.gaps == [GapMark { line: 0, x: 1775 }]
+  tab.click("Critique")
+  expect tab.texts(css("tbody tr")).filter(row => row.contains("Rhythm"))
+    == ["Line 1, stem at 14 mm Rhythm 4.0 mm Good", "Line 1, stem at 25 mm Rhythm 4.0 mm Good"]
+
+  tab.click("Label")
+  tab.click("Undo")
+  expect shown(tab).marks.labels == [] and shown(tab).marks.gaps == []
+}
+
+test "ink that she has labelled keeps its label" {
+  var sheet = unlabelled([1050, 1450, 2100, 2500].map(upright))
+  sheet.label(Label { span: Span.between(3, 0, 20), part: :join })
+  tab = tab_with_tries(stems([1000, 1400, 2200, 2600].map(upright)), sheet, "Label")
+  tab.press("c")
+  expect tab.is_visible("Carried over 3 of 4 labels.")
+  expect tally(tab)[..3] == ["3 stems", "0 ovals", "1 join"]
+  tab.click("Undo")
+  expect shown(tab) == sheet
 }
 
 test "a master's address is carried whole onto the same sample" {
