@@ -43,7 +43,7 @@ h2 { margin: 0; font: 600 1.3rem var(--font-heading); letter-spacing: 0 }
 .sheet-bar > input:hover { border-color: var(--border) }
 .earlier-try span { max-width: 13rem; overflow: hidden; text-overflow: ellipsis }
 .tries { max-width: min(26rem, 90vw) }
-.tries span { display: grid; overflow-wrap: anywhere; white-space: normal }
+.tries span { display: grid; padding-block: 4px; overflow-wrap: anywhere; white-space: normal }
 
 /* Labelling */
 
@@ -90,6 +90,23 @@ h2 { margin: 0; font: 600 1.3rem var(--font-heading); letter-spacing: 0 }
 .legend i { width: 20px; height: 6px; border-radius: 3px }
 .strayed { background: var(--departure); opacity: 0.5 }
 .belonged { margin-left: 10px; background: var(--ghost) }
+
+.notes .badge { margin-inline-start: 6px }
+
+/* Since last time */
+
+#since { display: grid; gap: 10px }
+#since p { margin: 0; color: var(--muted-foreground); overflow-wrap: anywhere }
+#since :is(ul, ol) { margin: 0; padding: 0; list-style: none }
+.measures { display: flex; flex-wrap: wrap; gap: 4px 28px; font-weight: 600 }
+.follow-ups { display: grid; grid-template-columns: repeat(auto-fill, minmax(270px, 1fr)); gap: 14px 24px }
+.follow-ups li { display: flex; align-items: center; gap: 6px; break-inside: avoid; counter-increment: list-item }
+.follow-ups li::before { content: counter(list-item); color: var(--muted-foreground); font-weight: 700 }
+.follow-ups li > div { display: grid; flex: 1; justify-items: start; gap: 2px; margin-inline-start: 4px }
+.follow-ups figure { display: grid; margin: 0; --tone: var(--ghost) }
+.follow-ups .departure { --tone: var(--departure) }
+.follow-ups .unmeasured { --tone: gray }
+.follow-ups figcaption { margin: 0; color: var(--muted-foreground); font-size: 0.75rem; text-align: center }
 
 /* The list of sheets */
 

@@ -52,7 +52,7 @@ pub fn notes_for(sheet: Sheet, readings: [Reading]) -> List<Note> {
       focus: focus(points, reading),
       points,
       ghost: ghost(sheet, readings, reading.label),
-      space: if reading.value is :space(stretch) { stretch } else { none },
+      space: reading.space(),
     })
   }
 

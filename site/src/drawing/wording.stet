@@ -10,6 +10,11 @@ fn tenths(count: Int) -> Text { "{count / 10}.{count % 10}" }
 
 expect degrees(-83) == "8.3°" and millimetres(-145) == "1.5 mm" and millimetres(4) == "0.0 mm"
 
+// How many are within the allowance, as in "5 of 6".
+pub fn share_good(readings: [Reading]) -> Text {
+  "{readings.count(reading => not reading.departs())} of {readings.size}"
+}
+
 // What's wrong with a departure.
 pub fn verdict(reading: Reading) -> Text {
   is_over = reading.miss > 0

@@ -40,6 +40,10 @@ pub fn Reading.amount(self) -> Int {
   }
 }
 
+pub fn Reading.space(self) -> Stretch? {
+  if @value is :space(stretch) { stretch } else { none }
+}
+
 pub fn Reading.departs(self) -> Bool { @miss.abs() > @allowed }
 
 // The miss in thousandths of what's allowed, which lets degrees be ranked against millimetres.

@@ -2,6 +2,8 @@
 import icons { Icon }
 import extra/zoomable { Zoomable }
 import ../drawing/notes { Note, notes_for }
+import ../rules/comparison { Comparison }
+import ../rules/critique { Reading, worst }
 import ../state/desk
 import ./gauges { Gauges }
 import ./ledger { Ledger }
@@ -9,6 +11,7 @@ import ./marked_paper { Loupe, NotesOnPaper }
 import ./paper { Paper }
 import ./remarks { Remarks }
 import ./sheet_bar { SheetBar }
+import ./since_last_time { SinceLastTime }
 import ./standard { SlantControls, StrictnessControls }
 import ./write { TryAgainButton }
 
@@ -17,6 +20,7 @@ pub view CritiqueStep() {
   var shows_ghosts = true
 
   live notes = notes_for(desk.sheet, desk.readings)
+  live comparison = desk.earlier_try.map(earlier => Comparison.of(earlier, desk.sheet))
 
   <div class="table-top">
     <SheetBar>
@@ -31,9 +35,14 @@ pub view CritiqueStep() {
       </Paper>
     </Zoomable>
     <Gauges/>
+    if @comparison is some(comparison) { <SinceLastTime comparison={comparison}/> }
   </div>
   <aside>
-    <Departures notes={@notes.filter(note => note.kind == :departure)} spotlit={edit @spotlit}/>
+    <Departures
+      notes={@notes.filter(note => note.kind == :departure)}
+      new_departures={@comparison?.new_departures else []}
+      spotlit={edit @spotlit}
+    />
     <Remarks notes={@notes.filter(note => note.kind == :remark)} on.point={@spotlit = value}/>
     if desk.sheet.is_sealed { <TryAgainButton/> }
     <section class="controls">
@@ -45,7 +54,9 @@ pub view CritiqueStep() {
   if not desk.readings.is_empty() { <Ledger/> }
 }
 
-view Departures(notes: [Note], edit spotlit: Text?) {
+// `notes` has one for each of the worst departures, in order.
+view Departures(notes: [Note], new_departures: [Reading], edit spotlit: Text?) {
+  live marked = worst(desk.readings)
   live total = desk.readings.count(reading => reading.departs())
 
   <section id="departures">
@@ -62,15 +73,23 @@ view Departures(notes: [Note], edit spotlit: Text?) {
         <i class="strayed"></i>"What strayed"<i class="belonged"></i>"Where it belonged"
       </p>
       <ol class="notes">
-        for note in notes {
+        for rank, note in notes {
           <li
             class="departure"
             on.pointerenter={@spotlit = note.mark}
             on.pointerleave={@spotlit = none}
           >
             <span class="mark">{note.mark}</span>
-            <div><b>{note.caption}</b><small>{note.text}</small></div>
-            <Loupe sheet={desk.sheet} note={note}/>
+            <div>
+              <span>
+                <b>{note.caption}</b>
+                if @marked.get(rank) is some(reading) and new_departures.has(reading) {
+                  <span class="badge warning">"New"</span>
+                }
+              </span>
+              <small>{note.text}</small>
+            </div>
+            <Loupe sheet={desk.sheet} points={note.points} ghost={note.ghost} space={note.space}/>
           </li>
         }
       </ol>

@@ -1,6 +1,6 @@
 // Slant, height and rhythm at a glance. Each chart has a line for every reading, over a tinted area
 // that shows what's allowed.
-import ../drawing/wording { degrees, millimetres }
+import ../drawing/wording { degrees, millimetres, share_good }
 import ../rules/critique { Measure, Reading }
 import ../rules/ruling { degree }
 import ../rules/spacing { median }
@@ -24,7 +24,7 @@ view Gauge(measure: Measure, readings: [Reading]) {
       if readings.is_empty() {
         <small>{what_to_label(measure)}</small>
       } else {
-        <b>"{readings.count(reading => not reading.departs())} of {readings.size} good"</b>
+        <b>"{share_good(readings)} good"</b>
         <small>{usual(measure, median(readings.map(reading => reading.amount())))}</small>
       }
     </div>

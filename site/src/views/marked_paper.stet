@@ -1,7 +1,8 @@
 // The notes as they're drawn on the paper.
 import ../drawing/nib
 import ../drawing/notes { Note, calipers }
-import ../rules/ink { Bounds, mm }
+import ../rules/ink { Bounds, Point, mm }
+import ../rules/midline { Stretch }
 import ../rules/sheet { Sheet }
 import ./paper { Ink, Ruling }
 
@@ -10,7 +11,7 @@ pub view NotesOnPaper(notes: [Note], spotlit: Text?, shows_ghosts: Bool = true) 
   <g class.spotlighting={notes.any(note => note.mark == spotlit)}>
     for note in notes {
       <g class="note {note.kind.name}" class.spotlit={note.mark == spotlit}>
-        <Correction note={note} shows_ghost={shows_ghosts}/>
+        <Correction points={note.points} ghost={if shows_ghosts { note.ghost } else { [] }} space={note.space}/>
         <path class="leader" d={note.leader()}/>
       </g>
     }
@@ -20,12 +21,10 @@ pub view NotesOnPaper(notes: [Note], spotlit: Text?, shows_ghosts: Bool = true) 
   </g>
 }
 
-view Correction(note: Note, shows_ghost: Bool = true) {
-  <path class="wash" d={nib.centre_line(note.points)}/>
-  if shows_ghost and not note.ghost.is_empty() {
-    <path class="ghost-stroke" d={nib.centre_line(note.ghost)} pathLength="1"/>
-  }
-  if note.space is some(space) { <path class="calipers" d={calipers(space)}/> }
+view Correction(points: [Point], ghost: [Point], space: Stretch?) {
+  <path class="wash" d={nib.centre_line(points)}/>
+  if not ghost.is_empty() { <path class="ghost-stroke" d={nib.centre_line(ghost)} pathLength="1"/> }
+  if space is some(stretch) { <path class="calipers" d={calipers(stretch)}/> }
 }
 
 view Tag(note: Note) {
@@ -37,9 +36,9 @@ view Tag(note: Note) {
   </g>
 }
 
-// A close look at one note's ink.
-pub view Loupe(sheet: Sheet, note: Note) {
-  live frame = square_around(Bounds.around(note.points + note.ghost))
+// A close look at one portion's ink.
+pub view Loupe(sheet: Sheet, points: [Point], ghost: [Point] = [], space: Stretch? = none) {
+  live frame = square_around(Bounds.around(points + ghost))
 
   <svg
     class="loupe"
@@ -48,7 +47,7 @@ pub view Loupe(sheet: Sheet, note: Note) {
   >
     <Ruling slant={sheet.standard.slant()}/>
     <Ink strokes={sheet.strokes.filter(stroke => Bounds.around(stroke.points).overlaps(@frame))}/>
-    <Correction note={note}/>
+    <Correction points={points} ghost={ghost} space={space}/>
   </svg>
 }
 

@@ -41,7 +41,7 @@ pub view Remarks(notes: [Note], on.point: Text?) {
         <li class="remark" on.pointerenter={on.point(note.mark)} on.pointerleave={on.point(none)}>
           <span class="mark">{note.mark}</span>
           <RemarkText remark={remark} mark={note.mark}/>
-          <Loupe sheet={desk.sheet} note={note}/>
+          <Loupe sheet={desk.sheet} points={note.points}/>
         </li>
       }
     </ol>

@@ -3,6 +3,7 @@ import icons { Icon }
 import uploads
 import widgets/dialog
 import widgets/relative_time { RelativeTime }
+import ../drawing/wording { share_good }
 import ../rules/critique { measure }
 import ../rules/entry { Entry }
 import ../rules/ink { paper_height, paper_width }
@@ -83,7 +84,7 @@ view SheetRow(id: Str, entry: Entry, on.open) {
 pub fn progress(sheet: Sheet) -> Text {
   readings = measure(sheet)
   if readings.is_empty() { return "Not measured yet" }
-  "{readings.count(reading => not reading.departs())} of {readings.size} measures good"
+  "{share_good(readings)} measures good"
 }
 
 action ask_to_delete(id: Text, name: Text) {

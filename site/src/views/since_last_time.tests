@@ -1,0 +1,147 @@
+import test_tabs { BrowserTab, css, open_tab, wait }
+import ../fixtures { choose_earlier, first_try, second_try, tab_with, tab_with_tries }
+import ../rules/helpers { rising, stems, unlabelled, upright }
+import ../rules/sheet { Sheet }
+
+with test_tabs
+
+fn carried(sheet: Sheet) -> BrowserTab {
+  tab = tab_with_tries(first_try(), sheet, "Label")
+  tab.press("c")
+  tab.click("Critique")
+  tab
+}
+
+fn measures(tab: BrowserTab) -> List<Text> { tab.texts(css("#since .measures li")) }
+
+// Each departure's verdict, its outcome, and any verdict of its counterpart's.
+fn follow_ups(tab: BrowserTab) -> List<Text> {
+  List.filled_by(tab.count(css(".follow-ups li")), i => {
+    tab.texts(css(".follow-ups li:nth-child({i + 1}) > div > *")).join(", ")
+  })
+}
+
+fn shows_second_try_at_fair(tab: BrowserTab) -> Bool {
+  expect tab.is_visible("Compared with “First”, by this sheet's slant and strictness.")
+  expect measures(tab) == [
+    "Slant: 5 of 6 good, now 6 of 6",
+    "Height: 5 of 6 good, now 5 of 6",
+    "Rhythm: 4 of 5 good, now 5 of 5",
+  ]
+
+  expect follow_ups(tab) == [
+    "14.0° too slanted, Put right",
+    "1.8 mm too short, Better, now 1.0 mm too short",
+    "1.5 mm too wide, Put right",
+  ]
+
+  not tab.is_visible("New")
+}
+
+test "both tries are judged by this sheet's standard, which leaves the earlier one's alone" {
+  tab = carried(unlabelled(second_try()))
+  expect shows_second_try_at_fair(tab)
+  tab.click("Gentle")
+  expect measures(tab)[2] == "Rhythm: 5 of 5 good, now 5 of 5"
+  expect follow_ups(tab) == ["14.0° too slanted, Put right", "1.8 mm too short, Put right"]
+
+  for button in ["Sheets", "Open First"] { tab.click(button) }
+  expect tab.texts(css("#departures b"))
+    == ["14.0° too slanted", "1.8 mm too short", "1.5 mm too wide"]
+  expect tab.count(css("#since")) == 0
+}
+
+fn third_try() -> Sheet {
+  unlabelled([rising(1000, 1000), upright(1800), upright(2350), rising(2750, 620), upright(3150)])
+}
+
+test "a departure that was good last time is New, and one that's as it was is No better" {
+  tab = carried(third_try())
+  expect tab.is_visible("Carried over 5 of 6 labels.")
+  expect follow_ups(tab) == [
+    "14.0° too slanted, Not compared",
+    "1.8 mm too short, No better, now 1.8 mm too short",
+    "1.5 mm too wide, No better, now 1.5 mm too wide",
+  ]
+
+  expect tab.texts(css("#departures b"))
+    == ["2.0 mm too tall", "1.8 mm too short", "1.5 mm too wide"]
+  expect tab.texts(css("#departures .badge")) == ["New"]
+  expect tab.is_visible(css("#departures li:first-child .badge"))
+}
+
+test "only a departure that has a counterpart has a second close-up" {
+  tab = carried(third_try())
+  expect [1, 2, 3].map(row => tab.count(css(".follow-ups li:nth-child({row}) .loupe"))) == [1, 2, 2]
+}
+
+test "each close-up is of its own try's ink" {
+  tab = tab_with_tries(stems([rising(2000, 620)]), stems([upright(2300)]), "Critique")
+  expect tab.count(css(`.follow-ups figure:nth-child(1) .wash[d^="M2000 1780 "]`)) == 1
+  expect tab.count(css(`.follow-ups figure:nth-child(2) .wash[d^="M2300 1600 "]`)) == 1
+  expect tab.count(css(".follow-ups .ghost-stroke")) == 1
+}
+
+fn own_critique(tab: BrowserTab) -> List<Text?> {
+  ghosts =
+    [1, 2, 3].map(row => tab.attribute(css("#departures li:nth-child({row}) .ghost-stroke"), "d"))
+  ghosts + tab.texts(css("#departures b, .gauges b, tbody tr")).map(text => some(text))
+}
+
+test "a sheet's own readings, ranks and ghosts don't depend on its earlier try" {
+  tab = carried(third_try())
+  with_earlier = own_critique(tab)
+  choose_earlier(tab, "None")
+  expect own_critique(tab) == with_earlier and not tab.is_visible("New")
+}
+
+test "a stem that has grown to another guide is compared once its guide is chosen" {
+  tab = tab_with_tries(stems([rising(2000, 1000)]), stems([rising(2000, 1300)]), "Critique")
+  expect follow_ups(tab) == ["2.0 mm too tall, Not compared"]
+  for button in ["Label", "Next portion", "Top: waist line", "Critique"] { tab.click(button) }
+  expect follow_ups(tab) == ["2.0 mm too tall, No better, now 5.0 mm too tall"]
+}
+
+test "it follows a change that another tab makes to the earlier try" {
+  tab = tab_with_tries(stems([rising(2000, 620)]), stems([upright(2000)]), "Critique")
+  expect follow_ups(tab) == ["1.8 mm too short, Put right"]
+  other = open_tab("/")
+  for button in ["Sheets", "Open First", "Label", "Next portion", "Remove label"] {
+    other.click(button)
+  }
+
+  wait(1s)
+  expect follow_ups(tab) == [] and measures(tab)[1] == "Height: 0 of 0 good, now 1 of 1"
+  expect tab.has_text(css("#since"), "Nothing was measured on that try")
+}
+
+test "tries that come as files are compared once one is chosen, until it's deleted" {
+  set_time_limit(120s)
+  tab = carried(unlabelled(second_try()))
+  for button in ["Save file", "Sheets", "Open First", "Save file"] { tab.click(button) }
+  other = open_tab("/", browser: "the calligrapher's")
+  for file in tab.downloads().reversed() {
+    other.add_file(file.name, "application/json", file.body)
+    other.click("Sheets")
+    other.drop_files(css(".drop-zone"), [file.name])
+  }
+
+  expect other.value("Sheet title") == "Exercise" and not other.is_visible("Since last time")
+  other.click("Label")
+  expect other.is_disabled("Carry labels over")
+  other.click("Critique")
+  choose_earlier(other, "First")
+  expect other.is_visible("Since last time") and shows_second_try_at_fair(other)
+  wait(1s)
+  other.reload()
+  expect shows_second_try_at_fair(other)
+  other.set_printing(true)
+  expect shows_second_try_at_fair(other) and other.is_visible(css(".follow-ups"))
+  expect not other.is_visible(css(".earlier-try"))
+  other.set_printing(false)
+
+  for button in ["Sheets", "Delete First", "Delete", "Close"] { other.click(button) }
+  expect not other.is_visible("Since last time")
+  other.click("Label")
+  expect other.is_visible("6 stems")
+}
