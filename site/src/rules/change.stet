@@ -58,9 +58,8 @@ pub spec fn takes_effect(was: Sheet, now: Sheet, change: Change) -> Bool {
     :reword_remark(id, text) =>
       now.marks.remarks.all(remark => remark.id != id or remark.text == text)
     :remove_remark(id) => now.marks.remarks.all(remark => remark.id != id)
-    :carry_over(labels, gaps) =>
-      labels.all(label => now.marks.has_label_over(label.span))
-        and gaps.all(gap => now.marks.gaps.has(gap))
+    :carry_over(labels, gaps) => labels.all(label => now.marks.has_label_over(label.span))
+      and gaps.all(gap => now.marks.gaps.has(gap))
     :restore(marks) => now.marks == marks
   }
 }

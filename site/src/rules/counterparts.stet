@@ -37,10 +37,19 @@ pub fn counterparts(earlier: Sheet, sheet: Sheet) -> List<Pair> {
   }
 
   slant = sheet.standard.slant()
-  ranked = candidates(portions(earlier, slant), portions(sheet, slant))
-    .sorted_by(candidate => (candidate.distance, candidate.left))
+  (before, after) = (portions(earlier, slant), portions(sheet, slant))
+  prove every pair: Pair {
+    could_pair(pair, earlier, sheet) == are_near(pair, before, after)
+  }
+
+  ranked = candidates(before, after).sorted_by(candidate => (candidate.distance, candidate.left))
   var pairs = List<Pair>()
-  for Candidate { pair, .. } in ranked {
+  for rank, Candidate { pair, .. } in ranked {
+    invariant every kept in pairs { are_near(kept, before, after) }
+    invariant every tried in ranked[..rank] {
+      pairs.any(other => other.was == tried.pair.was or other.now == tried.pair.now)
+    }
+
     if pairs.all(other => other.was != pair.was and other.now != pair.now) { pairs.push(pair) }
   }
 
@@ -54,10 +63,35 @@ fn portions(sheet: Sheet, slant: Int) -> List<Portion> {
   })
 }
 
+spec fn are_near(pair: Pair, earlier: [Portion], later: [Portion]) -> Bool {
+  (some(one), some(other)) = (earlier.get(pair.was), later.get(pair.now)) else return false
+  one.part == other.part
+    and one.place.line == other.place.line
+    and (one.place.x - other.place.x).abs() <= 3 * mm
+}
+
 fn candidates(earlier: [Portion], later: [Portion]) -> List<Candidate> {
+  claim every candidate in result { are_near(candidate.pair, earlier, later) }
+  claim every pair: Pair {
+    if are_near(pair, earlier, later) { result.any(candidate => candidate.pair == pair) }
+  }
+
   var found = List<Candidate>()
   for was, one in earlier {
+    invariant every pair: Pair {
+      if pair.was < was and are_near(pair, earlier, later) {
+        found.any(candidate => candidate.pair == pair)
+      }
+    }
+
     for now, other in later {
+      invariant every pair: Pair {
+        if (pair.was < was or (pair.was == was and pair.now < now))
+            and are_near(pair, earlier, later) {
+          found.any(candidate => candidate.pair == pair)
+        }
+      }
+
       if one.part != other.part or one.place.line != other.place.line { continue }
       (distance, left) = ((one.place.x - other.place.x).abs(), min(one.place.x, other.place.x))
       if distance <= furthest_counterpart {

@@ -83,7 +83,12 @@ pub fn Bounds.middle_x(self) -> Int { (@left + @right) / 2 }
 pub fn Bounds.middle_y(self) -> Int { (@top + @bottom) / 2 }
 
 pub fn Bounds.widened(self, margin: Int) -> Bounds {
-  Bounds { left: @left - margin, top: @top - margin, right: @right + margin, bottom: @bottom + margin }
+  Bounds {
+    left: @left - margin,
+    top: @top - margin,
+    right: @right + margin,
+    bottom: @bottom + margin,
+  }
 }
 
 pub fn Bounds.overlaps(self, other: Bounds) -> Bool {

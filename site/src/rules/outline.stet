@@ -10,7 +10,10 @@ pub type Outline { samples: List<Vec2<F64>> }
 // How far along the ink each point is.
 pub fn distances_along(points: [Point]) -> List<F64> {
   var distances: List<F64> = [0.0]
-  for i in 1..points.size { distances.push(distances[i - 1] + points[i - 1].distance_to(points[i])) }
+  for i in 1..points.size {
+    distances.push(distances[i - 1] + points[i - 1].distance_to(points[i]))
+  }
+
   distances
 }
 

@@ -19,7 +19,6 @@ const most_oval_growth = 3 * mm
 // The earlier labels, on the ink that retraces them. It takes no notice of this sheet's own labels,
 // so one whose ink is taken doesn't move to the ink beside it.
 pub fn retraced(earlier: Sheet, sheet: Sheet) -> List<Label> {
-  claim every label in result { label.span.fits(sheet.strokes) }
   claim every label in result {
     earlier.marks.labels.any(source => could_come_from(label, source, earlier, sheet))
   }
@@ -27,16 +26,19 @@ pub fn retraced(earlier: Sheet, sheet: Sheet) -> List<Label> {
   tracks = List.filled_by(sheet.strokes.size, number => Track.of(sheet.strokes, number))
   var guesses = List<Guess>()
   for position in 0..earlier.marks.labels.size {
+    invariant every guess in guesses { is_sound(guess, earlier, sheet) }
+
     guesses.append(guesses_for(position, earlier, sheet, tracks))
   }
 
-  var taken = List<Guess>()
+  var taken = List<Guess>(), placed = Set<Size>()
   for guess in guesses.sorted_by(guess => (guess.cost, guess.left)) {
-    is_free = taken.all(
-      other => other.source != guess.source and not other.label.span.clashes_with(guess.label.span)
-    )
+    invariant every other in taken { is_sound(other, earlier, sheet) }
 
-    if is_free { taken.push(guess) }
+    if placed.has(guess.source) { continue }
+    if taken.any(other => other.label.span.clashes_with(guess.label.span)) { continue }
+    placed.add(guess.source)
+    taken.push(guess)
   }
 
   taken.sorted_by(guess => guess.source).map(guess => guess.label)
@@ -44,6 +46,7 @@ pub fn retraced(earlier: Sheet, sheet: Sheet) -> List<Label> {
 
 // It has the earlier label's part and guides, and its place is on that line and within 3 mm.
 pub spec fn could_come_from(label: Label, source: Label, earlier: Sheet, sheet: Sheet) -> Bool {
+  if not label.span.fits(sheet.strokes) { return false }
   from = Place.of(source.span.points(earlier.strokes), sheet.standard.slant())
   to = Place.of(label.span.points(sheet.strokes), sheet.standard.slant())
   label.part == source.part
@@ -55,7 +58,14 @@ pub spec fn could_come_from(label: Label, source: Label, earlier: Sheet, sheet: 
 // `source` is the position of the earlier label.
 data Guess { source: Size, label: Label, cost: Int, left: Int }
 
+spec fn is_sound(guess: Guess, earlier: Sheet, sheet: Sheet) -> Bool {
+  source = earlier.marks.labels.get(guess.source) else return false
+  could_come_from(guess.label, source, earlier, sheet)
+}
+
 fn guesses_for(position: Size, earlier: Sheet, sheet: Sheet, tracks: [Track]) -> List<Guess> {
+  claim every guess in result { is_sound(guess, earlier, sheet) }
+
   source = earlier.marks.labels[position]
   points = source.span.points(earlier.strokes)
   slant = sheet.standard.slant()

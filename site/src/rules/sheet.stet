@@ -139,6 +139,10 @@ pub fn Sheet.label(edit self, label: Label) {
 // Unlike `label`, this leaves out any that's on ink that's already labelled.
 pub fn Sheet.add_labels(edit self, labels: [Label]) {
   require labels.all(label => label.span.fits(@strokes))
+  claim labels.all(label => @marks.has_label_over(label.span))
+  claim (old @marks.labels).all(label => @marks.labels.has(label))
+  claim @marks.labels.all(label => (old @marks.labels).has(label) or labels.has(label))
+  claim @marks.remarks == old @marks.remarks
 
   for label in labels {
     if @marks.has_label_over(label.span) { continue }

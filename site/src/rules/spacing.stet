@@ -88,6 +88,10 @@ fn can_be_in_a_word(stretch: Stretch, bodies: [Body], found: [Crossing], sheet: 
 }
 
 fn open_spaces(sheet: Sheet, bodies: [Body], found: [Crossing], line: Line) -> List<Space> {
+  claim every space in result {
+    space.stretch.line == line and space.stretch.width() >= touching
+  }
+
   var spaces = List<Space>()
   for i in 1..bodies.size {
     // The body that began last may end before an earlier one does, as a stem inside its oval would.

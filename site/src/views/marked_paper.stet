@@ -11,7 +11,11 @@ pub view NotesOnPaper(notes: [Note], spotlit: Text?, shows_ghosts: Bool = true) 
   <g class.spotlighting={notes.any(note => note.mark == spotlit)}>
     for note in notes {
       <g class="note {note.kind.name}" class.spotlit={note.mark == spotlit}>
-        <Correction points={note.points} ghost={if shows_ghosts { note.ghost } else { [] }} space={note.space}/>
+        <Correction
+          points={note.points}
+          ghost={if shows_ghosts { note.ghost } else { [] }}
+          space={note.space}
+        />
         <path class="leader" d={note.leader()}/>
       </g>
     }
@@ -23,7 +27,9 @@ pub view NotesOnPaper(notes: [Note], spotlit: Text?, shows_ghosts: Bool = true) 
 
 view Correction(points: [Point], ghost: [Point], space: Stretch?) {
   <path class="wash" d={nib.centre_line(points)}/>
-  if not ghost.is_empty() { <path class="ghost-stroke" d={nib.centre_line(ghost)} pathLength="1"/> }
+  if not ghost.is_empty() {
+    <path class="ghost-stroke" d={nib.centre_line(ghost)} pathLength="1"/>
+  }
   if space is some(stretch) { <path class="calipers" d={calipers(stretch)}/> }
 }
 
