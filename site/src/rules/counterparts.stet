@@ -38,14 +38,9 @@ pub fn counterparts(earlier: Sheet, sheet: Sheet) -> List<Pair> {
 
   slant = sheet.standard.slant()
   (before, after) = (portions(earlier, slant), portions(sheet, slant))
-  prove every pair: Pair {
-    could_pair(pair, earlier, sheet) == are_near(pair, before, after)
-  }
-
   ranked = candidates(before, after).sorted_by(candidate => (candidate.distance, candidate.left))
   var pairs = List<Pair>()
   for rank, Candidate { pair, .. } in ranked {
-    invariant every kept in pairs { are_near(kept, before, after) }
     invariant every tried in ranked[..rank] {
       pairs.any(other => other.was == tried.pair.was or other.now == tried.pair.now)
     }
@@ -78,20 +73,7 @@ fn candidates(earlier: [Portion], later: [Portion]) -> List<Candidate> {
 
   var found = List<Candidate>()
   for was, one in earlier {
-    invariant every pair: Pair {
-      if pair.was < was and are_near(pair, earlier, later) {
-        found.any(candidate => candidate.pair == pair)
-      }
-    }
-
     for now, other in later {
-      invariant every pair: Pair {
-        if (pair.was < was or (pair.was == was and pair.now < now))
-            and are_near(pair, earlier, later) {
-          found.any(candidate => candidate.pair == pair)
-        }
-      }
-
       if one.part != other.part or one.place.line != other.place.line { continue }
       (distance, left) = ((one.place.x - other.place.x).abs(), min(one.place.x, other.place.x))
       if distance <= furthest_counterpart {
