@@ -3,7 +3,8 @@ import json
 import test_tabs { BrowserTab, css, open_tab, wait }
 import ./rules/helpers { backward, oval_at, rising, sheet_of, stems, through, upright }
 import ./rules/ink { Span, Stroke }
-import ./rules/sheet { Remark, Sheet }
+import ./rules/matching { choice_at }
+import ./rules/sheet { GapMark, Remark, Sheet }
 
 // It's held to 90 degrees. Its spaces are 4, 4, 5.5 and 4 mm, with a word gap of 16.5 mm before the
 // last. The second stem is drawn upward at 76 degrees, and the last is 1.8 mm short.
@@ -33,6 +34,15 @@ pub fn second_try() -> List<Stroke> {
     upright(1050), upright(1450), backward(upright(1850)), upright(2250), rising(2650, 700),
     upright(3050),
   ]
+}
+
+// Its spaces are 4, 6, 6 and 6 mm.
+pub fn spread() -> Sheet { stems([1000, 1400, 2000, 2600, 3200].map(upright)) }
+
+// The sheet, once the space at this place on its first line has been chosen.
+pub fn matching_at(take sheet: Sheet, x: Int) -> Sheet {
+  sheet.choose_space(choice_at(sheet, GapMark { line: 0, x }) else panic("no space is there"))
+  sheet
 }
 
 pub fn saved(sheet: Sheet, title: Str = "Exercise") -> Text {

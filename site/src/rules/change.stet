@@ -2,7 +2,7 @@
 // the claims here cover every change, including any that's added later.
 import ./ink { Span, Stroke }
 import ./ruling { Aim, Standard }
-import ./sheet { GapMark, Label, Marks, Part, Remark, Sheet }
+import ./sheet { ChosenSpace, GapMark, Label, Marks, Part, Remark, Sheet }
 
 pub type Change =
   | write(Stroke)
@@ -14,6 +14,7 @@ pub type Change =
   | unlabel(Span)
   | mark_gap(GapMark)
   | unmark_gap(GapMark)
+  | choose_space(ChosenSpace?)
   | add_remark(Remark)
   | reword_remark(id: Text, text: Text)
   | remove_remark(id: Text)
@@ -54,6 +55,7 @@ pub spec fn takes_effect(was: Sheet, now: Sheet, change: Change) -> Bool {
     :unlabel(span) => now.marks.labels.all(label => not label.span.clashes_with(span))
     :mark_gap(gap) => now.marks.gaps.has(gap)
     :unmark_gap(gap) => not now.marks.gaps.has(gap)
+    :choose_space(chosen) => now.marks.chosen_space == chosen
     :add_remark(remark) => now.marks.remarks.has(remark)
     :reword_remark(id, text) =>
       now.marks.remarks.all(remark => remark.id != id or remark.text == text)
@@ -102,6 +104,16 @@ pub fn Change.apply_to(self, edit sheet: Sheet) {
     sheet.marks.gaps.has(gap) or self == :unmark_gap(gap) or self is :restore(_)
   }
 
+  // Choosing a space changes nothing else, and nothing else but Undo or Redo changes the choice.
+  claim if self is :choose_space(chosen) {
+    sheet.marks == Marks { ..old sheet.marks, chosen_space: chosen }
+      and sheet.standard == old sheet.standard
+  }
+
+  claim if self is not :choose_space(_) | :restore(_) {
+    sheet.marks.chosen_space == old sheet.marks.chosen_space
+  }
+
   match self {
     :write(stroke) => sheet.write(stroke)
     :take_back_stroke => sheet.take_back_stroke()
@@ -115,6 +127,7 @@ pub fn Change.apply_to(self, edit sheet: Sheet) {
     :unlabel(span) => sheet.unlabel(span)
     :mark_gap(gap) => sheet.mark_gap(gap)
     :unmark_gap(gap) => sheet.unmark_gap(gap)
+    :choose_space(chosen) => sheet.choose_space(chosen)
     :add_remark(remark) => sheet.add_remark(remark)
     :reword_remark(id, text) => sheet.reword_remark(id, text)
     :remove_remark(id) => sheet.remove_remark(id)

@@ -21,7 +21,16 @@ pub data GapMark is Json { line: Line, x: X }
 
 pub data Remark is Json { key id: Text, span: Span, text: Text }
 
-pub data Marks { labels: List<Label> = [], gaps: List<GapMark> = [], remarks: List<Remark> = [] }
+// The space that the others should match, given by the portions that were labelled on its two
+// sides.
+pub data ChosenSpace is Json { line: Line, left: Span, right: Span }
+
+pub data Marks {
+  labels: List<Label> = [],
+  gaps: List<GapMark> = [],
+  remarks: List<Remark> = [],
+  chosen_space: ChosenSpace? = none,
+}
 
 // The first version let a file bring in labels that clash and remarks that share an id. Such a
 // sheet may be in someone's browser, so it's mended as it's read, and not lost.
@@ -49,6 +58,12 @@ pub MarksV1 is Json
 fn Marks.fit(self, strokes: [Stroke]) -> Bool {
   @labels.all(label => label.span.fits(strokes))
     and @remarks.all(remark => remark.span.fits(strokes))
+    and is_on_ink(@chosen_space, strokes)
+}
+
+fn is_on_ink(chosen: ChosenSpace?, strokes: [Stroke]) -> Bool {
+  space = chosen else return true
+  space.left.fits(strokes) and space.right.fits(strokes)
 }
 
 // No ink is labelled twice, and no two remarks share an id.
@@ -77,9 +92,10 @@ pub type Sheet {
   pub readonly marks: Marks,
   pub standard: Standard,
 }
-  // Every label and remark is on points that exist, and those can no longer change.
+  // Every label, remark and chosen space is on points that exist, and those can no longer change.
   claim @marks.fit(@strokes)
   claim @is_sealed or (@marks.labels.is_empty() and @marks.remarks.is_empty())
+  claim @is_sealed or @marks.chosen_space is none
   // No stem counts twice, and an id means just one remark.
   claim @marks.are_distinct()
   // The original writing is never altered, by these methods or by any that's added later.
@@ -187,6 +203,14 @@ pub fn Sheet.unmark_gap(edit self, gap: GapMark) {
   claim @marks.remarks == old @marks.remarks
 
   @marks.gaps.retain(other => other != gap)
+}
+
+pub fn Sheet.choose_space(edit self, chosen: ChosenSpace?) {
+  require is_on_ink(chosen, @strokes)
+  claim @marks == Marks { ..old @marks, chosen_space: chosen }
+
+  @is_sealed = true
+  @marks.chosen_space = chosen
 }
 
 pub fn Sheet.add_remark(edit self, remark: Remark) {

@@ -85,3 +85,23 @@ test "a saved label has the nearest guides unless it names others that it could 
       == is_read
   }
 }
+
+test "a chosen space is saved, and isn't read if it's on no ink or on writing that isn't sealed" {
+  var sheet = Sheet.sealed([upright(1000), upright(1400)])
+  expect json.try_decode<Sheet>(json.encode(sheet))?.marks == Marks {}
+  sheet.choose_space(ChosenSpace {
+    line: 0,
+    left: Span.between(0, 0, 19),
+    right: Span.between(1, 0, 20),
+  })
+
+  saved = json.encode(sheet)
+  expect json.try_decode<Sheet>(saved) == sheet
+  for (was, now) in [
+    (`"last":19`, `"last":21`),
+    (`"stroke":1`, `"stroke":2`),
+    (`"is_sealed":true`, `"is_sealed":false`),
+  ] {
+    expect json.try_decode<Sheet>(saved.replace(was, now)) is none
+  }
+}

@@ -7,7 +7,7 @@ import ./sheet { Label, Sheet }
 import ./word_gaps { is_within_a_word, word_gaps }
 
 // Ink that's closer than this belongs to one letter, as the oval and the stem of an "a" do.
-const touching = 1 * mm
+pub const touching = 1 * mm
 
 // `next` is the position, among the labels, of the stem or oval on the right.
 pub data Space { stretch: Stretch, next: Size }
