@@ -1,6 +1,7 @@
 // What has become of the earlier try's departures, and which of this sheet's are new.
 import ./counterparts { Pair, counterparts }
-import ./critique { Reading, measure, worst }
+import ./critique { Reading, measure, measure_against, worst }
+import ./matching { matched_width }
 import ./ruling { Standard }
 import ./sheet { Sheet }
 
@@ -61,7 +62,7 @@ pub fn Comparison.of(take earlier: Sheet, sheet: Sheet) -> Comparison {
   claim result.earlier.standard.strictness == sheet.standard.strictness
   claim result.earlier.standard.word_gap_mm == old earlier.standard.word_gap_mm
   claim result.earlier.strokes == old earlier.strokes and result.earlier.marks == old earlier.marks
-  claim result.earlier_readings == measure(result.earlier)
+  claim result.earlier_readings == measure_against(result.earlier, matched_width(sheet))
 
   claim result.follow_ups.map(follow_up => follow_up.was) == worst(result.earlier_readings)
   claim every follow_up in result.follow_ups {
@@ -82,7 +83,9 @@ pub fn Comparison.of(take earlier: Sheet, sheet: Sheet) -> Comparison {
   }
 
   earlier.standard = Standard { ..sheet.standard, word_gap_mm: earlier.standard.word_gap_mm }
-  (before, after, pairs) = (measure(earlier), measure(sheet), counterparts(earlier, sheet))
+  matching = matched_width(sheet)
+  (before, after) = (measure_against(earlier, matching), measure_against(sheet, matching))
+  pairs = counterparts(earlier, sheet)
   Comparison {
     follow_ups: worst(before).map(was => follow_up(was, pairs, after)),
     new_departures: worst(after).filter(now => is_new(now, pairs, before)),

@@ -1,4 +1,4 @@
-import ../fixtures { first_try, second_try }
+import ../fixtures { first_try, matching_at, second_try, spread }
 import ./helpers { rising, sheet_of, stems, through, upright }
 import ./ink { Span }
 import ./ruling { Aim }
@@ -68,6 +68,23 @@ test "the earlier try is judged by this sheet's slant and strictness, and its ow
 test "each try is held to its own usual space" {
   earlier = stems([1000, 1300, 1600, 2100].map(upright))
   expect outcomes(earlier, stems([900, 1350, 1800, 2300].map(upright))) == [:put_right]
+}
+
+test "both tries are held to the space that this sheet is matching, and never to the earlier's" {
+  earlier = each(spread(), matching_at(spread(), 1200), matching_at(spread(), 2300))
+  var sheet = stems([1000, 1400, 1800, 2400, 3000].map(upright))
+  expect Comparison.of(earlier, sheet).follow_ups.map(follow_up => follow_up.was.miss) == [-200]
+  sheet = matching_at(sheet, 1200)
+  expect outcomes(earlier, sheet) == [:put_right, :no_better, :no_better]
+
+  // A choice that's waiting for a label holds neither try to anything.
+  sheet.unlabel(Span.between(0, 0, 20))
+  expect Comparison.of(earlier, sheet).follow_ups.map(follow_up => follow_up.was.miss) == [-200]
+}
+
+test "a space is new if it was good last time by the width that's matched" {
+  sheet = matching_at(stems([1000, 1400, 2000, 2600, 3200].map(upright)), 1200)
+  expect new_labels(stems([1100, 1500, 1900, 2500, 3100].map(upright)), sheet) == [2]
 }
 
 test "only the six worst are followed up" {

@@ -1,6 +1,7 @@
 // Every measurement of a sheet, and how each compares with the standard.
 import ./height { End, Reach }
 import ./ink { Bounds }
+import ./matching { matched_space, matched_width }
 import ./midline { Stretch }
 import ./ruling { Guide, Line, degree }
 import ./sheet { Sheet }
@@ -97,23 +98,42 @@ spec fn has_its_height(readings: [Reading], sheet: Sheet, position: Int) -> Bool
 }
 
 // There's one reading for each counted space, in order, and it's held to the usual width.
-spec fn are_spaces_of(readings: [Reading], sheet: Sheet) -> Bool {
+spec fn are_spaces_of(readings: [Reading], sheet: Sheet, matching: Int?) -> Bool {
   rhythm = Rhythm.of(sheet)
+  usual = matching else rhythm.median
   readings.size == rhythm.spaces.size and every i, space in rhythm.spaces {
     readings[i].label == space.next
       and readings[i].value == :space(space.stretch)
-      and readings[i].miss == space.stretch.right - space.stretch.left - rhythm.usual
+      and readings[i].miss == space.stretch.right - space.stretch.left - usual
       and readings[i].allowed == sheet.standard.strictness.spacing
   }
 }
 
 pub fn measure(sheet: Sheet) -> List<Reading> {
+  claim result == measure_against(sheet, matched_width(sheet))
+
+  // The space that's being matched is never a departure, and every other is judged by its width.
+  claim if matched_space(sheet) is some(matched) {
+    every reading in result {
+      if reading.value is :space(stretch) {
+        reading.miss == (stretch.right - stretch.left) - (matched.right - matched.left)
+          and (stretch != matched or not reading.departs())
+      }
+    }
+  }
+
+  measure_against(sheet, matched_width(sheet))
+}
+
+// The spaces are held to the width `matching`, or else to their median, whatever the sheet's own
+// choice is.
+pub fn measure_against(sheet: Sheet, matching: Int?) -> List<Reading> {
   claim every reading in result { takes_slant_from_stem(reading, sheet) }
   claim every position in 0..sheet.marks.labels.size { has_its_slant(result, sheet, position) }
   claim every reading in result { takes_height_from_portion(reading, sheet) }
   claim every reading in result { heeds_chosen_guides(reading, sheet) }
   claim every position in 0..sheet.marks.labels.size { has_its_height(result, sheet, position) }
-  claim are_spaces_of(result.filter(reading => reading.value is :space(_)), sheet)
+  claim are_spaces_of(result.filter(reading => reading.value is :space(_)), sheet, matching)
 
   // A stem is faulted just when its angle is further from the aim than is allowed.
   claim every reading in result {
@@ -132,7 +152,7 @@ pub fn measure(sheet: Sheet) -> List<Reading> {
     if reading.value is :space(stretch) { is_narrow_or_connected(stretch, sheet) }
   }
 
-  slant_readings(sheet) + height_readings(sheet) + space_readings(sheet)
+  slant_readings(sheet) + height_readings(sheet) + space_readings(sheet, matching)
 }
 
 fn slant_readings(sheet: Sheet) -> List<Reading> {
@@ -183,20 +203,20 @@ fn height_readings(sheet: Sheet) -> List<Reading> {
   readings
 }
 
-fn space_readings(sheet: Sheet) -> List<Reading> {
+fn space_readings(sheet: Sheet, matching: Int?) -> List<Reading> {
   claim every reading in result {
     reading.value is :space(stretch)
       and is_within_a_word(stretch, sheet)
       and is_narrow_or_connected(stretch, sheet)
   }
 
-  claim are_spaces_of(result, sheet)
+  claim are_spaces_of(result, sheet, matching)
 
   rhythm = Rhythm.of(sheet)
   rhythm.spaces.map(space => Reading {
     label: space.next,
     value: :space(space.stretch),
-    miss: space.stretch.width() - rhythm.usual,
+    miss: space.stretch.width() - (matching else rhythm.median),
     allowed: sheet.standard.strictness.spacing,
   })
 }

@@ -1,3 +1,4 @@
+import ../fixtures { matching_at, spread }
 import ./helpers { oval_at, sheet_of, through, upright }
 import ./ink { Point }
 import ./ruling { Aim }
@@ -35,6 +36,18 @@ test "word gaps get no reading, and don't move the width that the others are hel
   sheet.mark_gap(GapMark { line: 0, x: 2500 })
   spaces = measure(sheet).filter(reading => reading.measure() == :rhythm)
   expect spaces.map(reading => (reading.label, reading.miss)) == [(1, -100), (2, 0), (3, 100)]
+}
+
+fn space_misses(sheet: Sheet) -> List<Int> {
+  measure(sheet).filter(reading => reading.measure() == :rhythm).map(reading => reading.miss)
+}
+
+test "the spaces are held to the one that's matched, and to the median while there's none" {
+  expect space_misses(spread()) == [-200, 0, 0, 0]
+  var sheet = matching_at(spread(), 1200)
+  expect space_misses(sheet) == [0, 200, 200, 200]
+  sheet.mark_gap(GapMark { line: 0, x: 1200 })
+  expect space_misses(sheet) == [0, 0, 0]
 }
 
 expect measure(Sheet()) == []

@@ -38,3 +38,5 @@ pub fn matched_space(sheet: Sheet) -> Stretch? {
 fn on_side(side: Span, bodies: [Body], sheet: Sheet) -> List<Body> {
   bodies.filter(body => sheet.marks.labels[body.label].span.clashes_with(side))
 }
+
+pub fn matched_width(sheet: Sheet) -> Int? { matched_space(sheet).map(space => space.width()) }

@@ -12,8 +12,8 @@ pub const touching = 1 * mm
 // `next` is the position, among the labels, of the stem or oval on the right.
 pub data Space { stretch: Stretch, next: Size }
 
-// `usual` is the middle width, which the others are held to. It's 0 if there are no spaces.
-pub data Rhythm { spaces: List<Space>, usual: Int }
+// `median` is the middle width. It's 0 if there are no spaces.
+pub data Rhythm { spaces: List<Space>, median: Int }
 
 // It's narrower than a word gap, or else ink connects the stems or ovals at its two ends.
 pub spec fn is_narrow_or_connected(stretch: Stretch, sheet: Sheet) -> Bool {
@@ -26,11 +26,13 @@ pub fn Rhythm.of(sheet: Sheet) -> Rhythm {
   // Gaps between words never count toward letter spacing.
   claim every space in result.spaces { is_within_a_word(space.stretch, sheet) }
   claim every space in result.spaces { is_narrow_or_connected(space.stretch, sheet) }
-  claim result.usual == median_width(result.spaces)
+  claim result.median == median_width(result.spaces)
 
-  // No more than half of the spaces can be called tight, and no more than half wide.
-  claim 2 * result.spaces.count(space => space.stretch.width() < result.usual) <= result.spaces.size
-  claim 2 * result.spaces.count(space => space.stretch.width() > result.usual) <= result.spaces.size
+  // No more than half of the spaces are tighter than it, and no more than half wider.
+  claim 2 * result.spaces.count(space => space.stretch.width() < result.median)
+    <= result.spaces.size
+  claim 2 * result.spaces.count(space => space.stretch.width() > result.median)
+    <= result.spaces.size
 
   // Strokes that are under 1 mm apart are one letter, and have no space between them.
   claim every space in result.spaces { space.stretch.right - space.stretch.left >= 1 * mm }
@@ -44,7 +46,7 @@ pub fn Rhythm.of(sheet: Sheet) -> Rhythm {
   }
 
   spaces = all_spaces(sheet).filter(space => not gaps.any(gap => gap.overlaps(space.stretch)))
-  Rhythm { usual: median_width(spaces), spaces }
+  Rhythm { median: median_width(spaces), spaces }
 }
 
 fn median_width(spaces: [Space]) -> Int { median(spaces.map(space => space.stretch.width())) }

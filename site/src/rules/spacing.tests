@@ -10,7 +10,7 @@ expect median([]) == 0 and median([9, 1, 2]) == 2 and median([10, 1, 2, 4]) == 3
 test "spaces run from left to right, whatever order the stems were written in" {
   sheet = stems_at([2200, 1000, 1700, 1400])
   expect widths(sheet) == [400, 300, 500]
-  expect Rhythm.of(sheet).usual == 400
+  expect Rhythm.of(sheet).median == 400
 }
 
 test "an oval is measured from its sides, and not to a stem that touches it" {
