@@ -28,6 +28,7 @@
 .part-oval { --tone: #f08a1c }
 .part-join { --tone: #4cb04f }
 .part-gap { --tone: #8c7a5b }
+.part-matched { --tone: #00796e }
 .part-space, .selectable .calipers { --tone: #d6268c }
 
 #paper.selectable { touch-action: none }
@@ -40,6 +41,9 @@
 .selection-edge { stroke: #7a5b00; stroke-width: 350 }
 .found-gap { fill: #8c7a5b; opacity: 0.16 }
 .marked-gap { fill: #8c7a5b; opacity: 0.8 }
+.matched-space { fill: var(--tone) }
+.matched-space path { opacity: 0.25 }
+.matched-space text { font: italic 300px var(--font-heading); text-anchor: middle }
 .caret { fill: #ffe45c66; stroke: #7a5b00; stroke-width: 25 }
 
 /* Notes */

@@ -49,6 +49,7 @@ h2 { margin: 0; font: 600 1.3rem var(--font-heading); letter-spacing: 0 }
 
 .label-buttons, .select-buttons { display: flex; flex-wrap: wrap; gap: 8px }
 .label-buttons button { flex: auto; min-height: 46px; background: var(--card); box-shadow: 0 1px 2px #0003; font-size: 1rem }
+.label-buttons [aria-pressed=true] { box-shadow: inset 0 0 0 2px var(--ghost) }
 .trimmer { display: flex; flex: 1 1 14rem; align-items: center; gap: 12px; padding-inline: 12px }
 .trimmer > div { flex: 1 }
 #selected { outline: none }

@@ -1,6 +1,7 @@
 // The sheet that's open, and all that can be done to it.
 import ../rules/critique { measure }
 import ../rules/ink { Stroke }
+import ../rules/matching { matched_space }
 import ../rules/ruling { Standard }
 import ../rules/sheet { Marks, Sheet }
 import ../sample/example
@@ -21,6 +22,7 @@ var taken_back = Map<Text, List<Stroke>>()
 pub live sheet: Sheet = portfolio.open_entry?.sheet else Sheet()
 pub live title: Text = portfolio.open_entry?.title else ""
 pub live readings = measure(@sheet)
+pub live matched = matched_space(@sheet)
 
 pub live can_take_back = not @sheet.is_sealed and not @sheet.strokes.is_empty()
 

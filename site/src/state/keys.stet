@@ -9,6 +9,7 @@ type Action =
   | aim_top
   | aim_foot
   | gap
+  | match_space
   | remove
   | carry_over
   | next
@@ -30,6 +31,7 @@ pub fn press(event: KeyEvent) {
     :aim_top => marking.aim_top_further()
     :aim_foot => marking.aim_foot_further()
     :gap => marking.mark_selected_gap()
+    :match_space => marking.match_selected_space()
     :remove => marking.remove_selected_mark()
     :carry_over => marking.carry_labels_over()
     :next => marking.select_beside(true)
@@ -63,6 +65,7 @@ const labelling: List<Command<Action>> = [
   Command { id: :aim_top, label: "Next guide for its top", keys: "t" },
   Command { id: :aim_foot, label: "Next guide for its foot", keys: "f" },
   Command { id: :gap, label: "Word gap", keys: "g" },
+  Command { id: :match_space, label: "Match this space", keys: "m" },
   Command { id: :remove, label: "Remove label", keys: "x" },
   Command { id: :carry_over, label: "Carry labels over", keys: "c" },
   Command { id: :next, label: "Next portion", keys: "n" },

@@ -5,6 +5,8 @@ import widgets/toasts
 import ../rules/carrying { Carried }
 import ../rules/change { Change }
 import ../rules/ink { Span }
+import ../rules/matching { choice_at, is_inside }
+import ../rules/midline { Stretch }
 import ../rules/picking { gap_beside, place_of, portion_beside }
 import ../rules/ruling { Aim, Guide, foot_guides, top_guides }
 import ../rules/sheet { GapMark, Marks, Part, Remark }
@@ -35,6 +37,15 @@ pub live selected_span: Span? = if @selection is some(:ink(span))
 }
 
 pub live selected_gap: GapMark? = if @selection is some(:gap(gap)) { gap } else { none }
+
+// The letter space that the selected place is in.
+pub live selected_space: Stretch? = if @selected_gap is some(place) {
+  desk.readings.filter_map(reading => reading.space()).first_where(space => is_inside(place, space))
+} else {
+  none
+}
+
+pub live is_matched_selected = @selected_space is some(space) and space == desk.matched
 
 // It's none unless a stem or an oval is selected.
 pub live selected_aim: Aim? = if @selected_span is some(span)
@@ -104,6 +115,11 @@ fn aim_selection(aim: Aim) {
 
 pub fn mark_selected_gap() {
   if @selected_gap is some(gap) { change(:mark_gap(gap)) }
+}
+
+pub fn match_selected_space() {
+  chosen = choice_at(desk.sheet, @selected_gap else return) else return
+  change(:choose_space(if @is_matched_selected { none } else { chosen }))
 }
 
 pub fn remove_selected_mark() {

@@ -25,7 +25,11 @@ view Gauge(measure: Measure, readings: [Reading]) {
         <small>{what_to_label(measure)}</small>
       } else {
         <b>"{share_good(readings)} good"</b>
-        <small>{usual(measure, median(readings.map(reading => reading.amount())))}</small>
+        if measure == :rhythm and desk.matched is some(space) {
+          <small>"Matching {millimetres(space.width())}"</small>
+        } else {
+          <small>{usual(measure, median(readings.map(reading => reading.amount())))}</small>
+        }
       }
     </div>
     if readings.first() is some(first) {

@@ -62,9 +62,17 @@ view Selected() {
     <p>
       "Label it with the buttons under the paper. Take in a stem from its top to its foot, since its height is that of what you select."
     </p>
+  } else if marking.is_matched_selected {
+    <h2>"The space to match"</h2>
+    <p>"Every other letter space is held to its width. Press M again to go back to the median."</p>
   } else if marking.can_mark_gap {
     <h2>"Bare paper"</h2>
     <p>"If one word ends here and another begins, mark it as a word gap."</p>
+    if marking.selected_space is some(space) {
+      <p>
+        "This space is {wording.millimetres(space.width())}. Match it to hold the others to that."
+      </p>
+    }
   } else if marking.selected_gap is not none {
     <h2>"A word gap"</h2>
     <p>"No letter space is counted across it."</p>
@@ -74,7 +82,7 @@ view Selected() {
   } else {
     <h2>"Pick out a stroke"</h2>
     <p>
-      "Click a stroke to select it from turn to turn, or drag along it for just the part you want. Click between words to mark a gap."
+      "Click a stroke to select it from turn to turn, or drag along it for just the part you want. Click between words to mark a gap, or between letters to match their space."
     </p>
   }
 }
@@ -111,7 +119,17 @@ view Tally() {
       <li class="part-gap">
         <i></i>"Word gaps: {found_gaps(desk.sheet).size} found, {desk.sheet.marks.gaps.size} marked"
       </li>
+      if desk.matched is some(space) {
+        <li class="part-matched">
+          <i></i>"Matching {wording.millimetres(space.width())}, on line {space.line + 1}"
+        </li>
+      }
     </ul>
+    if desk.matched is none and desk.sheet.marks.chosen_space is some(chosen) {
+      <p>
+        "The median is used until the space that you chose on line {chosen.line + 1} is a letter space again, with a stem or an oval on each side."
+      </p>
+    }
     <label>
       <span class="with-value">"Find word gaps from" <b>"{@standard.word_gap_mm} mm wide"</b></span>
       <input

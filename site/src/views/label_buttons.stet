@@ -27,6 +27,15 @@ pub view LabelButtons() {
       <i class="part-gap"></i>
     </KeyButton>
     <KeyButton
+      label="Match this space"
+      shortcut="M"
+      aria-pressed={marking.is_matched_selected}
+      disabled={marking.selected_space is none}
+      on.click={marking.match_selected_space()}
+    >
+      <i class="part-matched"></i>
+    </KeyButton>
+    <KeyButton
       label="Remove label"
       shortcut="X"
       disabled={not marking.can_remove}

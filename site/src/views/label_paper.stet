@@ -2,6 +2,7 @@
 import ../drawing/nib
 import ../drawing/notes { calipers }
 import ../rules/ink { Point, Span, mm }
+import ../rules/midline { Stretch }
 import ../rules/picking { Spot }
 import ../rules/ruling { Line, midline_y, run_per_rise }
 import ../rules/word_gaps { found_gaps }
@@ -71,6 +72,7 @@ pub view LabelPaper(children: view()) {
   >
     view under() {
       <WordGaps/>
+      if desk.matched is some(space) { <MatchedSpace space={space}/> }
       if @hovered is some(span) { <path class="hovered" d={path_of(span)}/> }
       if marking.selected_span is some(span) {
         <path class="selection-edge" d={path_of(span)}/>
@@ -106,9 +108,22 @@ view WordGaps() {
   }
 }
 
+view MatchedSpace(space: Stretch) {
+  drop = 7 * mm
+
+  <g class="matched-space part-matched">
+    <path d={band(space.line, space.left, space.right)}/>
+    <text x={space.middle() - run_for(drop)} y={midline_y(space.line) + drop + mm}>"like this"</text>
+  </g>
+}
+
 // The path of a strip across the small letters, which leans as they should.
 fn band(line: Line, left: Int, right: Int) -> Text {
   rise = 5 * mm
-  run = (F64(rise) * run_per_rise(desk.sheet.standard.slant())).round().to_int_clamped()
+  run = run_for(rise)
   "M{left + run} {midline_y(line) - rise}H{right + run}l{-2 * run} {2 * rise}H{left - run}Z"
+}
+
+fn run_for(rise: Int) -> Int {
+  (F64(rise) * run_per_rise(desk.sheet.standard.slant())).round().to_int_clamped()
 }
