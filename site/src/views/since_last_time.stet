@@ -1,5 +1,5 @@
 // Whether the assistant took the corrections on her earlier try.
-import ../drawing/wording { share_good, verdict }
+import ../drawing/wording { millimetres, share_good, verdict }
 import ../rules/comparison { Comparison, FollowUp, Outcome }
 import ../rules/critique { Measure, Reading }
 import ../rules/ghost { ghost }
@@ -14,6 +14,11 @@ pub view SinceLastTime(comparison: Comparison) {
   <section id="since">
     <h2>"Since last time"</h2>
     <p>"Compared with “{name}”, by this sheet's slant and strictness."</p>
+    if desk.matched is some(space) {
+      <p>
+        "Both tries are held to the {millimetres(space.width())} space that you chose on this one."
+      </p>
+    }
     <ul class="measures">
       for measure in Measure.all {
         was = comparison.earlier_readings.filter(reading => reading.measure() == measure)

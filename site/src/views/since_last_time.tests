@@ -1,5 +1,6 @@
 import test_tabs { BrowserTab, css, open_tab, wait }
-import ../fixtures { choose_earlier, first_try, second_try, tab_with, tab_with_tries }
+import ../fixtures { choose_earlier, first_try, second_try, spread, tab_with, tab_with_tries }
+import ../gestures { click_at, drag }
 import ../rules/helpers { rising, stems, unlabelled, upright }
 import ../rules/sheet { Sheet }
 
@@ -100,6 +101,32 @@ test "a stem that has grown to another guide is compared once its guide is chose
   expect follow_ups(tab) == ["2.0 mm too tall, Not compared"]
   for button in ["Label", "Next portion", "Top: waist line", "Critique"] { tab.click(button) }
   expect follow_ups(tab) == ["2.0 mm too tall, No better, now 5.0 mm too tall"]
+}
+
+test "a chosen space isn't carried over, and one that's chosen here holds both tries" {
+  set_time_limit(120s)
+  tab = tab_with(spread(), "Label")
+  click_at(tab, 1200, 2000)
+  for button in ["Match this space", "Critique", "Try it again"] { tab.click(button) }
+  expect tab.count(css(".beneath .ghost-stroke")) == 3
+  for x in [1000, 1400, 1800, 2400, 3000] { drag(tab, [(x, 1600), (x, 2400)]) }
+  for button in ["Label", "Carry labels over", "Critique"] { tab.click(button) }
+  expect tab.is_visible("Usually 5.0 mm") and not tab.has_text(css("#since"), "Both tries")
+  expect measures(tab)[2] == "Rhythm: 3 of 4 good, now 4 of 4"
+  expect follow_ups(tab) == ["2.0 mm too tight, Put right"]
+
+  tab.click("Label")
+  click_at(tab, 1200, 2000)
+  for button in ["Match this space", "Critique"] { tab.click(button) }
+  expect tab.is_visible("Both tries are held to the 4.0 mm space that you chose on this one.")
+  expect measures(tab)[2] == "Rhythm: 1 of 4 good, now 2 of 4"
+  no_better = "2.0 mm too wide, No better, now 2.0 mm too wide"
+  expect follow_ups(tab) == ["2.0 mm too wide, Put right", no_better, no_better]
+  for row, x in [2000, 2600, 3200] {
+    earlier = ".follow-ups li:nth-child({row + 1}) figure:first-child"
+    expect tab.count(css("{earlier} .wash[d^='M{x} 1600 ']")) == 1
+    expect tab.count(css("{earlier} .ghost-stroke[d^='M{x - 200} 1600 ']")) == 1
+  }
 }
 
 test "it follows a change that another tab makes to the earlier try" {
