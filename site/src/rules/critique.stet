@@ -71,7 +71,9 @@ spec fn has_its_slant(readings: [Reading], sheet: Sheet, position: Int) -> Bool 
 spec fn takes_height_from_portion(reading: Reading, sheet: Sheet) -> Bool {
   :height(reach) = reading.value else return true
   label = sheet.marks.labels.get(reading.label) else return false
-  reach == Reach.of(Bounds.around(label.span.points(sheet.strokes)), label.aim)
+  label.part != :join
+    and reach == Reach.of(Bounds.around(label.span.points(sheet.strokes)), label.aim)
+    and reading.miss == reach.worse_end().above
     and (reading.miss == reach.top.above or reading.miss == reach.foot.above)
     and reading.miss.abs() == max(reach.top.above.abs(), reach.foot.above.abs())
     and reading.allowed == sheet.standard.strictness.height
@@ -153,6 +155,44 @@ pub fn measure_against(sheet: Sheet, matching: Int?) -> List<Reading> {
   }
 
   slant_readings(sheet) + height_readings(sheet) + space_readings(sheet, matching)
+}
+
+// Choosing a space changes no slant or height reading.
+pub proof fn only_rhythm_is_matched(one: Sheet, other: Sheet) {
+  require one.strokes == other.strokes and one.standard == other.standard
+  require one.marks.labels == other.marks.labels
+  claim if measure(one) returns _ and measure(other) returns _ {
+    every reading in measure(one) { reading.value is :space(_) or measure(other).has(reading) }
+  }
+
+  if measure(one) returns _ and measure(other) returns _ {
+    prove every reading in measure(one) {
+      reading.value is :space(_) or measure(other).has(reading)
+    } by {
+      is_read_again(reading, one, other, measure(other))
+    }
+  }
+}
+
+proof fn is_read_again(reading: Reading, one: Sheet, other: Sheet, readings: [Reading]) {
+  require one.strokes == other.strokes and one.standard == other.standard
+  require one.marks.labels == other.marks.labels
+  require takes_slant_from_stem(reading, one) and takes_height_from_portion(reading, one)
+  require every twin in readings { takes_slant_from_stem(twin, other) }
+  require every twin in readings { takes_height_from_portion(twin, other) }
+  require every position in 0..other.marks.labels.size { has_its_slant(readings, other, position) }
+  require every position in 0..other.marks.labels.size { has_its_height(readings, other, position) }
+  claim reading.value is :space(_) or readings.has(reading)
+
+  if reading.value is :slant(_) {
+    prove has_its_slant(readings, other, reading.label)
+    prove takes_slant_from_stem(reading, other)
+    prove readings.any(twin => twin.label == reading.label and twin.value is :slant(_))
+  } else if reading.value is :height(_) {
+    prove has_its_height(readings, other, reading.label)
+    prove takes_height_from_portion(reading, other)
+    prove readings.any(twin => twin.label == reading.label and twin.value is :height(_))
+  }
 }
 
 fn slant_readings(sheet: Sheet) -> List<Reading> {

@@ -113,6 +113,10 @@ fn open_spaces(sheet: Sheet, bodies: [Body], found: [Crossing], line: Line) -> L
 pub data Body { stretch: Stretch, label: Size }
 
 pub fn bodies_on(sheet: Sheet, found: [Crossing], line: Line) -> List<Body> {
+  claim every body in result {
+    sheet.marks.labels.get(body.label)?.part is some(:stem | :oval)
+  }
+
   var bodies = List<Body>()
   for position, label in sheet.marks.labels {
     // One that strays into another line belongs to the line that its height is measured on.

@@ -113,7 +113,9 @@ view MatchedSpace(space: Stretch) {
 
   <g class="matched-space part-matched">
     <path d={band(space.line, space.left, space.right)}/>
-    <text x={space.middle() - run_for(drop)} y={midline_y(space.line) + drop + mm}>"like this"</text>
+    <text x={space.middle() - run_for(drop)} y={midline_y(space.line) + drop + mm}>
+      "like this"
+    </text>
   </g>
 }
 
