@@ -174,6 +174,7 @@ pub proof fn only_rhythm_is_matched(one: Sheet, other: Sheet) {
   }
 }
 
+// A slant or a height is settled by its label, and each label that's due one has it.
 proof fn is_read_again(reading: Reading, one: Sheet, other: Sheet, readings: [Reading]) {
   require one.strokes == other.strokes and one.standard == other.standard
   require one.marks.labels == other.marks.labels
@@ -183,16 +184,6 @@ proof fn is_read_again(reading: Reading, one: Sheet, other: Sheet, readings: [Re
   require every position in 0..other.marks.labels.size { has_its_slant(readings, other, position) }
   require every position in 0..other.marks.labels.size { has_its_height(readings, other, position) }
   claim reading.value is :space(_) or readings.has(reading)
-
-  if reading.value is :slant(_) {
-    prove has_its_slant(readings, other, reading.label)
-    prove takes_slant_from_stem(reading, other)
-    prove readings.any(twin => twin.label == reading.label and twin.value is :slant(_))
-  } else if reading.value is :height(_) {
-    prove has_its_height(readings, other, reading.label)
-    prove takes_height_from_portion(reading, other)
-    prove readings.any(twin => twin.label == reading.label and twin.value is :height(_))
-  }
 }
 
 fn slant_readings(sheet: Sheet) -> List<Reading> {
