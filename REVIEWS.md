@@ -1,0 +1,46 @@
+# Reviews
+
+## 2027-01-08, at 01a5b3c
+
+Two bugs were found, and neither lost saved work. Unless it says otherwise, strokes are upright, on the first line, from the waist line to the baseline, and labelled as stems. The sheet is at Upright and Fair, and places are in mm from the left edge.
+
+**Tried in the built page, in Chromium:** writing, labelling, trimming, matching, carrying and Undo; shortcuts in fields, menus and dialogs; two tabs; a real storage quota; 200 kept sheets; printing with 30 odd remarks; and files that were empty, cut short, repeated, wrongly marked or over 20 MB.
+
+**Tried on the rules, with random addresses at four slants,** where nothing was wrong:
+
+- None of 5,869 counted spaces was wide enough to be one of the samples' word gaps.
+- Each of 863 spaces was the one matched when it was chosen, and 1,129 ghosts on matched sheets were within their allowances.
+- Drawing every stroke backward changed no reading on 60 sheets.
+- Of 1,145 labels, every stem and oval was carried to ink 1 mm aside, or 2 mm taller or shorter. A second press added nothing.
+
+### Bugs
+
+**1. Quick changes in one tab can move another tab to a different sheet, or add a sheet.**
+
+- **Input.** On a first visit, press "Blank sheet", which makes "Practice 1". Open the example in this tab and in a second one. In the first tab's Critique step, drag "Slant to aim for" from about 55° to 83° in a second, at 30 moves a second. Or hold an arrow key on it for a second. Don't touch the second tab.
+- **Right answer.** The second tab still shows the example, at the new slant, and there are no new sheets. README.md says "Tabs that take turns share one sheet", and nothing was deleted.
+- **What it did.** The second tab left the example for "Practice 1", and stayed there without a word, so whatever is next written in that tab goes on the wrong sheet. That happened in 5 of 20 drags, and 5 of 20 held keys. When the example was the only sheet, a held key twice left a second "Example: the Linden envelope" in the list of both tabs.
+- It depends on timing, and was seen with real tabs. It didn't happen in 36 drags at 60 moves a second, or while typing a title.
+
+**2. A space is measured straight across a labelled stem that stops short of the midline.**
+
+- **Input.** Write stems at 10, 13, 16, 19 and 22, with the one at 16 rising only 3.9 mm from the baseline. Label all five.
+- **Right answer.** The only departure is "4.1 mm too short", as the stems are evenly spaced. README.md says that a space is between *neighbouring* stems and ovals, and those at 13 and 19 have a labelled stem between them.
+- **What it did.** Rhythm has "2 of 3 good". The stem at 19 is "3.0 mm too wide", with "The space before it is 6.0 mm", and its ghost is at 16, on top of the short stem's. If the short stem rises 4.1 mm, Rhythm has "4 of 4 good".
+- It's the same in joined writing. One zigzag stroke has stems at 10, 14, 18, 22 and 26, with its upstrokes labelled as joins, and the third stem rises 3.8 mm. The stem at 22 is "4.0 mm too wide", and M takes that space, as "Matching 8.0 mm".
+
+### For the owner to decide
+
+Each of these was seen, and could mislead someone or cost them work. Most follow from a rule in README.md.
+
+1. **The widest letter spaces escape criticism.** With stems at 10, 14, 21, 28 and 35, and the first space matched, the critique says "None. All that's labelled is true to the standard." The 7 mm spaces are taken for word gaps, which only the Label step shows. At 6.9 mm, all three are "2.9 mm too wide".
+2. **A narrow word gap counts until it's marked.** With stems at 10, 14, 18, 24.9, 28.9 and 32.9, the gap is "2.9 mm too wide". SPEC.md says that gaps never count.
+3. **A space can be "Put right" though it hasn't changed.** The earlier try has stems at 10, 14, 18 and 24, and the new one at 12, 18 and 24. The 6 mm space is "Put right", because the median has grown to it. Matching a 4 mm space isn't possible there, as the new try has none.
+4. **A carried label on the wrong ink makes false departures.** Labels were carried from an improving hand's sample to a master's faultless one of the same address. On 3 of 40 addresses the master was then faulted, on one of them as "10.9° too slanted", after all 60 of 60 labels had been carried.
+5. **A tall letter can be told to grow.** Until its guide is chosen, a small letter of 11 mm is "2.0 mm too short", and one of 13 mm is good.
+6. **One sheet that storage has no room for holds up the others.** With a quota of 400 KB, a larger file was opened, and then two remarks were pinned to a small sheet. A reload lost both, though they're saved when that file isn't opened first. The page did say "Your changes couldn't be saved on this device", and asked before reloading, but didn't say which sheet to delete.
+7. **A sheet can be saved as a file that won't open,** with no warning. One with 340 m of ink saved as 22.7 MB.
+8. **A half-written remark doesn't remember its ink.** "Heavy" was typed for the stem at 10. After a reload it was offered for the next stem selected, at 32, and Enter pinned it there.
+9. **A remark that's being reworded prints as its one-line field,** so most of a long one is missing from the printout.
+10. **A choice of space that's waiting shows only in the Label step.** Match a space and then mark it as a gap. The critique goes back to "Usually 6.0 mm", and M no longer clears the choice.
+11. **Two things can still change the writing.** A palm that lands and lifts before the stylus's first stroke leaves ink, and a file that was saved before it was handed over opens unsealed.
