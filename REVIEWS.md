@@ -44,3 +44,49 @@ Each of these was seen, and could mislead someone or cost them work. Most follow
 9. **A remark that's being reworded prints as its one-line field,** so most of a long one is missing from the printout.
 10. **A choice of space that's waiting shows only in the Label step.** Match a space and then mark it as a gap. The critique goes back to "Usually 6.0 mm", and M no longer clears the choice.
 11. **Two things can still change the writing.** A palm that lands and lifts before the stylus's first stroke leaves ink, and a file that was saved before it was handed over opens unsealed.
+
+## 2027-01-08, again, at d96a055
+
+This looked where the review above didn't, mostly at selecting ink and at joins. Three more bugs were found, and none lost saved work. The code hasn't changed, so the two above still stand. Strokes and places are given in the same way.
+
+**Tried in the built page, in Chromium:** dragging both ways along each of the example's 73 labelled portions; clicks in windows of several sizes, scrolled and not; joins of several shapes; and the gaps that README.md names. Nothing was wrong with these:
+
+- 1,500 random edits on 25 sheets of scribbles, dots and ink at the paper's edges. None panicked, and each sheet and its critique were the same after a reload.
+- Remarks with a NUL, half a surrogate pair or joined emoji, through a reload and a file. Typing in the middle of a field, and by an input method.
+- An emulated stylus at 240 moves a second, a stroke that ends off the paper, and another tab taking back the selected stroke.
+- Printing in dark mode, the table's last page as its rows go, keys after a button is disabled, double clicks, storage that's made to refuse, and over 500 kept sheets.
+
+### Bugs
+
+**1. A space isn't counted if its one join crosses the midline more than once.**
+
+- **Input.** Write stems at 10, 14, 18 and 24.5. From the top of the third to the top of the fourth, write a join that sags in a curve, as one does after an "o" or a "v", to 0.4 mm below the midline. Label the stems, and drag along the join and press J.
+- **Right answer.** Rhythm has "2 of 3 good", with "2.5 mm too wide". README.md says that a space is measured "across bare paper or one join", and here there's one join and no unlabelled ink. The Label step says of this very join, "The space across it counts toward the rhythm".
+- **What it did.** Rhythm has "2 of 2 good", and the critique says "None. All that's labelled is true to the standard." "Match this space" is disabled there. A join that stops 0.1 mm above the midline gives the right answer, and one that goes 0.1 mm below doesn't.
+- It's the same for a join that rises from the baseline, and wavers by 0.2 mm as it crosses the midline.
+
+**2. A drag from the top of an oval often selects the side that wasn't dragged along.**
+
+- **Input.** In the example's Label step, press on the top of the oval of the "d" in "Ada", at 88.5 mm across and 16.3 down. Drag down its left side to its foot, and pin a remark.
+- **Right answer.** The left side is selected, and has the remark. README.md says "drag along it for an exact portion", and SPEC.md that a remark is on its chosen points.
+- **What it did.** The right side was selected, and the remark was pinned there. On the example's seven ovals, 28 of 42 such drags took the wrong side, with the pointer up to 0.5 mm off the ink each way.
+- Dragging all the way round, as it was written, selected a single point on all seven, which can't be labelled. On an oval written with the mouse, a drag that stopped just short selected only the part that was left out, and O then gave a false "6.4 mm too high". A click does select the whole oval.
+
+**3. A click can select a scrap of a stroke, when the paper moves under the pointer.**
+
+- **Input.** Use a window with 1280 by 813 pixels inside, and scrollbars that take up room. Write a stem at 100, and hand the sheet over. Click the stem's middle, letting the mouse slip by one pixel while the button is down, and press S.
+- **Right answer.** The whole stem is selected, and its height is good. README.md says "Click a stroke to select it from turn to turn", and a pixel is 0.2 mm.
+- **What it did.** The paper narrowed as the button went down, and only 2 of the stem's 17 points were selected. The same click on a stem at 160, and then S, gave "4.0 mm too short". With no slip, or on a stem at 20, the whole stem was selected.
+- That needs a window of about that height, but scrolling did the like at all five sizes tried, from 820 by 1100 to 1920 by 950. At 1366 by 650, click the stem of the "t" in the example's "Lymington", scroll to the bottom, and click the join before it with the same slip. The paper jumped by 200 pixels, and half of the join was selected.
+
+### For the owner to decide
+
+Each of these was seen, and none is in the list above.
+
+1. **A fault that's still there can be "Put right".** The earlier try has stems at 10, 14, 18 and 22, and the third is 2 mm too short. The new one is the same, begun 2.5 mm further right. The short stem is "Put right", by its neighbour's reading, and the same fault is tagged "New".
+2. **The tightest letters escape criticism.** With stems at 10, 14, 18, 18.9 and 22.9, the critique says "None". The other way about, an "a" whose stem is 1.1 mm from its oval is "2.9 mm too tight", so it's told to open further.
+3. **The space before a "c" is never judged.** With stems at 6, 10 and 14, and an open oval 6.5 mm further on, the critique says "None. All that's labelled is true to the standard."
+4. **A remark can't be pinned to a space, and trying to changes the marks.** On Spread, click at 12, press R and type "too tight, give it more room". No field opens, and the letters act as shortcuts. The space became a word gap, and the sheet's one departure went.
+5. **Ctrl+Z in the Critique step undoes a mark, and not the standard.** Pin a remark, go to Critique, press "Italic" and then Ctrl+Z. The slant stays and the remark goes, and that step has no Redo button.
+6. **C seals a half-written try for good.** With one of three stems written, C in the Label step and then Undo leaves "The ink is dry", so the rest can't be written.
+7. **A verdict can show the very figure that's allowed.** A 5.04 mm space among 4 mm ones is "1.0 mm too wide", where Fair "allows 1.0 mm".
