@@ -1,0 +1,66 @@
+// Selecting ink with the pointer.
+import json
+import math { tau }
+import test_tabs { BrowserTab, css, open_tab, wait }
+import ../gestures { blank_tab, drag }
+import ../rules/sheet { Sheet }
+import ../sample/example
+import ../state/sheet_files { SheetFile }
+
+with test_tabs
+
+fn shown(tab: BrowserTab) -> Sheet {
+  tab.click("Save file")
+  json.decode<SheetFile>(tab.downloads().last()?.text() else "").sheet
+}
+
+test "a remark goes on the side of an oval that was dragged down" {
+  set_time_limit(120s)
+  sheet = example.marked_sheet()
+  oval = sheet.marks.labels.filter(label => label.part == :oval)[0].span
+  points = oval.points(sheet.strokes).map(point => (Int(point.x), Int(point.y)))
+  foot = points.find(points.max_by(point => point.1) else panic("it has points"))
+    else panic("its foot is one of them")
+  expect (points[0], points[foot]) == ((8852, 1626), (8278, 2400))
+
+  tab = open_tab("/")
+  wait(1s)
+  tab.click("Label")
+  for (path, side) in [
+    (points[..=foot], Span.between(oval.stroke, 0, foot)),
+    (points[foot..].reversed(), Span.between(oval.stroke, foot, oval.last)),
+  ] {
+    drag(tab, path)
+    tab.type("Your remark", "Flat")
+    tab.click("Pin")
+    expect shown(tab).marks.remarks.last()?.span == side
+  }
+}
+
+// This many fortieths of an oval that's 5 mm wide, anticlockwise from its top.
+fn round_oval(steps: Int) -> List<(Int, Int)> {
+  List.filled_by(steps + 1, step => {
+    turn = tau * F64(step) / 40.0
+    point = Point.near(4000.0 - 250.0 * turn.sin(), 2000.0 - 400.0 * turn.cos())
+    (Int(point.x), Int(point.y))
+  })
+}
+
+test "a drag all the way round an oval selects it all, and one that stops short what it went along" {
+  set_time_limit(120s)
+  tab = blank_tab()
+  drag(tab, round_oval(40))
+  tab.click("Hand it over")
+  points = shown(tab).strokes[0].points
+  for path in [round_oval(40), round_oval(40).reversed()] {
+    tab.press("escape")
+    drag(tab, path)
+    expect (tab.value("First point"), tab.value("Last point")) == ("0", "{points.size - 1}")
+  }
+
+  drag(tab, round_oval(32))
+  tab.press("o")
+  span = shown(tab).marks.labels[0].span
+  expect span.first == 0 and points[span.last].distance_to(Point { x: 4238, y: 1876 }) < 30.0
+  expect tab.texts(css(".reading")) == ["Height. Its top is on the waist line."]
+}
