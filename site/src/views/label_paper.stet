@@ -1,6 +1,7 @@
 // The paper while it's being labelled, where a click or a drag selects.
 import ../drawing/nib
 import ../drawing/notes { calipers }
+import ../rules/dragging { Drag }
 import ../rules/ink { Point, Span, mm }
 import ../rules/midline { Stretch }
 import ../rules/picking { Spot }
@@ -16,7 +17,7 @@ const finger_reach = 3 * mm
 // A press is still a click until it has moved this far.
 const least_drag = 130.0
 
-data Press { pointer: Int, at: Point, start: Spot, end: Size? = none, earlier: Selection? }
+data Press { pointer: Int, at: Point, drag: Drag? = none, earlier: Selection? }
 
 pub view LabelPaper(children: view()) {
   var press: Press? = none
@@ -29,7 +30,7 @@ pub view LabelPaper(children: view()) {
     at = point_under(event)
     @hovered = none
     if spot_under(event) is some(start) {
-      @press = Press { pointer: event.id, at, start, earlier: marking.selection }
+      @press = Press { pointer: event.id, at, earlier: marking.selection }
       marking.select(:ink(picking.portion_at(desk.sheet, start)))
     } else if not desk.sheet.strokes.is_empty() {
       marking.select(:gap(picking.gap_near(desk.sheet, at)))
@@ -43,13 +44,14 @@ pub view LabelPaper(children: view()) {
     }
 
     at = point_under(event)
-    if held.pointer != event.id or (held.end is none and held.at.distance_to(at) < least_drag) {
+    if held.pointer != event.id or (held.drag is none and held.at.distance_to(at) < least_drag) {
       return
     }
 
-    end = picking.follow(desk.sheet.strokes[held.start.stroke], held.end else held.start.point, at)
-    marking.select(:ink(picking.portion_between(desk.sheet.strokes, held.start, end)))
-    @press = Press { ..held, end }
+    var drag = held.drag else (Drag.begin(desk.sheet.strokes, held.at, reach_of(event)) else return)
+    drag.move(desk.sheet.strokes, at)
+    marking.select(:ink(drag.portion(desk.sheet.strokes)))
+    @press = Press { ..held, drag }
   }
 
   fn release(event: PointerEvent, is_cancelled: Bool) {
@@ -92,9 +94,10 @@ pub view LabelPaper(children: view()) {
   </Paper>
 }
 
+fn reach_of(event: PointerEvent) -> Int { if event.touch { finger_reach } else { pointer_reach } }
+
 fn spot_under(event: PointerEvent) -> Spot? {
-  reach = if event.touch { finger_reach } else { pointer_reach }
-  picking.spot_near(desk.sheet.strokes, point_under(event), reach)
+  picking.spot_near(desk.sheet.strokes, point_under(event), reach_of(event))
 }
 
 fn path_of(span: Span) -> Text { nib.centre_line(span.points(desk.sheet.strokes)) }
