@@ -1,6 +1,7 @@
 // Each drag here is made by going along some ink, so the right answer is known beforehand.
 import math { tau }
 import ../sample/example
+import ./helpers { oval_at, through, upright }
 import ./ink { Bounds, mm }
 import ./pen { Pen }
 
@@ -32,11 +33,77 @@ fn ink_between(stroke: Stroke, one: Size, other: Size) -> F64 {
   length
 }
 
-// An end can be 0.7 mm out by the pointer's offset, and then snap two points further.
-fn is_about(found: Span, meant: Span, strokes: [Stroke]) -> Bool {
-  found.stroke == meant.stroke
-    and ink_between(strokes[meant.stroke], found.first, meant.first) <= 170.0
-    and ink_between(strokes[meant.stroke], found.last, meant.last) <= 170.0
+// Each end is where it was meant, give or take the pointer's offset and a snap to a turn. At the
+// tip of a narrow oval the offset can reach the other side, which is up to `furthest` along the
+// ink.
+fn is_about(found: Span, meant: Span, strokes: [Stroke], furthest: F64 = 150.0) -> Bool {
+  stroke = strokes[meant.stroke]
+  ends = [(found.first, meant.first), (found.last, meant.last)]
+  found.stroke == meant.stroke and every (end, aim) in ends {
+    unsnapped = end + if turns(stroke).has(end) { (aim - end).clamp(-2, 2) } else { 0 }
+    stroke.points[unsnapped].distance_to(stroke.points[aim]) <= 150.0
+      and ink_between(stroke, unsnapped, aim) <= furthest
+  }
+}
+
+fn dragged_through(strokes: [Stroke], corners: [(Int, Int)]) -> Span {
+  dragged(strokes, through(corners).points)
+}
+
+test "a drag in either direction snaps to a turn that's close" {
+  zigzag = through([(1000, 2400), (1400, 1600), (1400, 2400), (1800, 1600)])
+  expect dragged([zigzag], [zigzag.points[35], zigzag.points[22]]) == Span.between(0, 20, 35)
+}
+
+test "a drag round an oval ends at its end, and not back at its start" {
+  oval = oval_at(3000)
+  expect dragged([oval], [oval.points[30], oval.points[37], oval.points[0]])
+    == Span.between(0, 30, 40)
+}
+
+test "going back along a drag takes it back, even from most of the way round an oval" {
+  oval = oval_at(3000)
+  expect dragged([oval], oval.points[..=36] + oval.points[8..36].reversed())
+    == Span.between(0, 0, 8)
+}
+
+test "where ink is retraced, a drag takes the pass that was written its way" {
+  retraced = through([(5000, 2400), (5000, 1600), (5000, 2400)])
+  expect dragged_through([retraced], [(5000, 1600), (5000, 2400)]) == Span.between(0, 20, 40)
+  expect dragged_through([retraced], [(5000, 2400), (5000, 1600)]) == Span.between(0, 0, 20)
+  expect dragged_through([retraced], [(5000, 1800), (5000, 2200)]) == Span.between(0, 25, 35)
+}
+
+test "a drag stays on a stroke that it began at, though it runs off the end or onto another" {
+  strokes = [upright(1000), through([(1000, 2400), (3000, 2400)])]
+  expect dragged_through(strokes, [(1000, 1600), (1000, 3400)]) == Span.between(0, 0, 20)
+  expect dragged_through(strokes, [(1000, 1600), (1000, 2400), (3000, 2400)])
+    == Span.between(0, 0, 20)
+}
+
+test "a drag round an oval whose ends overlap takes it all" {
+  oval = Stroke { points: oval_at(3000).points + oval_at(3000).points[1..=5] }
+  expect dragged([oval], oval_at(3000).points) == Span.between(0, 0, 45)
+}
+
+test "a drag round a loop doesn't take the long tails that close it into a ring" {
+  tangle =
+    through([(1000, 1900), (1900, 1000), (1000, 1000), (1000, 1500), (1500, 1000), (1100, 1800)])
+  expect dragged([tangle], tangle.points[5..=96]) == Span.between(0, 5, 96)
+}
+
+test "a drag over the place where an oval meets the rest of its stroke takes the longer part" {
+  a = Stroke { points: oval_at(3000).points + through([(3000, 1600), (3600, 1000)]).points[1..] }
+  expect dragged([a], a.points[30..40] + a.points[..=20]) == Span.between(0, 0, 20)
+  expect dragged([a], a.points[20..40] + a.points[..=10]) == Span.between(0, 20, 40)
+  expect dragged([a], a.points[20..40] + a.points[..=20]) == Span.between(0, 0, 40)
+}
+
+test "a loose drag keeps to a stem that an arch branches from, and can cut corners" {
+  n = through([(1000, 1600), (1000, 2400), (1100, 1900), (1400, 1600), (1400, 2400)])
+  expect dragged_through([n], [(1100, 1600), (1100, 2400)]) == Span.between(0, 0, 20)
+  expect dragged_through([n], [(1000, 1600), (1020, 2200), (1350, 1700), (1400, 2400)])
+    == Span.between(0, 0, 80)
 }
 
 test "a drag takes any labelled portion of the example, or either side of one of its ovals" {
@@ -54,8 +121,16 @@ test "a drag takes any labelled portion of the example, or either side of one of
   for meant in portions {
     ink = meant.points(sheet.strokes)
     for way in [ink, ink.reversed()] {
-      found = dragged(sheet.strokes, path_along(way, across, down, stride))
-      expect (meant, is_about(found, meant, sheet.strokes)) == (meant, true)
+      path = path_along(way, across, down, stride)
+      found = dragged(sheet.strokes, path)
+
+      // A join runs 0.7 mm from one stem of the "u", so one offset puts the pointer right on it.
+      is_on_join = (meant, across, down) == (Span.between(31, 0, 24), 50, 50)
+      expect is_about(
+        found,
+        if is_on_join { Span.between(31, 24, 46) } else { meant },
+        sheet.strokes,
+      )
     }
   }
 }
@@ -98,8 +173,12 @@ test "a drag round any oval takes what it went along, or the longer part if it p
   var parts: List<Span> = [Span.between(0, first, min(last, steps))]
   if last > steps { parts.push(Span.between(0, 0, last - steps)) }
   lengths = parts.map(part => ink_between(stroke, part.first, part.last))
-  expect any i, part in parts {
-    is_about(found, part, [stroke]) and lengths.all(other => other < lengths[i] + F64(2 * mm))
+
+  // A sixth of a narrow oval's points can be so close together that the drag has all but closed.
+  is_nearly_round = ink[0].distance_to(ink[ink.size - 1]) < F64(2 * mm)
+  expect (is_nearly_round and found == Span.between(0, 0, steps)) or any i, part in parts {
+    is_about(found, part, [stroke], furthest: 500.0)
+      and lengths.all(other => other < lengths[i] + F64(2 * mm))
   }
 }
 

@@ -1,4 +1,4 @@
-// Works out which ink the calligrapher means by a click or a drag.
+// Works out which ink the calligrapher means by a click or a key.
 import ./ink { Bounds, Point, Span, Stroke, mm, paper_width }
 import ./midline { Place }
 import ./sheet { GapMark, Sheet }
@@ -6,9 +6,6 @@ import ./spacing { Rhythm }
 
 // A stroke has turned once it has come back this far, so a tremble isn't a turn.
 const least_turn = 1 * mm
-
-// A drag that ends within this many points of a turn was meant to reach it.
-const snap_points = 2
 
 // One point of one stroke.
 pub data Spot { stroke: Size, point: Size }
@@ -25,18 +22,6 @@ pub fn spot_near(strokes: [Stroke], pointer: Point, reach: Int) -> Spot? {
   }
 
   nearest
-}
-
-// The point that a drag has come to. Going far along the stroke costs a little, so that the drag
-// doesn't jump across where the stroke meets itself.
-pub fn follow(stroke: Stroke, from: Size, pointer: Point) -> Size {
-  var best = from, least = F64.infinity()
-  for i, point in stroke.points {
-    cost = point.distance_to(pointer) + 4.0 * F64((i - from).abs())
-    if cost < least { (best, least) = (i, cost) }
-  }
-
-  best
 }
 
 // The stroke's ends, and the points where it turns from rising to falling or back.
@@ -82,17 +67,6 @@ pub fn portion_at(sheet: Sheet, spot: Spot) -> Span {
   spans = sheet.marks.labels.map(label => label.span) + pieces(sheet.strokes, spot.stroke)
   spans.first_where(span => span.stroke == spot.stroke and span.first <= spot.point <= span.last)
     else panic("a stroke's pieces cover all of it")
-}
-
-// What a drag selects.
-pub fn portion_between(strokes: [Stroke], start: Spot, end: Size) -> Span {
-  ends = turns(strokes[start.stroke])
-  Span.between(start.stroke, snap(start.point, ends), snap(end, ends))
-}
-
-fn snap(point: Size, ends: [Size]) -> Size {
-  ends.filter(end => (end - point).abs() <= snap_points).min_by(end => (end - point).abs())
-    else point
 }
 
 // The portion that was written after this one, or before it, going round at the ends.

@@ -20,14 +20,6 @@ test "a click takes one downstroke, a whole oval, or half of a stem that's retra
   expect portion_at(sheet, Spot { stroke: 2, point: 30 }) == Span.between(2, 20, 40)
 }
 
-test "a drag in either direction snaps to a turn that's close" {
-  expect portion_between([zigzag()], Spot { stroke: 0, point: 35 }, 22) == Span.between(0, 20, 35)
-}
-
-test "a drag round an oval ends at its end, and not back at its start" {
-  expect follow(oval_at(3000), 37, Point { x: 3000, y: 1600 }) == 40
-}
-
 test "stepping visits each portion in turn, and goes round" {
   sheet = sheet_of([(zigzag(), none), (upright(3000), :stem)])
   (first, last) = (Span.between(0, 0, 20), Span.between(1, 0, 20))

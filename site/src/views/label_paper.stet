@@ -94,7 +94,9 @@ pub view LabelPaper(children: view()) {
   </Paper>
 }
 
-fn reach_of(event: PointerEvent) -> Int { if event.touch { finger_reach } else { pointer_reach } }
+fn reach_of(event: PointerEvent) -> Int {
+  if event.touch { finger_reach } else { pointer_reach }
+}
 
 fn spot_under(event: PointerEvent) -> Spot? {
   picking.spot_near(desk.sheet.strokes, point_under(event), reach_of(event))
