@@ -44,17 +44,27 @@ async function openWindow(width, height) {
     await send("Input.dispatchKeyEvent", { type: "keyUp", key }, sessionId)
   }
 
+  // From just showing the third line, at 0, to as far as the page goes while that shows, at 1.
+  async function scrollDown(share) {
+    const { top, bottom, height: tall } = await paper()
+    await evaluate(`{
+      const least = Math.max(0, scrollY + ${bottom} - innerHeight)
+      const end = document.documentElement.scrollHeight - innerHeight
+      scrollTo(0, least + ${share} * (Math.min(end, scrollY + ${top + 0.7 * tall}) - least))
+    }`)
+  }
+
   const selectedLength = () => evaluate(`document.querySelector(".selection").getTotalLength() / 100`)
-  return { ...tab, paper, press, goTo, key, selectedLength }
+  return { ...tab, paper, press, goTo, key, scrollDown, selectedLength }
 }
 
 async function clickJoinWhenScrolled(width, height) {
   const tab = await openWindow(width, height)
   await tab.goTo("Label", "selectable")
-  await tab.evaluate(`scrollTo(0, (${(await tab.paper()).bottom}) - innerHeight)`)
+  await tab.scrollDown(0)
   await tab.press([113.8, 77.6])
   await tab.until(`document.querySelector("#selected h2").textContent === "This stem"`)
-  await tab.evaluate(`scrollTo(0, 100_000)`)
+  await tab.scrollDown(1)
   await tab.press([109.9, 81.5])
   assert.equal((await tab.selectedLength()).toFixed(1), "9.5")
 }
@@ -72,7 +82,36 @@ async function clickStemAsScrollbarAppears(x) {
   assert(await tab.evaluate(`document.documentElement.clientWidth < innerWidth`), "no scrollbar")
 }
 
+// Each of these fills the panels differently: a stem, a join, an oval, ink with no label, a letter
+// space, and then drags that pass from one kind to another, and out of the window.
+const presses = [
+  [[113.8, 77.6]],
+  [[109.9, 81.5]],
+  [[102.2, 84]],
+  [[52.5, 84]],
+  [[83, 88]],
+  [[113.8, 77.6], [112, 80.5], [110, 83.5], [116, 74]],
+  [[109.9, 81.5], [109.9, 99], [109.9, 400], [109.9, 410], [109.9, -200], [109.9, -210]],
+]
+
+async function goFromEachSelectionToEach(width, height) {
+  const tab = await openWindow(width, height)
+  await tab.goTo("Label", "selectable")
+  for (const [i, before] of presses.slice(0, 5).entries()) {
+    for (const [j, next] of presses.entries()) {
+      await tab.scrollDown(0)
+      await tab.press(...before)
+
+      // A browser keeps a field that's being typed in still, at the cost of all else.
+      if ((i + j) % 2 === 0) await tab.evaluate(`document.querySelector("#remark")?.focus()`)
+      await tab.scrollDown(j % 3 === 2 ? 0.5 : 1)
+      await tab.press(...next)
+    }
+  }
+}
+
 await run(async () => {
   for (const size of [[1366, 650], [1920, 950], [820, 1100]]) await clickJoinWhenScrolled(...size)
   for (const x of [100, 160]) await clickStemAsScrollbarAppears(x)
+  for (const size of [[1366, 650], [1280, 1250], [820, 1100]]) await goFromEachSelectionToEach(...size)
 })
