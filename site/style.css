@@ -47,6 +47,11 @@ h2 { margin: 0; font: 600 1.3rem var(--font-heading); letter-spacing: 0 }
 
 /* Labelling */
 
+/* Selecting resizes the panels, and that mustn't bring in a scrollbar or shift the scroll. */
+html { scrollbar-gutter: stable }
+.prop { position: absolute; width: 1px; height: 100vh; visibility: hidden }
+.step:has(.prop) { overflow-anchor: none }
+
 .label-buttons, .select-buttons { display: flex; flex-wrap: wrap; gap: 8px }
 .label-buttons button { flex: auto; min-height: 46px; background: var(--card); box-shadow: 0 1px 2px #0003; font-size: 1rem }
 .label-buttons [aria-pressed=true] { box-shadow: inset 0 0 0 2px var(--ghost) }
@@ -149,7 +154,7 @@ h2 { margin: 0; font: 600 1.3rem var(--font-heading); letter-spacing: 0 }
 @media print {
   html, body { background: none; print-color-adjust: exact }
   .studio { width: 180mm; padding: 0 }
-  .masthead, .welcome, .sheet-bar .row, .step button, .step .controls, .ledger { display: none }
+  .masthead, .welcome, .prop, .sheet-bar .row, .step button, .step .controls, .ledger { display: none }
   .step { grid-template-columns: minmax(0, 1fr) }
   .step section { padding: 4px 0; background: none; box-shadow: none }
   .mount { box-shadow: none; outline: 1px solid #d9ccb4 }

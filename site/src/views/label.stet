@@ -1,5 +1,6 @@
 // The second step, in which the calligrapher picks out the parts of the writing.
 import icons { Icon }
+import page
 import ../drawing/notes { notes_for }
 import ../drawing/wording
 import ../rules/critique { Measure }
@@ -20,8 +21,17 @@ import ./sheet_bar { SheetBar }
 pub view LabelStep() {
   var spotlit: Text? = none
 
+  // Selecting changes the height of the panels, and a page that got shorter would scroll under the
+  // pointer. So it's propped open, down to where the window was at the latest press.
+  var scrolled = 0.0
+
   live remarks = notes_for(desk.sheet, [])
 
+  fn prop_open() {
+    if page.rect("html") is some(whole) { @scrolled = -whole.y }
+  }
+
+  <div class="prop" style.top="{@scrolled}px"></div>
   <div class="table-top">
     <SheetBar>
       <button class="ghost" disabled={not marking.can_undo} on.click={marking.step_back()}>
@@ -32,7 +42,7 @@ pub view LabelStep() {
       </button>
     </SheetBar>
     <Slider>
-      <LabelPaper key={portfolio.sitting}>
+      <LabelPaper key={portfolio.sitting} on.press={prop_open()}>
         <NotesOnPaper notes={@remarks} spotlit={@spotlit}/>
       </LabelPaper>
     </Slider>

@@ -19,7 +19,8 @@ const least_drag = 130.0
 
 data Press { pointer: Int, at: Point, drag: Drag? = none, earlier: Selection? }
 
-pub view LabelPaper(children: view()) {
+// `on.press` is called just before a press changes the selection.
+pub view LabelPaper(children: view(), on.press) {
   var press: Press? = none
   var hovered: Span? = none
   var has_seen_stylus = false
@@ -29,6 +30,7 @@ pub view LabelPaper(children: view()) {
     if event.pen { @has_seen_stylus = true }
     at = point_under(event)
     @hovered = none
+    on.press()
     if spot_under(event) is some(start) {
       @press = Press { pointer: event.id, at, earlier: marking.selection }
       marking.select(:ink(picking.portion_at(desk.sheet, start)))
