@@ -1,6 +1,6 @@
 // Compares the gaps and the spaces with a plain model, on generated lines of writing. The model
 // knows where each shape meets the midline because it put it there, and measures no ink.
-import ./helpers { sheet_of, through }
+import ./helpers { sheet_of, through, upright }
 import ./ink { Point, Span, Stroke }
 import ./ruling { GapMillimetres, Line, Standard }
 import ./sheet { GapMark, Label, Part }
@@ -13,6 +13,7 @@ table Shape  | part: Part? | width: Int {
   oval       | :oval       | 400
   open_oval  | :oval       | 0
   join       | :join       | 0
+  bowed_join | :join       | 150
   unlabelled | none        | 0
   flourish   | none        | 950
 }
@@ -69,19 +70,13 @@ fn plain_spaces(placed: [Placed], marks: [Int]) -> List<(Int, Int)> {
   var spaces = List<(Int, Int)>()
   for i in 1..bodies.size {
     (from, to) = (bodies[i - 1].right, bodies[i].left)
-    var between = List<Shape>()
-    for ink in placed {
-      if from + 100 < ink.left < to - 100 { between.push(ink.shape) }
-      if ink.right != ink.left and from + 100 < ink.right < to - 100 { between.push(ink.shape) }
-    }
-
+    between = placed.filter(ink => [ink.left, ink.right].any(x => from + 100 < x < to - 100))
+    is_open = between.size <= 1 and between.all(ink => ink.shape.part == :join)
     has_gap = marks.any(x => from < x < to) or plain_gaps(placed).any(gap => from <= gap.0 < to)
 
     // Each shape is a stroke of its own, and a join is too short to connect two that are 7 mm
     // apart.
-    if 100 <= to - from < 700 and (between == [] or between == [:join]) and not has_gap {
-      spaces.push((from, to))
-    }
+    if 100 <= to - from < 700 and is_open and not has_gap { spaces.push((from, to)) }
   }
 
   spaces
@@ -169,4 +164,21 @@ test "a space as wide as a word gap counts just when ink connects its sides" (
     found_gaps(sheet).is_empty() and (excess < 0 or max(before.length, after.length) <= 100)
   expect Rhythm.of(sheet).spaces.map(space => space.stretch)
     == if is_counted { [Stretch { line, left, right }] } else { [] }
+}
+
+// How far from the midline a join is at one of its corners.
+type Waver = Int where -400 <= it <= 400
+type Wavers = List<Waver> where it.size <= 8
+type SpaceWidth = Int where 300 <= it <= 1200
+
+// Its ink connects the two stems, so the space counts even if it's as wide as a word gap.
+test "whatever shape one join has, the space across it is the same" (
+  wavers: Wavers,
+  width: SpaceWidth,
+) {
+  corners = List.filled_by(wavers.size, i => (1000 + width * (i + 1) / 9, 2000 + wavers[i]))
+  join = through([(1000, 2400)] + corners + [(1000 + width, 1600)])
+  sheet = sheet_of([(upright(1000), :stem), (join, :join), (upright(1000 + width), :stem)])
+  expect Rhythm.of(sheet).spaces.map(space => space.stretch.width())
+    == if found_gaps(sheet).is_empty() { [width] } else { [] }
 }
