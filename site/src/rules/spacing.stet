@@ -131,14 +131,16 @@ pub fn bodies_on(sheet: Sheet, found: [Crossing], line: Line) -> List<Body> {
   bodies.sorted_by(body => body.stretch.left)
 }
 
-// Two bodies are neighbours if nothing lies between them, or just one join. Any other ink may be a
-// letter that hasn't been labelled, or the tail of one word and the lead-in of the next.
+// Two bodies are neighbours if nothing lies between them, or just one join, however often that
+// crosses. Any other ink may be a letter that hasn't been labelled, or the tail of one word and the
+// lead-in of the next.
 fn is_open(stretch: Stretch, found: [Crossing], labels: [Label]) -> Bool {
-  match crossings_inside(stretch, found) {
-    [] => true
-    [only] => labels.any(label => label.part == :join and only.is_in(label.span))
-    else => false
-  }
+  inside = crossings_inside(stretch, found)
+  inside.is_empty() or labels.any(label => is_join_over(label, inside))
+}
+
+fn is_join_over(label: Label, found: [Crossing]) -> Bool {
+  label.part == :join and found.all(crossing => crossing.is_in(label.span))
 }
 
 fn crossings_inside(stretch: Stretch, found: [Crossing]) -> List<Crossing> {
@@ -174,7 +176,7 @@ fn joins_in(stretch: Stretch, found: [Crossing], sheet: Sheet) -> List<Span> {
   }
 
   sheet.marks.labels
-    .filter(label => label.part == :join and inside.all(crossing => crossing.is_in(label.span)))
+    .filter(label => is_join_over(label, inside))
     .map(label => label.span)
     .filter(span => Bounds.around(span.points(sheet.strokes)).overlaps(space))
 }
