@@ -1,7 +1,7 @@
 // Which spaces the critique counts.
 import test_tabs { BrowserTab, css }
 import ../fixtures { tab_with }
-import ../rules/helpers { sheet_of, through, upright }
+import ../rules/helpers { rising, sheet_of, stems, through, upright }
 import ../rules/ink { Stroke }
 import ../rules/sheet { GapMark, Part, Sheet }
 
@@ -13,8 +13,8 @@ fn verdicts(tab: BrowserTab) -> List<Text> {
 }
 
 fn joined(last_stem: Int, join: Stroke, part: Part? = :join) -> Sheet {
-  stems = [1000, 1400, 1800, last_stem].map(x => (upright(x), some(Part.stem)))
-  sheet_of(stems + [(join, part)])
+  parts = [1000, 1400, 1800, last_stem].map(x => (upright(x), some(Part.stem)))
+  sheet_of(parts + [(join, part)])
 }
 
 fn sagging_or_wavering() -> Stroke {
@@ -45,4 +45,21 @@ test "a space as wide as a word gap counts if its sagging join connects the two 
   tab = tab_with(joined(2700, through([(1800, 1600), (2250, 2040), (end, 1600)])), "Critique")
   expect verdicts(tab)
     == if end == 2700 { ["2 of 3 good", "5.0 mm too wide"] } else { ["2 of 2 good"] }
+}
+
+test "a stem that stops short of the midline has no space beside it, and none across it" {
+  height = each(390, 410)
+  sheet = stems([upright(1000), upright(1300), rising(1600, height), upright(1900), upright(2200)])
+  expect verdicts(tab_with(sheet, "Critique"))
+    == if height == 390 {
+      ["2 of 2 good", "4.1 mm too short"]
+    } else {
+      ["4 of 4 good", "3.9 mm too short"]
+    }
+}
+
+test "one that's within 1 mm of another stem stops no space" {
+  descender = through([(1450, 2400), (1450, 3400)])
+  sheet = stems([upright(1000), upright(1400), upright(1800), descender])
+  expect verdicts(tab_with(sheet, "Critique"))[0] == "2 of 2 good"
 }
