@@ -1,6 +1,6 @@
 // The spaces between neighbouring stems and ovals, which give the writing its rhythm.
 import ./ink { Bounds, Span, mm }
-import ./midline { Crossing, Stretch, crossings, stretch_over }
+import ./midline { Crossing, Place, Stretch, crossings, stretch_over }
 import ./nearness { come_within }
 import ./ruling { Guide, Line, line_count, line_nearest }
 import ./sheet { Label, Sheet }
@@ -22,10 +22,27 @@ pub spec fn is_narrow_or_connected(stretch: Stretch, sheet: Sheet) -> Bool {
     or is_connected(stretch, bodies_on(sheet, found, stretch.line), found, sheet)
 }
 
+// No stem or oval stands in it, over 1 mm from both of its ends. One stands wherever it crosses the
+// midline, or else at its place.
+spec fn is_clear_of_letters(stretch: Stretch, sheet: Sheet) -> Bool {
+  (from, to) = (stretch.left + 1 * mm, stretch.right - 1 * mm)
+  every label in sheet.marks.labels {
+    own = crossings(sheet.strokes, stretch.line).filter(crossing => crossing.is_in(label.span))
+    place = Place.of(label.span.points(sheet.strokes), sheet.standard.slant())
+    is_in_it = own.any(crossing => from < crossing.x < to)
+      or (own.is_empty() and place.line == stretch.line and from < place.x < to)
+    label.part == :join or not is_in_it
+  }
+}
+
 pub fn Rhythm.of(sheet: Sheet) -> Rhythm {
   // Gaps between words never count toward letter spacing.
   claim every space in result.spaces { is_within_a_word(space.stretch, sheet) }
   claim every space in result.spaces { is_narrow_or_connected(space.stretch, sheet) }
+
+  // No space is measured across another labelled letter.
+  claim every space in result.spaces { is_clear_of_letters(space.stretch, sheet) }
+
   claim result.median == median_width(result.spaces)
 
   // No more than half of the spaces are tighter than it, and no more than half wider.
@@ -63,6 +80,7 @@ pub fn median(numbers: [Int]) -> Int {
 fn all_spaces(sheet: Sheet) -> List<Space> {
   claim every space in result { space.stretch.width() >= touching }
   claim every space in result { is_narrow_or_connected(space.stretch, sheet) }
+  claim every space in result { is_clear_of_letters(space.stretch, sheet) }
 
   var spaces = List<Space>()
   for line in 0..line_count { spaces.append(spaces_on(sheet, line)) }

@@ -6,16 +6,20 @@ import ./ruling { GapMillimetres, Line, Standard }
 import ./sheet { GapMark, Label, Part }
 import ./spacing { Rhythm }
 
-// A shape with a width crosses the midline at both of its sides. A flourish arches over what's
-// next.
-table Shape  | part: Part? | width: Int {
-  stem       | :stem       | 0
-  oval       | :oval       | 400
-  open_oval  | :oval       | 0
-  join       | :join       | 0
-  bowed_join | :join       | 150
-  unlabelled | none        | 0
-  flourish   | none        | 950
+// A shape with a width crosses the midline at both of its sides, unless it's low, and stays under
+// that. A flourish arches over what's next.
+table Shape      | part: Part? | width: Int | is_low: Bool {
+  stem           | :stem       | 0          | false
+  oval           | :oval       | 400        | false
+  open_oval      | :oval       | 0          | false
+  join           | :join       | 0          | false
+  bowed_join     | :join       | 150        | false
+  unlabelled     | none        | 0          | false
+  flourish       | none        | 950        | false
+  low_stem       | :stem       | 0          | true
+  low_oval       | :oval       | 200        | true
+  low_join       | :join       | 0          | true
+  low_unlabelled | none        | 0          | true
 }
 
 // These fall on both sides of 1 mm and of 7 mm.
@@ -46,18 +50,25 @@ fn place(writing: Writing) -> List<Placed> {
 }
 
 fn Placed.stroke(self, line: Line) -> Stroke {
-  (waist, base) = (1600 + 3000 * line, 2400 + 3000 * line)
-  if @left == @right { return through([(@left + 80, waist), (@left - 80, base)]) }
-  through([(@left, base), (@left, waist), (@right, waist), (@right, base)])
+  (top, base) = (3000 * line + if @shape.is_low { 2010 } else { 1600 }, 2400 + 3000 * line)
+  if @left == @right { return through([(@left + 80, top), (@left - 80, base)]) }
+  through([(@left, base), (@left, top), (@right, top), (@right, base)])
+}
+
+// Ink that's low stands nowhere, unless it's a stem or an oval.
+fn Placed.stands_at(self) -> List<Int> {
+  if not @shape.is_low { return [@left, @right] }
+  if @shape is :low_stem | :low_oval { [(@left + @right) / 2] } else { [] }
 }
 
 fn plain_gaps(placed: [Placed]) -> List<(Int, Int)> {
   var gaps = List<(Int, Int)>()
-  sides = Set.of(placed.flat_map(ink => [ink.left, ink.right]))
+  crossing = placed.filter(ink => not ink.shape.is_low)
+  sides = Set.of(crossing.flat_map(ink => [ink.left, ink.right]))
   for from in sides {
     for to in sides {
       is_bare = not sides.any(x => from < x < to)
-      is_one_shape = placed.any(ink => ink.left == from and ink.right == to)
+      is_one_shape = crossing.any(ink => ink.left == from and ink.right == to)
       if is_bare and to - from >= 700 and not is_one_shape { gaps.push((from, to)) }
     }
   }
@@ -70,7 +81,7 @@ fn plain_spaces(placed: [Placed], marks: [Int]) -> List<(Int, Int)> {
   var spaces = List<(Int, Int)>()
   for i in 1..bodies.size {
     (from, to) = (bodies[i - 1].right, bodies[i].left)
-    between = placed.filter(ink => [ink.left, ink.right].any(x => from + 100 < x < to - 100))
+    between = placed.filter(ink => ink.stands_at().any(x => from + 100 < x < to - 100))
     is_open = between.size <= 1 and between.all(ink => ink.shape.part == :join)
     has_gap = marks.any(x => from < x < to) or plain_gaps(placed).any(gap => from <= gap.0 < to)
 
