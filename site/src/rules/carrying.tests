@@ -1,6 +1,6 @@
 import ../sample/sample { Recipe }
 import ./change { Change }
-import ./helpers { rising, stems, two_words, unlabelled, upright }
+import ./helpers { rising, sheet_of, stems, through, two_words, unlabelled, upright }
 import ./ink { Span }
 import ./sheet { Part }
 
@@ -45,6 +45,13 @@ test "a word gap that an exit stroke trailed into is marked once it has narrowed
   sheet = unlabelled(two_words(2200, 2490).strokes)
   expect gaps_marked(two_words(2300, 2600), sheet) == [2145]
   expect gaps_marked(two_words(2200, 2490), sheet) == []
+}
+
+test "it's marked too if the word ended in a stem that was too short for the midline" {
+  exit = (through([(1800, 2400), (2300, 1600)]), some(Part.join))
+  earlier =
+    sheet_of([(upright(1400), :stem), (rising(1800, 350), :stem), exit, (upright(2600), :stem)])
+  expect gaps_marked(earlier, stems([1800, 2490].map(upright))) == [2145]
 }
 
 test "a label whose ink is taken doesn't move to the ink beside it" {

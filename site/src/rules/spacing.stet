@@ -88,10 +88,39 @@ fn all_spaces(sheet: Sheet) -> List<Space> {
 }
 
 fn spaces_on(sheet: Sheet, line: Line) -> List<Space> {
+  claim every space in result { is_clear_of_letters(space.stretch, sheet) }
+
   found = crossings(sheet.strokes, line)
-  bodies = bodies_on(sheet, found, line)
+  (bodies, letters) = (bodies_on(sheet, found, line), letters_on(sheet, found, line))
   open_spaces(sheet, bodies, found, line)
+    .filter(space => not letters.any(x => is_well_inside(x, space.stretch)))
     .filter(space => can_be_in_a_word(space.stretch, bodies, found, sheet))
+}
+
+// Everywhere that a stem or an oval stands on the midline, even one that has no spaces of its own,
+// or whose ink a join's label overlaps.
+fn letters_on(sheet: Sheet, found: [Crossing], line: Line) -> List<Int> {
+  claim every label in sheet.marks.labels {
+    own = found.filter(crossing => crossing.is_in(label.span))
+    place = Place.of(label.span.points(sheet.strokes), sheet.standard.slant())
+    label.part == :join
+      or if own.is_empty() {
+        place.line != line or result.has(place.x)
+      } else {
+        own.all(crossing => result.has(crossing.x))
+      }
+  }
+
+  var xs = List<Int>()
+  for label in sheet.marks.labels {
+    if label.part == :join { continue }
+    own = found.filter(crossing => crossing.is_in(label.span))
+    place = Place.of(label.span.points(sheet.strokes), sheet.standard.slant())
+    if own.is_empty() and place.line == line { xs.push(place.x) }
+    xs.append(own.map(crossing => crossing.x))
+  }
+
+  xs
 }
 
 // The spaces that are taken for word gaps because they're as wide, and no ink connects their sides.
@@ -162,7 +191,11 @@ fn is_join_over(label: Label, found: [Crossing]) -> Bool {
 }
 
 fn crossings_inside(stretch: Stretch, found: [Crossing]) -> List<Crossing> {
-  found.filter(crossing => stretch.left + touching < crossing.x < stretch.right - touching)
+  found.filter(crossing => is_well_inside(crossing.x, stretch))
+}
+
+fn is_well_inside(x: Int, stretch: Stretch) -> Bool {
+  stretch.left + touching < x < stretch.right - touching
 }
 
 // One stroke holds the bodies at both ends, or the stroke of the join between them touches both. A

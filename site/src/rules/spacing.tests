@@ -1,4 +1,4 @@
-import ./helpers { oval_at, sheet_of, through, two_words, upright }
+import ./helpers { oval_at, rising, sheet_of, stems, through, two_words, upright }
 import ./sheet { GapMark, Part }
 
 fn widths(sheet: Sheet) -> List<Int> { Rhythm.of(sheet).spaces.map(space => space.stretch.width()) }
@@ -139,4 +139,32 @@ test "a join has to come near the stem or oval itself, and not just the stroke t
   ])
   sheet.label(Label { span: Span.between(2, 20, 40), part: :stem })
   expect widths(sheet) == []
+}
+
+test "a stem that's short of the midline stands at its place, along the sheet's slant" {
+  (x, slant_degrees, counted) =
+    each((1100, 90, 1), (1101, 90, 0), (1500, 90, 1), (1000, 55, 0), (1300, 55, 1))
+
+  // Its middle is 3 mm under the midline, so at 55 degrees its place is 2.1 mm to the right.
+  var sheet = stems([upright(1000), rising(x, 200), upright(1600)])
+  sheet.standard.slant_degrees = slant_degrees
+  expect widths(sheet).size == counted
+}
+
+test "one that stays above the midline stops a space too, but only on its own line" {
+  (top, counted) = each((1000, 0), (4000, 1))
+  expect widths(stems([
+    upright(1000),
+    through([(1300, top), (1300, top + 900)]),
+    upright(1600),
+  ])).size == counted
+}
+
+test "a join that's selected generously doesn't carry a space across the letter that it runs into" {
+  into_c = through([(1000, 2400), (1400, 1900), (1300, 2100), (1500, 2400)])
+  var sheet = sheet_of([(upright(1000), :stem), (into_c, none), (upright(1650), :stem)])
+  sheet.label(Label { span: Span.between(1, 0, 35), part: :join })
+  expect widths(sheet) == [650]
+  sheet.label(Label { span: Span.between(1, 20, 60), part: :oval })
+  expect sheet.marks.labels.size == 4 and widths(sheet) == []
 }
