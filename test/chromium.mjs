@@ -51,9 +51,12 @@ export async function send(method, params, sessionId) {
 
 export const origin = `http://127.0.0.1:${server.address().port}`
 
-export async function openTab() {
+// `prelude` is a script that runs before the page's own.
+export async function openTab(prelude = "") {
   const { targetId } = await send("Target.createTarget", { url: "about:blank", newWindow: true })
   const { sessionId } = await send("Target.attachToTarget", { targetId, flatten: true })
+  await send("Page.enable", {}, sessionId)
+  await send("Page.addScriptToEvaluateOnNewDocument", { source: prelude }, sessionId)
   await send("Page.navigate", { url: `${origin}/` }, sessionId)
 
   const evaluate = async expression =>

@@ -1,0 +1,87 @@
+#!/usr/bin/env node
+// Changes a sheet quickly in one tab of the built page, while another only shows it.
+import assert from "node:assert/strict"
+import { setTimeout as sleep } from "node:timers/promises"
+import { openTab, run } from "./chromium.mjs"
+
+const example = "Example: the Linden envelope"
+const slider = `document.querySelector("[aria-label='Slant to aim for']")`
+const title = `document.querySelector(".sheet-bar > input")?.value`
+
+// The page objects to being closed until its changes are on disk.
+const isSaved = `dispatchEvent(new Event("beforeunload", { cancelable: true }))`
+
+// This runs in the page. While `news` is a list, what other tabs say they've saved waits there, as
+// it does for a tab that's busy.
+function holdBackNews() {
+  addEventListener("storage", event => {
+    if (!window.news || !event.isTrusted) return
+    event.stopImmediatePropagation()
+    news.push(new StorageEvent("storage", event))
+  }, { capture: true })
+}
+
+// Moves the slant a degree at a time, and returns once that's saved.
+async function slide(tab, from, to, perSecond) {
+  await tab.evaluate(`{
+    let slant = ${from}
+    const timer = setInterval(() => {
+      ${slider}.value = slant += ${Math.sign(to - from)}
+      ${slider}.dispatchEvent(new Event("input", { bubbles: true }))
+      if (slant === ${to}) clearInterval(timer)
+    }, ${1000 / perSecond})
+  }`)
+  await tab.until(`${slider}.value === "${to}" && ${isSaved}`)
+}
+
+async function titlesListed(tab) {
+  await tab.click("Sheets")
+  await tab.until(`document.querySelector(".sheets") !== null`)
+  const titles = await tab.evaluate(`[...document.querySelectorAll(".sheets b")].map(b => b.textContent)`)
+  await tab.evaluate(`document.querySelector("[aria-label=Close]").click()`)
+  await tab.until(`document.querySelector(".sheets") === null`)
+  return titles.sort()
+}
+
+async function openExample(tab) {
+  await tab.click("Sheets")
+  await tab.until(`document.querySelector(".sheets") !== null`)
+  await tab.evaluate(`document.querySelector("[aria-label='Open ${example}']").click()`)
+  await tab.until(`${title} === "${example}" && document.querySelector(".sheets") === null`)
+}
+
+async function hearOneAtATime(tab) {
+  await tab.until(`news.length > 0`)
+  while (await tab.evaluate(`news.length > 0 && dispatchEvent(news.shift())`)) await sleep(40)
+  await tab.evaluate(`news = null`)
+}
+
+async function watch(changing, showing, titles) {
+  async function expectSlant(slant) {
+    await showing.until(`${title} !== "${example}" || ${slider}?.value === "${slant}"`)
+    assert.equal(await showing.evaluate(title), example)
+    for (const tab of [showing, changing]) assert.deepEqual(await titlesListed(tab), titles)
+  }
+
+  await showing.evaluate(`news = []`)
+  await slide(changing, 52, 56, 5)
+  await hearOneAtATime(showing)
+  await expectSlant(56)
+
+  for (let turn = 0; turn < 20; turn++) {
+    const [from, to] = turn % 2 === 0 ? [56, 86] : [86, 56]
+    await slide(changing, from, to, [36, 30, 45][turn % 3])
+    await expectSlant(to)
+  }
+}
+
+await run(async () => {
+  const changing = await openTab()
+  await changing.until(isSaved)
+  const showing = await openTab(`(${holdBackNews})()`)
+  await watch(changing, showing, [example])
+
+  await changing.click("Blank sheet")
+  await openExample(changing)
+  await watch(changing, showing, [example, "Practice 1"])
+})
