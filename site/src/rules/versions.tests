@@ -19,8 +19,10 @@ fn with_changes(take stored: Map<Text, Entry>, changes: Map<Text, Entry?>) -> Ma
   stored
 }
 
+fn Tab.sheets(self) -> Map<Text, Version> { listed(with_changes(@heard, @unsaved)) }
+
 fn Tab.look(edit self) -> Version {
-  versions = listed(with_changes(@heard, @unsaved))
+  versions = @sheets()
   @id = follow(versions, @id, @store_key) else versions.keys()[0]
   @store_key = versions[@id].store_key
   versions[@id]
@@ -85,4 +87,54 @@ test "in any order of saving and hearing, every remark is kept, and no tab loses
   for one in kept {
     expect kept.count(other => remark_ids(other).starts_with(remark_ids(one))) == 1
   }
+}
+
+// A tab that only shows a sheet. It reads just the keys that a save touched, and maybe much later.
+data Onlooker { tab: Tab, news: List<List<Text>> = [] }
+
+fn Onlooker.read_next(edit self, stored: Map<Text, Entry>) {
+  if @news.is_empty() { return }
+  touched = Map.of(@news.remove(0), store_key => (store_key, stored.get(store_key)))
+  @tab.heard = with_changes(@tab.heard, touched)
+}
+
+// A sheet, its other version, and a different sheet.
+fn three_stored() -> Map<Text, Entry> {
+  var stored = first_stored()
+  for new_key in ["one", "other"] {
+    var tab = Tab { heard: first_stored() }
+    tab.pin(new_key)
+    for _ in 0..2 { tab.save(edit stored) }
+  }
+
+  stored["apart"] = Entry("Apart", Clock.now(), sheet_of([(upright(2000), :stem)]), none)
+  stored
+}
+
+type Turn = pin | save | read
+
+test "however late a tab reads another's saves, it lists the same sheets and stays on its own" (
+  turns: List<Turn>,
+) {
+  var stored = three_stored()
+  ids = Set.of(listed(stored).keys())
+  id = each("first", "other-other", "apart")
+  var changing = Tab { heard: stored, id, store_key: listed(stored)[id].store_key }
+  var onlooker = Onlooker { tab: changing }
+  for i, turn in turns + [:save, :save] + List.filled(turns.size + 2, Turn.read) {
+    before = onlooker.tab.look()
+    match turn {
+      :pin => changing.pin("{i}")
+      :save => {
+        onlooker.news.push(changing.unsaved.keys())
+        changing.save(edit stored)
+      }
+      :read => onlooker.read_next(stored)
+    }
+
+    expect remark_ids(onlooker.tab.look()).starts_with(remark_ids(before))
+    expect onlooker.tab.id == id and Set.of(onlooker.tab.sheets().keys()) == ids
+  }
+
+  expect onlooker.tab.look() == changing.look()
 }
