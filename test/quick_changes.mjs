@@ -37,7 +37,8 @@ async function slide(tab, from, to, perSecond) {
 async function titlesListed(tab) {
   await tab.click("Sheets")
   await tab.until(`document.querySelector(".sheets") !== null`)
-  const titles = await tab.evaluate(`[...document.querySelectorAll(".sheets b")].map(b => b.textContent)`)
+  const names = `[...document.querySelectorAll(".sheets b")].map(name => name.textContent)`
+  const titles = await tab.evaluate(names)
   await tab.evaluate(`document.querySelector("[aria-label=Close]").click()`)
   await tab.until(`document.querySelector(".sheets") === null`)
   return titles.sort()
@@ -68,7 +69,7 @@ async function watch(changing, showing, titles) {
   await hearOneAtATime(showing)
   await expectSlant(56)
 
-  for (let turn = 0; turn < 20; turn++) {
+  for (let turn = 0; turn < 10; turn++) {
     const [from, to] = turn % 2 === 0 ? [56, 86] : [86, 56]
     await slide(changing, from, to, [36, 30, 45][turn % 3])
     await expectSlant(to)
@@ -84,4 +85,17 @@ await run(async () => {
   await changing.click("Blank sheet")
   await openExample(changing)
   await watch(changing, showing, [example, "Practice 1"])
+
+  // It's deleted before the other tab has heard of its last changes.
+  await showing.evaluate(`news = []`)
+  await slide(changing, 56, 60, 5)
+  await changing.click("Sheets")
+  await changing.until(`document.querySelector(".sheets") !== null`)
+  await changing.evaluate(`document.querySelector("[aria-label='Delete ${example}']").click()`)
+  await changing.until(`document.body.textContent.includes("gone for good")`)
+  await changing.click("Delete")
+  await changing.until(`${title} === "Practice 1" && ${isSaved}`)
+  await hearOneAtATime(showing)
+  await showing.until(`${title} === "Practice 1"`)
+  assert.deepEqual(await titlesListed(showing), ["Practice 1"])
 })

@@ -82,6 +82,21 @@ pub fn listed(stored: Map<Text, Entry>) -> Map<Text, Version> {
   versions
 }
 
+// What a tab goes by, once it has read storage again. It reads only the keys that it has heard of,
+// so it can find a version gone before it hears of the one that took its place. A sheet's version
+// is kept until a later one has been read, since its absence alone doesn't show that it's deleted.
+pub fn known(before: Map<Text, Entry>, take read: Map<Text, Entry>) -> Map<Text, Entry> {
+  claim every store_key, entry in old read { result.get(store_key) == entry }
+
+  for id, version in listed(before) {
+    is_in_sight = read.has(version.store_key)
+      or read.any((_, later) => later.id == id and later.saves > version.entry.saves)
+    if not is_in_sight { read[version.store_key] = before[version.store_key] }
+  }
+
+  read
+}
+
 // Every tab works out the same one.
 fn other_id(store_key: Str) -> Text { "{store_key}-other" }
 
@@ -93,5 +108,8 @@ pub fn follow(versions: Map<Text, Version>, id: Str, store_key: Str) -> Text? {
   }
 
   if versions.has(other_id(store_key)) { return other_id(store_key) }
-  if versions.has(id) { id } else { none }
+  if versions.has(id) { return id }
+
+  // A tab that hadn't yet heard that it was the other version saved it under its old id.
+  versions.keys().first_where(now => versions[now].entry.replaces.has(store_key))
 }

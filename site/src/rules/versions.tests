@@ -7,6 +7,7 @@ import ./sheet { Remark }
 data Tab {
   heard: Map<Text, Entry>,
   unsaved: Map<Text, Entry?> = Map(),
+  last_known: Map<Text, Entry> = Map(),
   id: Text = "first",
   store_key: Text = "first",
 }
@@ -19,7 +20,10 @@ fn with_changes(take stored: Map<Text, Entry>, changes: Map<Text, Entry?>) -> Ma
   stored
 }
 
-fn Tab.sheets(self) -> Map<Text, Version> { listed(with_changes(@heard, @unsaved)) }
+fn Tab.sheets(edit self) -> Map<Text, Version> {
+  @last_known = known(@last_known, with_changes(@heard, @unsaved))
+  listed(@last_known)
+}
 
 fn Tab.look(edit self) -> Version {
   versions = @sheets()
@@ -137,4 +141,14 @@ test "however late a tab reads another's saves, it lists the same sheets and sta
   }
 
   expect onlooker.tab.look() == changing.look()
+}
+
+test "a tab follows the other version when one that hasn't heard of the parting saves it" {
+  var stored = three_stored()
+  var unaware = Tab { heard: copy stored, store_key: "other" }
+  unaware.heard.swap_remove("one")
+  unaware.pin("next")
+  for _ in 0..2 { unaware.save(edit stored) }
+  versions = listed(stored)
+  expect versions.get(follow(versions, "other-other", "other") else "")?.store_key == "next"
 }

@@ -18,12 +18,20 @@ pub var id_change: (Text, Text)? = none
 // The keys of the versions that this tab has saved since all of its saves were last on disk.
 var awaiting_disk = Set<Text>()
 
+// The versions that this tab went by before its latest read or save.
+var last_known = Map<Text, Entry>()
+
 live store = storage.records<Entry>("sheets", on.outside_change: notice_outside_change())
 live chosen = storage.slot<Text>("open-sheet", "", area: :session)
 live chosen_version = storage.slot<Text>("open-version", "", area: :session)
 
+live known = versions.known(@last_known, @store.all)
+
+// The versions that have gone from storage, and may have been either replaced or deleted.
+live missing_keys = @known.keys().filter(store_key => not @store.all.has(store_key))
+
 pub live is_loading = @store.is_loading
-pub live sheets = versions.listed(@store.all)
+pub live sheets = versions.listed(@known)
 pub live unreadable_count = @store.unreadable.size
 
 pub live newest_first =
@@ -52,6 +60,32 @@ task stay_on_sheet {
   restart on @open_id, @sheets.get(@open_id)?.store_key
 
   open(@open_id)
+}
+
+task remember_versions {
+  restart on @known.keys()
+
+  @last_known = @known
+}
+
+// A sheet that's missing has been deleted if storage holds nothing that this tab has yet to read.
+// Mostly its next version comes within a moment, so there's no need to look.
+task drop_deleted {
+  run while not @missing_keys.is_empty()
+  restart on @missing_keys
+
+  var pause = 50ms
+  loop {
+    await sleep(pause)
+    pause = pause * 2
+    files = await Storage.files("sheets/") else continue
+    read = Set.of((@store.all.keys() + @store.unreadable).map(store_key => "sheets/{store_key}"))
+    if files.all(((name, _)) => read.has(name)) { forget(@missing_keys) }
+  }
+}
+
+fn forget(store_keys: [Text]) {
+  @last_known.retain((store_key, _) => not store_keys.has(store_key))
 }
 
 task look_at_sheet {
@@ -90,7 +124,9 @@ pub fn remove(id: Str) {
     if other != id and kept.saved_id() == id { _ = put_successor(other, kept) }
   }
 
-  for store_key in removed.keys(@store.all) { @store.remove(store_key) }
+  store_keys = removed.keys(@store.all)
+  for store_key in store_keys { @store.remove(store_key) }
+  forget(store_keys)
 }
 
 pub fn rename(title: Str) { save(entry => entry.rename(title)) }

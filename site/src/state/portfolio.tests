@@ -213,6 +213,15 @@ test "deleting either version leaves the other as it was, and Undo doesn't reach
   expect kept_sheets(keeper) == [left]
 }
 
+test "a sheet that's deleted goes from a tab that was showing it, and doesn't come back" {
+  (a, b) = two_tabs(exercise(), "Label")
+  for button in ["Blank sheet", "Sheets", "Delete Exercise", "Delete"] { a.click(button) }
+  expect a.texts(css(".sheets b")) == ["Practice 1"]
+  wait(1s)
+  expect b.value("Sheet title") == "Practice 1"
+  expect kept_sheets(b).map(found => found.title) == ["Practice 1"]
+}
+
 test "deleting a sheet doesn't take work on it that another tab has yet to save" {
   (a, b) = two_tabs(exercise(), "Label")
   a.set_storage_full(true)
