@@ -1,7 +1,7 @@
 #!/usr/bin/env node
-// Matches a space on a sheet whose file is nearly as large as can be opened.
+// Drags along a stem, and matches a space, on a sheet whose file is nearly as large as can be opened.
 import assert from "node:assert/strict"
-import { openTab, run } from "./chromium.mjs"
+import { openTab, run, send } from "./chromium.mjs"
 
 // This runs in the page. Each line has 40 stems that are written over 137 times, and linked along
 // the guides. Its first space is 2 mm, and the others are 4.
@@ -30,6 +30,25 @@ function openSheet() {
   return size
 }
 
+// It's the stem at 18 mm, where all 137 strokes on the line pass. The drag leaves off its ends.
+async function dragDownStem({ sessionId, evaluate }) {
+  const paper = await evaluate(`document.querySelector("#paper").getBoundingClientRect().toJSON()`)
+  const scale = paper.width / 180
+  const mouse = (type, y) => {
+    const place = { x: paper.x + 18 * scale, y: paper.y + y * scale }
+    return send("Input.dispatchMouseEvent", { type, ...place, button: "left" }, sessionId)
+  }
+
+  const began = Date.now()
+  await mouse("mousePressed", 16.9)
+  for (let step = 1; step <= 16; step++) await mouse("mouseMoved", 16.9 + 6.2 * step / 16)
+  await mouse("mouseReleased", 23.1)
+  const selected = await evaluate(`document.querySelector(".selection").getAttribute("d")`)
+  console.log(`A drag of 16 moves: ${Date.now() - began} ms`)
+  assert.match(selected, /^M1800 1691 .* 1800 2309h0$/)
+  await send("Input.dispatchKeyEvent", { type: "keyDown", key: "Escape" }, sessionId)
+}
+
 async function match() {
   const tab = await openTab()
   const shows = text => tab.until(`document.body.textContent.includes(${JSON.stringify(text)})`)
@@ -49,6 +68,7 @@ async function match() {
 
   await tab.click("Label")
   await shows("117 letter spaces")
+  await dragDownStem(tab)
   await press("Next space", "This space is 2.0 mm.")
   await press("Word gap", "116 letter spaces")
   await press("Remove label", "117 letter spaces")
