@@ -1,5 +1,5 @@
 #!/usr/bin/env node
-// Drags along a stem, and matches a space, on a sheet whose file is nearly as large as can be opened.
+// Drags along a stem and matches a space, on a sheet that's nearly as large as can be opened.
 import assert from "node:assert/strict"
 import { openTab, run, send } from "./chromium.mjs"
 

@@ -28,7 +28,7 @@ async function openWindow(width, height) {
       send("Input.dispatchMouseEvent", { type, ...place, button: "left", clickCount: 1 }, sessionId)
     for (const [i, place] of path.entries()) {
       await mouse(i === 0 ? "mousePressed" : "mouseMoved", place)
-      assert.deepEqual(await paper(), box, `the paper moved, at ${places[0]} in ${width} by ${height}`)
+      assert.deepEqual(await paper(), box, `it moved, at ${places[0]} in ${width} by ${height}`)
     }
 
     await mouse("mouseReleased", path.at(-1))
@@ -54,7 +54,8 @@ async function openWindow(width, height) {
     }`)
   }
 
-  const selectedLength = () => evaluate(`document.querySelector(".selection").getTotalLength() / 100`)
+  const selectedLength = () =>
+    evaluate(`document.querySelector(".selection").getTotalLength() / 100`)
   return { ...tab, paper, press, goTo, key, scrollDown, selectedLength }
 }
 
@@ -78,7 +79,8 @@ async function clickStemAsScrollbarAppears(x) {
   await tab.key("s")
   await tab.until(`document.querySelectorAll(".reading").length === 2`)
   assert.equal((await tab.selectedLength()).toFixed(1), "8.0")
-  assert.equal(await tab.evaluate(`document.querySelectorAll(".reading.departs:last-of-type").length`), 0)
+  const height = await tab.evaluate(`document.querySelectorAll(".reading")[1].textContent`)
+  assert.equal(height, "Height. Its top is on the waist line.")
   assert(await tab.evaluate(`document.documentElement.clientWidth < innerWidth`), "no scrollbar")
 }
 
@@ -113,5 +115,7 @@ async function goFromEachSelectionToEach(width, height) {
 await run(async () => {
   for (const size of [[1366, 650], [1920, 950], [820, 1100]]) await clickJoinWhenScrolled(...size)
   for (const x of [100, 160]) await clickStemAsScrollbarAppears(x)
-  for (const size of [[1366, 650], [1280, 1250], [820, 1100]]) await goFromEachSelectionToEach(...size)
+  for (const size of [[1366, 650], [1280, 1250], [820, 1100]]) {
+    await goFromEachSelectionToEach(...size)
+  }
 })
