@@ -20,6 +20,9 @@ pub fn through(corners: [(Int, Int)]) -> Stroke {
   Stroke { points }
 }
 
+// All of a stroke that goes from one corner to another.
+pub fn whole(stroke: Size) -> Span { Span.between(stroke, 0, 20) }
+
 // An upright stroke from the first line's waist to its baseline.
 pub fn upright(x: Int) -> Stroke { through([(x, 1600), (x, 2400)]) }
 

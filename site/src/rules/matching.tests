@@ -1,13 +1,11 @@
 import ../fixtures { matching_at, spread }
 import ../sample/sample { Recipe }
-import ./helpers { oval_at, sheet_of, stems, through, two_words, upright }
+import ./helpers { oval_at, sheet_of, stems, through, two_words, upright, whole }
 import ./sheet { Label, Part }
 
 fn ends(sheet: Sheet) -> (Int, Int)? {
   matched_space(sheet).map(space => (space.left, space.right))
 }
-
-fn whole(stroke: Size) -> Span { Span.between(stroke, 0, 20) }
 
 expect ends(spread()) is none and ends(matching_at(spread(), 2300)) == (2000, 2600)
 

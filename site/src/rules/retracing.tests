@@ -1,13 +1,11 @@
 import ../sample/sample { Recipe }
-import ./helpers { backward, oval_at, rising, sheet_of, stems, through, unlabelled, upright }
+import ./helpers { backward, oval_at, rising, sheet_of, stems, through, unlabelled, upright, whole }
 import ./ruling { Aim, Guide, Standard, line_nearest, run_per_rise }
 import ./sheet { Part }
 
 fn spans(earlier: Sheet, strokes: [Stroke]) -> List<Span> {
   retraced(earlier, unlabelled(strokes)).map(label => label.span)
 }
-
-fn whole(stroke: Size) -> Span { Span.between(stroke, 0, 20) }
 
 test "a stem is taken to its own ends, whatever its height and whichever way it was drawn" {
   stroke = rising(each(1900, 2000, 2100), each(600, 800, 1000, 1800))

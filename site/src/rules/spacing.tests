@@ -3,7 +3,7 @@ import ./sheet { GapMark, Part }
 
 fn widths(sheet: Sheet) -> List<Int> { Rhythm.of(sheet).spaces.map(space => space.stretch.width()) }
 
-fn stems_at(xs: [Int]) -> Sheet { sheet_of(xs.map(x => (upright(x), some(Part.stem)))) }
+fn stems_at(xs: [Int]) -> Sheet { stems(xs.map(upright)) }
 
 expect median([]) == 0 and median([9, 1, 2]) == 2 and median([10, 1, 2, 4]) == 3
 

@@ -1,10 +1,9 @@
 // Several tabs on one sheet.
-import json
 import random
 import test_tabs { BrowserTab, css, open_tab, wait }
 import ../fixtures { exercise, tab_with }
-import ../gestures { click_at, drag }
-import ../rules/helpers { upright }
+import ../gestures { click_at, drag, pin, shown }
+import ../rules/helpers { upright, whole }
 import ../rules/ink { Span }
 import ../rules/ruling { Standard }
 import ../rules/sheet { Label, Sheet }
@@ -30,21 +29,9 @@ fn unsealed(stroke_count: Int) -> Sheet {
   sheet
 }
 
-fn pin(tab: BrowserTab, x: Int, text: Str) {
-  click_at(tab, x, 2000)
-  tab.type("Your remark", text)
-  tab.click("Pin")
-  wait(1s)
-}
-
 fn write(tab: BrowserTab, x: Int) {
   drag(tab, [(x, 1600), (x, 2400)])
   wait(1s)
-}
-
-fn shown(tab: BrowserTab) -> SheetFile {
-  tab.click("Save file")
-  json.decode<SheetFile>(tab.downloads().last()?.text() else "")
 }
 
 // Every sheet, as it's found after a reload, in the order of their titles.
@@ -68,15 +55,17 @@ fn remarks_on(sheet: Sheet) -> List<(Text, Span)> {
   sheet.marks.remarks.map(remark => (remark.text, remark.span))
 }
 
-fn whole_stroke(number: Size) -> Span { Span.between(number, 0, 20) }
-
 test "a late save doesn't erase another tab's remark" {
   set_time_limit(120s)
   (a, b) = two_tabs(exercise(), "Label")
   a.set_storage_full(true)
-  pin(a, 1000, "Mine")
+  click_at(a, 1000, 2000)
+  pin(a, "Mine")
+  wait(1s)
   a.set_storage_full(false)
-  pin(b, 1800, "Theirs")
+  click_at(b, 1800, 2000)
+  pin(b, "Theirs")
+  wait(1s)
   a.click("Oval")
   wait(1s)
 
@@ -84,8 +73,8 @@ test "a late save doesn't erase another tab's remark" {
   expect kept.map(found => found.title) == both_titles
   both = kept.map(found => found.sheet).sorted_by(sheet => sheet.marks.remarks[0].text)
   expect both.all(sheet => sheet.strokes == exercise().strokes)
-  expect both.map(remarks_on) == [[("Mine", whole_stroke(0))], [("Theirs", whole_stroke(2))]]
-  expect both[0].marks.labels.has(Label { span: whole_stroke(0), part: :oval })
+  expect both.map(remarks_on) == [[("Mine", whole(0))], [("Theirs", whole(2))]]
+  expect both[0].marks.labels.has(Label { span: whole(0), part: :oval })
   expect both[1].marks.labels == exercise().marks.labels
 }
 
@@ -96,14 +85,16 @@ test "a late save doesn't alter writing that another tab has handed over" {
   write(a, 1800)
   a.set_storage_full(false)
   b.click("Hand it over")
-  pin(b, 1000, "Heavy")
+  click_at(b, 1000, 2000)
+  pin(b, "Heavy")
+  wait(1s)
   write(a, 2200)
 
   kept = kept_sheets(a)
   expect kept.map(found => found.title) == both_titles
   both = kept.map(found => found.sheet).sorted_by(sheet => sheet.strokes.size)
   expect both[0].is_sealed and both[0].strokes == unsealed(2).strokes
-  expect remarks_on(both[0]) == [("Heavy", whole_stroke(0))]
+  expect remarks_on(both[0]) == [("Heavy", whole(0))]
   expect not both[1].is_sealed
   expect both[1].strokes.map(stroke => Int(stroke.points[0].x)) == [1000, 1400, 1800, 2200]
 }
@@ -111,14 +102,18 @@ test "a late save doesn't alter writing that another tab has handed over" {
 test "tabs that take turns share one sheet" {
   set_time_limit(120s)
   (a, b) = two_tabs(exercise(), "Label")
-  pin(a, 1000, "Mine")
+  click_at(a, 1000, 2000)
+  pin(a, "Mine")
+  wait(1s)
   expect b.texts(css("#remarks q")) == ["Mine"]
-  pin(b, 1800, "Theirs")
+  click_at(b, 1800, 2000)
+  pin(b, "Theirs")
+  wait(1s)
   expect not a.screen().contains("version") and not b.screen().contains("version")
 
   kept = kept_sheets(a)
   expect kept.map(found => found.title) == ["Exercise"]
-  expect remarks_on(kept[0].sheet) == [("Mine", whole_stroke(0)), ("Theirs", whole_stroke(2))]
+  expect remarks_on(kept[0].sheet) == [("Mine", whole(0)), ("Theirs", whole(2))]
 }
 
 type Deed = take_back | label | pin
@@ -127,11 +122,7 @@ fn Deed.do_in(self, tab: BrowserTab, words: Str) {
   tab.click(if self == :take_back { "Write" } else { "Label" })
   tab.press(if self == :take_back { "ctrl+z" } else { "n" })
   if self == :label { tab.press("s") }
-  if self == :pin {
-    tab.type("Your remark", words)
-    tab.click("Pin")
-  }
-
+  if self == :pin { pin(tab, words) }
   wait(1s)
 }
 

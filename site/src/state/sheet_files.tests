@@ -1,5 +1,6 @@
-import test_tabs { BrowserTab, css, open_tab, wait }
+import test_tabs { css, open_tab, wait }
 import ../fixtures { exercise, tab_with }
+import ../gestures { open_file, save_file, shown }
 import ../rules/ink { Point, Span, Stroke }
 import ../rules/sheet { Remark }
 
@@ -7,22 +8,14 @@ with test_tabs
 
 test "a saved sheet opens in another browser, unless it's damaged" {
   tab = tab_with(exercise(), "Critique")
-  tab.click("Save file")
-  file = tab.downloads()[0]
+  file = save_file(tab)
   expect file.name == "Exercise.sheet.json"
 
   other = open_tab("/", browser: "the assistant's")
-  other.add_file(
-    "bad.json",
-    "application/json",
-    file.text().replace(`"last":20`, `"last":99`).bytes,
-  )
-  other.add_file("good.json", "application/json", file.body)
-  other.click("Sheets")
-  other.drop_files(css(".drop-zone"), ["bad.json"])
+  open_file(other, file.text().replace(`"last":20`, `"last":99`).bytes)
   expect other.is_visible("That isn't a sheet that was saved from this page.")
   expect other.count(css(".sheets li")) == 1
-  other.drop_files(css(".drop-zone"), ["good.json"])
+  open_file(other, file.body)
   expect other.value("Sheet title") == "Exercise"
   expect other.texts(css("#departures li")) == tab.texts(css("#departures li"))
 }
@@ -35,9 +28,7 @@ test "a file in which two remarks share an id isn't opened" {
   (second_id, opens) = each(("a", false), ("c", true))
 
   tab = open_tab("/")
-  tab.add_file("twins.json", "application/json", text.replace(`"b"`, json.encode(second_id)).bytes)
-  tab.click("Sheets")
-  tab.drop_files(css(".drop-zone"), ["twins.json"])
+  open_file(tab, text.replace(`"b"`, json.encode(second_id)).bytes)
   expect tab.is_visible("That isn't a sheet that was saved from this page.") != opens
   expect (tab.texts(css("#remarks q")) == ["Heavy", "Shaky"]) == opens
 }
@@ -75,12 +66,6 @@ test "a printout has the marked sheet and its notes, and no controls" {
   expect tab.is_visible(css("#paper")) and tab.texts(css(".notes li")).size == 8
 }
 
-fn drop_file(tab: BrowserTab, body: [u8]) {
-  tab.add_file("sent.json", "application/json", body)
-  tab.click("Sheets")
-  tab.drop_files(css(".drop-zone"), ["sent.json"])
-}
-
 test "a sheet with 85 m of ink opens in another browser" {
   set_time_limit(300s)
   strokes = List.filled_by(500, row => Stroke {
@@ -88,15 +73,13 @@ test "a sheet with 85 m of ink opens in another browser" {
   })
 
   tab = tab_with(Sheet.sealed(strokes), "Label")
-  tab.click("Save file")
-  file = tab.downloads()[0]
+  file = save_file(tab)
   expect file.body.size > 5_000_000
 
   other = open_tab("/", browser: "the assistant's")
-  drop_file(other, file.body)
+  open_file(other, file.body)
   expect other.value("Sheet title") == "Exercise"
-  other.click("Save file")
-  expect json.decode<SheetFile>(other.downloads()[0].text()).sheet.strokes == strokes
+  expect shown(other).sheet.strokes == strokes
 }
 
 test "a file opens at any size up to 20,000,000 bytes, and over that it's called too large" {
@@ -104,7 +87,7 @@ test "a file opens at any size up to 20,000,000 bytes, and over that it's called
   size = each(5_000_001, 20_000_000, 20_000_001)
   text = json.encode(SheetFile { title: "Padded", sheet: exercise() })
   tab = open_tab("/")
-  drop_file(tab, (text + " ".repeat(size - text.size)).bytes)
+  open_file(tab, (text + " ".repeat(size - text.size)).bytes)
   if size <= 20_000_000 {
     expect tab.value("Sheet title") == "Padded" and tab.count(css(".toast")) == 0
   } else {

@@ -1,5 +1,6 @@
 import test_tabs { BrowserTab, css, open_tab, wait }
 import ../fixtures { exercise, tab_with }
+import ../gestures { open_file, save_file }
 import ../rules/helpers { sheet_of, through }
 
 with test_tabs
@@ -49,11 +50,9 @@ test "a foot's guide lasts through labelling it again, a reload and a saved file
   tab.reload()
   expect faults(tab) == ["6.0 mm too high"]
 
-  tab.click("Save file")
+  file = save_file(tab)
   other = open_tab("/", browser: "the assistant's")
-  other.add_file("sent.json", "application/json", tab.downloads()[0].body)
-  other.click("Sheets")
-  other.drop_files(css(".drop-zone"), ["sent.json"])
+  open_file(other, file.body)
   expect faults(other) == ["6.0 mm too high"]
 }
 

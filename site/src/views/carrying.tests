@@ -1,20 +1,13 @@
 // "Carry labels over", in the Label step.
-import json
 import test_tabs { BrowserTab, css, open_tab, wait }
 import ../fixtures { choose_earlier, first_try, second_try, tab_with, tab_with_tries }
-import ../gestures { drag }
+import ../gestures { drag, shown }
 import ../rules/helpers { rising, stems, unlabelled, upright }
 import ../rules/ink { Span }
 import ../rules/ruling { Aim, Standard }
 import ../rules/sheet { GapMark, Label, Sheet }
-import ../state/sheet_files { SheetFile }
 
 with test_tabs
-
-fn shown(tab: BrowserTab) -> Sheet {
-  tab.click("Save file")
-  json.decode<SheetFile>(tab.downloads().last()?.text() else "").sheet
-}
 
 fn tally(tab: BrowserTab) -> List<Text> { tab.texts(css(".tally li")) }
 
@@ -29,17 +22,17 @@ test "another try gets the labels and no remark, just once, and one Undo removes
   tab.click("Label")
   tab.press("c")
   expect tab.is_visible("Carried over 6 of 6 labels.") and tally(tab)[0] == "6 stems"
-  carried = shown(tab)
+  carried = shown(tab).sheet
   expect carried.is_sealed and carried.marks.remarks == [] and carried.marks.gaps == []
   tab.press("c")
-  expect tab.is_visible("Carried over 0 of 6 labels.") and shown(tab) == carried
+  expect tab.is_visible("Carried over 0 of 6 labels.") and shown(tab).sheet == carried
 
   tab.click("Undo")
   expect tally(tab)[0] == "0 stems" and tab.is_disabled("Undo")
   tab.click("Redo")
-  expect shown(tab) == carried
+  expect shown(tab).sheet == carried
   for button in ["Sheets", "Open Exercise"] { tab.click(button) }
-  expect shown(tab) == first_try()
+  expect shown(tab).sheet == first_try()
 }
 
 test "a press that adds nothing doesn't seal the sheet, or leave anything to undo" {
@@ -48,7 +41,7 @@ test "a press that adds nothing doesn't seal the sheet, or leave anything to und
   tab = tab_with_tries(first_try(), sheet, "Label")
   tab.click("Carry labels over")
   expect tab.is_visible("Carried over 0 of 6 labels.")
-  expect shown(tab) == sheet and tab.is_disabled("Undo")
+  expect shown(tab).sheet == sheet and tab.is_disabled("Undo")
 }
 
 test "it's only in the Label step, and only with an earlier try" {
@@ -82,14 +75,14 @@ test "a word gap that has narrowed is marked, and goes with the same Undo" {
 
   tab = tab_with_tries(earlier, unlabelled([1050, 1450, 2100, 2500].map(upright)), "Label")
   tab.press("c")
-  expect shown(tab).marks.gaps == [GapMark { line: 0, x: 1775 }]
+  expect shown(tab).sheet.marks.gaps == [GapMark { line: 0, x: 1775 }]
   tab.click("Critique")
   expect tab.texts(css("tbody tr")).filter(row => row.contains("Rhythm"))
     == ["Line 1, stem at 14 mm Rhythm 4.0 mm Good", "Line 1, stem at 25 mm Rhythm 4.0 mm Good"]
 
   tab.click("Label")
   tab.click("Undo")
-  expect shown(tab).marks.labels == [] and shown(tab).marks.gaps == []
+  expect shown(tab).sheet.marks.labels == [] and shown(tab).sheet.marks.gaps == []
 }
 
 test "ink that she has labelled keeps its label" {
@@ -100,7 +93,7 @@ test "ink that she has labelled keeps its label" {
   expect tab.is_visible("Carried over 3 of 4 labels.")
   expect tally(tab)[..3] == ["3 stems", "0 ovals", "1 join"]
   tab.click("Undo")
-  expect shown(tab) == sheet
+  expect shown(tab).sheet == sheet
 }
 
 test "a master's address is carried whole onto the same sample" {

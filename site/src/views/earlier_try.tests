@@ -1,5 +1,6 @@
 import test_tabs { BrowserTab, css, open_tab, wait }
 import ../fixtures { choose_earlier, exercise, tab_with, tab_with_tries }
+import ../gestures { save_file }
 import ../rules/helpers { sheet_of, upright }
 import ../rules/sheet { Sheet }
 import ../sample/example
@@ -41,10 +42,9 @@ test "any other sheet can be chosen, or none, and that one shows through even af
 
 test "the choice isn't in the sheet's file, and doesn't seal it" {
   tab = tab_with_tries(exercise(), Sheet(), "Write")
-  tab.click("Save file")
+  with_choice = save_file(tab)
   choose_earlier(tab, "None")
-  tab.click("Save file")
-  expect tab.downloads()[0].body == tab.downloads()[1].body
+  expect save_file(tab).body == with_choice.body and tab.downloads().size == 2
   expect tab.is_visible("Write on the lines")
 }
 

@@ -1,18 +1,10 @@
 // Selecting ink with the pointer.
-import json
 import math { tau }
-import test_tabs { BrowserTab, css, open_tab, wait }
-import ../gestures { blank_tab, drag }
-import ../rules/sheet { Sheet }
+import test_tabs { css, open_tab, wait }
+import ../gestures { blank_tab, drag, pin, shown }
 import ../sample/example
-import ../state/sheet_files { SheetFile }
 
 with test_tabs
-
-fn shown(tab: BrowserTab) -> Sheet {
-  tab.click("Save file")
-  json.decode<SheetFile>(tab.downloads().last()?.text() else "").sheet
-}
 
 test "a remark goes on the side of an oval that was dragged down" {
   set_time_limit(120s)
@@ -31,9 +23,8 @@ test "a remark goes on the side of an oval that was dragged down" {
     (points[foot..].reversed(), Span.between(oval.stroke, foot, oval.last)),
   ] {
     drag(tab, path)
-    tab.type("Your remark", "Flat")
-    tab.click("Pin")
-    expect shown(tab).marks.remarks.last()?.span == side
+    pin(tab, "Flat")
+    expect shown(tab).sheet.marks.remarks.last()?.span == side
   }
 }
 
@@ -51,7 +42,7 @@ test "a drag all the way round an oval selects it all, and one that stops short 
   tab = blank_tab()
   drag(tab, round_oval(40))
   tab.click("Hand it over")
-  points = shown(tab).strokes[0].points
+  points = shown(tab).sheet.strokes[0].points
   for path in [round_oval(40), round_oval(40).reversed()] {
     tab.press("escape")
     drag(tab, path)
@@ -60,7 +51,7 @@ test "a drag all the way round an oval selects it all, and one that stops short 
 
   drag(tab, round_oval(32))
   tab.press("o")
-  span = shown(tab).marks.labels[0].span
+  span = shown(tab).sheet.marks.labels[0].span
   expect span.first == 0 and points[span.last].distance_to(Point { x: 4238, y: 1876 }) < 30.0
   expect tab.texts(css(".reading")) == ["Height. Its top is on the waist line."]
 }

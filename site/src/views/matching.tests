@@ -1,7 +1,7 @@
 // "Match this space", in the Label step.
 import test_tabs { BrowserTab, css, open_tab, wait }
 import ../fixtures { exercise, spread, tab_with }
-import ../gestures { click_at }
+import ../gestures { click_at, open_file, save_file }
 import ../rules/helpers { stems, through, upright }
 
 with test_tabs
@@ -131,19 +131,13 @@ test "it's the same after a reload, in print, and as a file in another browser" 
   wait(1s)
   tab.reload()
   expect is_held_to_first(tab)
-  tab.click("Save file")
+  file = save_file(tab)
   tab.set_printing(true)
   expect is_held_to_first(tab) and tab.is_visible("Matching 4.0 mm")
 
   other = open_tab("/", browser: "the assistant's")
-  open_file(other, tab.downloads()[0].body)
+  open_file(other, file.body)
   expect is_held_to_first(other)
-}
-
-fn open_file(tab: BrowserTab, body: [u8]) {
-  tab.add_file("sent.json", "application/json", body)
-  tab.click("Sheets")
-  tab.drop_files(css(".drop-zone"), ["sent.json"])
 }
 
 test "a sheet that was saved or kept before a space could be chosen has none" {

@@ -1,13 +1,8 @@
-import test_tabs { BrowserTab, css, open_tab, wait }
+import test_tabs { css, open_tab, wait }
 import ../fixtures { exercise, tab_with }
-import ../gestures { click_at, drag }
+import ../gestures { click_at, drag, pin }
 
 with test_tabs
-
-fn pin(tab: BrowserTab, text: Str) {
-  tab.type("Your remark", text)
-  tab.click("Pin")
-}
 
 test "a remark stays on its points, whatever else is done" {
   tab = tab_with(exercise(), "Label")

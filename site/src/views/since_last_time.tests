@@ -1,6 +1,6 @@
 import test_tabs { BrowserTab, css, open_tab, wait }
 import ../fixtures { choose_earlier, first_try, second_try, spread, tab_with, tab_with_tries }
-import ../gestures { click_at, drag }
+import ../gestures { click_at, drag, open_file }
 import ../rules/helpers { rising, stems, unlabelled, upright }
 import ../rules/sheet { Sheet }
 
@@ -147,12 +147,7 @@ test "tries that come as files are compared once one is chosen, until it's delet
   tab = carried(unlabelled(second_try()))
   for button in ["Save file", "Sheets", "Open First", "Save file"] { tab.click(button) }
   other = open_tab("/", browser: "the calligrapher's")
-  for file in tab.downloads().reversed() {
-    other.add_file(file.name, "application/json", file.body)
-    other.click("Sheets")
-    other.drop_files(css(".drop-zone"), [file.name])
-  }
-
+  for file in tab.downloads().reversed() { open_file(other, file.body) }
   expect other.value("Sheet title") == "Exercise" and not other.is_visible("Since last time")
   other.click("Label")
   expect other.is_disabled("Carry labels over")

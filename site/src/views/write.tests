@@ -1,6 +1,6 @@
 import test_tabs { css, open_tab, wait }
 import ../fixtures { exercise, tab_with }
-import ../gestures { blank_tab, click_at, drag, point_at, stroke_count }
+import ../gestures { blank_tab, click_at, drag, open_file, point_at, save_file, stroke_count }
 
 with test_tabs
 
@@ -88,12 +88,9 @@ test "writing that has been handed over can't be altered, however it's reached" 
     "undo" => tab.press("ctrl+z")
     "another tab" => tab = open_tab("/")
     "a file" => {
-      tab.click("Save file")
-      file = tab.downloads()[0]
+      file = save_file(tab)
       tab = open_tab("/", browser: "the calligrapher's")
-      tab.add_file(file.name, "application/json", file.body)
-      tab.click("Sheets")
-      tab.drop_files(css(".drop-zone"), [file.name])
+      open_file(tab, file.body)
     }
     else => {}
   }
