@@ -20,7 +20,8 @@ function openSheet() {
     return { span: { stroke: Math.floor(i / 40), first, last: first + 35 }, part: "stem" }
   })
 
-  const sheet = { strokes, is_sealed: true, marks: { labels }, standard: { slant_degrees: 90 } }
+  const marks = { stet_version: 2, labels }
+  const sheet = { strokes, is_sealed: true, marks, standard: { slant_degrees: 90 } }
   const chosen = new DataTransfer()
   chosen.items.add(new File([JSON.stringify({ title: "Large", sheet })], "sheet.json"))
   const field = document.querySelector("input[type=file]")

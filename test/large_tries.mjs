@@ -22,7 +22,8 @@ function openSheet(title, shift, top, isLabelled) {
     return { span: { stroke: Math.floor(i / 40), first, last: first + 18 }, part: "stem" }
   })
 
-  const sheet = { strokes, is_sealed: true, marks: { labels }, standard: { slant_degrees: 90 } }
+  const marks = { stet_version: 2, labels }
+  const sheet = { strokes, is_sealed: true, marks, standard: { slant_degrees: 90 } }
   const chosen = new DataTransfer()
   chosen.items.add(new File([JSON.stringify({ title, sheet })], "sheet.json"))
   const field = document.querySelector("input[type=file]")

@@ -1,6 +1,8 @@
 // A small sheet whose critique has been worked out by hand.
 import json
 import test_tabs { BrowserTab, css, open_tab, wait }
+import time
+import ./rules/entry { Entry }
 import ./rules/helpers { backward, oval_at, rising, sheet_of, stems, through, upright }
 import ./rules/ink { Span, Stroke }
 import ./rules/matching { choice_at }
@@ -24,7 +26,7 @@ pub fn first_try() -> Sheet {
   leaning = through([(1500, 1600), (1300, 2400)])
   var sheet =
     stems([upright(1000), leaning, upright(1800), upright(2350), rising(2750, 620), upright(3150)])
-  sheet.add_remark(Remark { id: "0", span: Span.between(0, 0, 20), text: "Heavy" })
+  sheet.add_remark(Remark { id: "heavy", span: Span.between(0, 0, 20), text: "Heavy" })
   sheet
 }
 
@@ -45,8 +47,10 @@ pub fn matching_at(take sheet: Sheet, x: Int) -> Sheet {
   sheet
 }
 
+// As the page keeps it today. It was begun an hour before a test's clock starts.
 pub fn saved(sheet: Sheet, title: Str = "Exercise") -> Text {
-  `{"title":"` + title + `","begun":"2027-03-01T08:00:00Z","sheet":` + json.encode(sheet) + "}"
+  begun = time.parse("2027-03-01T08:00:00Z") else panic("that's a time")
+  json.encode(Entry(title, begun, sheet, none))
 }
 
 pub fn tab_with(sheet: Sheet, step: Str) -> BrowserTab {

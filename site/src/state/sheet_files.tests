@@ -1,5 +1,5 @@
 import test_tabs { css, open_tab, wait }
-import ../fixtures { exercise, tab_with }
+import ../fixtures { exercise, first_try, matching_at, tab_with }
 import ../gestures { open_file, save_file, shown }
 import ../rules/ink { Point, Span, Stroke }
 import ../rules/sheet { Remark }
@@ -33,7 +33,12 @@ test "a file in which two remarks share an id isn't opened" {
   expect (tab.texts(css("#remarks q")) == ["Heavy", "Shaky"]) == opens
 }
 
-// As the first version kept it, with its one stem labelled twice.
+test "a kept sheet is saved as a file just as it is, with its chosen space and its remarks' ids" {
+  sheet = matching_at(first_try(), 1600)
+  expect shown(tab_with(sheet, "Label")) == SheetFile { title: "Exercise", sheet }
+}
+
+// As the first version kept it, with its one stem labelled twice and one id for both remarks.
 const twins = """
   \{"title":"Twins","begun":"2027-03-01T08:00:00Z","sheet":\{"is_sealed":true,"standard":\{},
   "strokes":[\{"points":[\{"x":1000,"y":1600},\{"x":1000,"y":2400}]}],"marks":\{
@@ -43,11 +48,18 @@ const twins = """
   \{"id":"a","span":\{"stroke":0,"first":1,"last":1},"text":"Shaky"}]}}}
   """
 
-test "a sheet like that which was opened earlier is kept, and its remarks are told apart" {
+test "a sheet of the first version is mended, whether it was kept or comes as a file" {
   tab = open_tab("/")
-  tab.store_file("sheets/twins", twins.bytes)
-  wait(1s)
-  for button in ["Sheets", "Open Twins", "Label"] { tab.click(button) }
+  if each("kept", "a file") == "kept" {
+    tab.store_file("sheets/twins", twins.bytes)
+    wait(1s)
+    for button in ["Sheets", "Open Twins"] { tab.click(button) }
+  } else {
+    wait(1s)
+    open_file(tab, twins.replace(`"begun":"2027-03-01T08:00:00Z",`, "").bytes)
+  }
+
+  tab.click("Label")
   expect tab.texts(css(".tally li"))
     == ["1 stem", "0 ovals", "0 joins", "0 letter spaces", "Word gaps: 0 found, 1 marked"]
   expect tab.texts(css("#remarks q")) == ["Heavy", "Shaky"]
