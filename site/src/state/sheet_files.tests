@@ -70,14 +70,6 @@ test "a sheet of the first version is mended, whether it was kept or comes as a 
   expect tab.attribute(css("#paper .remark .wash"), "d") == "M1000 1600h0"
 }
 
-test "a printout has the marked sheet and its notes, and no controls" {
-  tab = open_tab("/")
-  expect tab.is_visible("Print") and tab.is_visible("Reword remark A")
-  tab.set_printing(true)
-  expect not tab.is_visible("Print") and not tab.is_visible("Reword remark A")
-  expect tab.is_visible(css("#paper")) and tab.texts(css(".notes li")).size == 8
-}
-
 test "a sheet with 85 m of ink opens in another browser" {
   set_time_limit(300s)
   strokes = List.filled_by(500, row => Stroke {

@@ -108,3 +108,11 @@ test "a word gap that an exit stroke trails into isn't called a wide space" {
   expect tab.texts(css(".gauges b"))[2] == tally
   expect tab.texts(css("#departures b")).join(", ") == faults
 }
+
+test "a printout has the marked sheet and its notes, and no controls" {
+  tab = open_tab("/")
+  expect tab.is_visible("Print") and tab.is_visible("Reword remark A")
+  tab.set_printing(true)
+  expect not tab.is_visible("Print") and not tab.is_visible("Reword remark A")
+  expect tab.is_visible(css("#paper")) and tab.texts(css(".notes li")).size == 8
+}
