@@ -1,8 +1,44 @@
-import test_tabs { css, open_tab }
+import test_tabs { BrowserTab, css, open_tab, wait }
 import ./fixtures { exercise, tab_with }
 import ./gestures { click_at }
+import ./sample/example
 
 with test_tabs
+
+fn shows_fresh_example(tab: BrowserTab) -> Bool {
+  expect tab.texts(css(".gauges b")) == ["36 of 39 good", "44 of 46 good", "30 of 31 good"]
+  expect tab.texts(css("#departures b")) == [
+    "12.6° too upright",
+    "12.5° too upright",
+    "2.1 mm too tall",
+    "11.7° too upright",
+    "1.5 mm too tall",
+    "1.9 mm too tight",
+  ]
+
+  tab.texts(css("#remarks q"))
+    == ["Lovely. Make every oval like this one.", "Keep every hairline as light as this."]
+}
+
+test "a first visit has the example's critique, and a welcome until there's another sheet" {
+  tab = open_tab("/")
+  expect shows_fresh_example(tab)
+  expect tab.texts(css(".welcome"))[0].ends_with("This one has been done for you.")
+  tab.click("Blank sheet")
+  expect tab.count(css(".welcome")) == 0
+}
+
+test "deleting the only sheet lays out a fresh example" {
+  tab = open_tab("/")
+  for button in ["Remove remark A", "Upright", "Sheets", "Delete {example.title}", "Delete"] {
+    tab.click(button)
+  }
+
+  wait(1s)
+  expect tab.texts(css(".sheets b")) == [example.title]
+  tab.click("Close")
+  expect shows_fresh_example(tab)
+}
 
 test "each step fits a phone, where the paper slides and can still be selected from" {
   tab = tab_with(exercise(), "Write")

@@ -1,8 +1,9 @@
 import test_tabs { css, open_tab, wait }
 import ../fixtures { exercise, first_try, matching_at, tab_with }
-import ../gestures { open_file, save_file, shown }
+import ../gestures { blank_tab, drag, open_file, open_files, save_file, shown }
 import ../rules/ink { Point, Span, Stroke }
 import ../rules/sheet { Remark }
+import ../sample/example
 
 with test_tabs
 
@@ -18,6 +19,39 @@ test "a saved sheet opens in another browser, unless it's damaged" {
   open_file(other, file.body)
   expect other.value("Sheet title") == "Exercise"
   expect other.texts(css("#departures li")) == tab.texts(css("#departures li"))
+}
+
+test "of several files, each good one opens, and the list stays open to tell of a bad one" {
+  [one, two] = ["One", "Two"].map(title => json.encode(SheetFile { title, sheet: exercise() }))
+    else panic("there are two")
+  tab = open_tab("/")
+  wait(1s)
+  open_files(tab, [one.bytes, "not a sheet".bytes, two.bytes])
+  expect tab.count(css(".toast"), showing: "That isn't a sheet that was saved from this page.") == 1
+  expect tab.texts(css(".sheets b")) == ["Two", "One", example.title]
+  tab.click("Close")
+  expect tab.value("Sheet title") == "Two"
+}
+
+test "an untitled sheet that wasn't handed over can be finished in another browser" {
+  set_time_limit(120s)
+  tab = blank_tab()
+  tab.click("Upright")
+  for x in [1000, 1400] { drag(tab, [(x, 1600), (x, 2400)]) }
+  tab.type("Sheet title", "   ")
+  file = save_file(tab)
+  tab.click("Sheets")
+  expect tab.texts(css(".current b")) == ["Untitled sheet"]
+  expect file.name == "Untitled sheet.sheet.json"
+
+  other = open_tab("/", browser: "the assistant's")
+  open_file(other, file.body)
+  expect other.texts(css("[role=tab][aria-selected=true]")) == ["Write"]
+  drag(other, [(1800, 1600), (1800, 2400)])
+  other.click("Hand it over")
+  for key in ["n", "s", "n", "s", "n", "s"] { other.press(key) }
+  other.click("Critique")
+  expect other.texts(css(".gauges b")) == ["3 of 3 good", "3 of 3 good", "2 of 2 good"]
 }
 
 test "a file in which two remarks share an id isn't opened" {

@@ -1,10 +1,48 @@
 // Selecting ink with the pointer.
 import math { tau }
-import test_tabs { css, open_tab, wait }
-import ../gestures { blank_tab, drag, pin, shown }
+import test_tabs { BrowserTab, css, open_tab, wait }
+import ../fixtures { tab_with }
+import ../gestures { blank_tab, click_at, drag, pin, shown }
+import ../rules/helpers { unlabelled, upright }
 import ../sample/example
 
 with test_tabs
+
+// Its one stroke is 8 mm long, and has a point every 0.4 mm.
+fn tab_with_stroke() -> BrowserTab { tab_with(unlabelled([upright(4000)]), "Label") }
+
+fn selected_points(tab: BrowserTab) -> (Text, Text) {
+  (tab.value("First point"), tab.value("Last point"))
+}
+
+test "a finger selects ink from further off than a mouse does" {
+  set_time_limit(120s)
+  tab = tab_with_stroke()
+  for (tool, x, heading) in [
+    ("mouse", 4150, "A portion of a stroke"),
+    ("mouse", 4250, "Bare paper"),
+    ("finger", 4250, "A portion of a stroke"),
+    ("finger", 4350, "Bare paper"),
+  ] {
+    if tool == "mouse" {
+      click_at(tab, x, 2000)
+    } else {
+      tab.finger_down(css("#paper"), F64(x), 2000.0)
+      tab.finger_up()
+    }
+
+    expect tab.texts(css("#selected h2")) == [heading]
+    if heading != "Bare paper" { expect selected_points(tab) == ("0", "20") }
+  }
+}
+
+test "a press that moves 1.1 mm is a click, and one that moves 1.6 mm is a drag" {
+  tab = tab_with_stroke()
+  drag(tab, [(4000, 1920), (4000, 2030)])
+  expect selected_points(tab) == ("0", "20")
+  drag(tab, [(4000, 1920), (4000, 2080)])
+  expect selected_points(tab) == ("8", "12")
+}
 
 test "a remark goes on the side of an oval that was dragged down" {
   set_time_limit(120s)
@@ -46,7 +84,7 @@ test "a drag all the way round an oval selects it all, and one that stops short 
   for path in [round_oval(40), round_oval(40).reversed()] {
     tab.press("escape")
     drag(tab, path)
-    expect (tab.value("First point"), tab.value("Last point")) == ("0", "{points.size - 1}")
+    expect selected_points(tab) == ("0", "{points.size - 1}")
   }
 
   drag(tab, round_oval(32))
