@@ -84,7 +84,8 @@ pub fn write(stroke: Stroke) { portfolio.change(:write(stroke)) }
 
 pub fn take_back_stroke() {
   if not @can_take_back { return }
-  @taken_back.get_or_insert(portfolio.open_id, []).push(@sheet.strokes[@sheet.strokes.size - 1])
+  last = copy @sheet.strokes[@sheet.strokes.size - 1]
+  @taken_back.get_or_insert(portfolio.open_id, []).push(last)
   portfolio.change(:take_back_stroke)
 }
 
