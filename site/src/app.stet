@@ -24,7 +24,7 @@ view Page() {
     <main>
       if portfolio.sheets.size == 1 and desk.title == example.title { <Welcome/> }
       <tabs.Panel id="steps" class="step">
-        if portfolio.visit is some(visit) { <CurrentStep key={visit}/> }
+        if portfolio.visit is some(visit) { <CurrentStep key={visit.number}/> }
       </tabs.Panel>
     </main>
     <dialog.ConfirmDialog/>

@@ -40,7 +40,7 @@ task lay_out_example {
 
 // A sheet opens at the step that it's waiting for.
 task pick_up_sheet {
-  restart on portfolio.visit
+  restart on portfolio.visit?.number
 
   @step = if not @sheet.is_sealed {
     :write
@@ -52,9 +52,9 @@ task pick_up_sheet {
 }
 
 task carry_taken_back {
-  restart on portfolio.id_change
+  restart on portfolio.visit?.former_id
 
-  (before, after) = portfolio.id_change else return
+  (before, after) = (portfolio.visit?.former_id else return, portfolio.open_id)
   if @taken_back.swap_remove(before) is some(strokes) { @taken_back[after] = strokes }
 }
 

@@ -12,22 +12,16 @@ import ../rules/ruling { Aim, Guide, foot_guides, top_guides }
 import ../rules/sheet { GapMark, Marks, Part, Remark }
 import ./desk
 import ./portfolio
+import ./sitting
 import ./unfinished
 
 pub type Selection = ink(Span) | gap(GapMark)
 
-var picked: Selection? = none
-var picked_in_sitting = ""
+pub var selection: Selection? = none
 var history = undo.History<Marks>.new()
 
 // The portion that she left to go to a gap, from which she steps on afterward.
 var portion_left: Span? = none
-
-pub live selection: Selection? = if @picked_in_sitting == portfolio.sitting {
-  @picked
-} else {
-  none
-}
 
 pub live selected_span: Span? = if @selection is some(:ink(span))
     and span.fits(desk.sheet.strokes) {
@@ -68,15 +62,16 @@ pub live can_remove = match @selection {
 pub live can_undo = @history.can_undo()
 pub live can_redo = @history.can_redo()
 
-task forget_history {
-  restart on portfolio.sitting
+task start_afresh {
+  restart on sitting.number
 
+  @selection = none
   @history.clear()
 }
 
 pub fn select(next: Selection?) {
   if @selected_gap is none { @portion_left = @selected_span }
-  (@picked, @picked_in_sitting) = (next, portfolio.sitting)
+  @selection = next
 }
 
 pub fn select_beside(is_forward: Bool) {

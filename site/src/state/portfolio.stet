@@ -6,16 +6,15 @@ import ../rules/entry { Entry }
 import ../rules/sheet { Sheet }
 import ../rules/versions
 import ./shelf { shelf }
+import ./sitting
 
-// The open sheet as this tab last left it, and how often another tab has changed that.
-var last_seen: Sheet? = none
-var outside_changes = 0
-var sheets_opened = 0
+// One spell of having a sheet open. The sheet's id changes during it if that turns out to be the
+// other version, and `former_id` is then the one that it had just before.
+pub data Visit { number: Int, former_id: Text? = none }
 
-// The open sheet's id before and after it last turned out to be the other version.
-pub var id_change: (Text, Text)? = none
+var latest_visit = Visit { number: 0 }
 
-live stored = shelf(on.outside_change: notice_outside_change())
+live stored = shelf(on.outside_change: sitting.see_outside_save(@open_entry?.sheet))
 live chosen = storage.slot<Text>("open-sheet", "", area: :session)
 live chosen_version = storage.slot<Text>("open-version", "", area: :session)
 
@@ -30,19 +29,12 @@ live followed: Text? = versions.follow(@sheets, @chosen.value, @chosen_version.v
 
 pub live open_id: Text = @followed else (@newest_first.first() else "")
 pub live open_entry = @sheets.get(@open_id)?.entry
+pub live visit: Visit? = if @followed is none { none } else { @latest_visit }
 
 // Any other sheet can be the open one's earlier try, for as long as it's kept.
 pub live other_ids = @newest_first.filter(id => id != @open_id)
 pub live earlier_id: Text? = @other_ids.first_where(id => id == @open_entry?.laid_over)
 pub live earlier_entry = @sheets.get(@earlier_id else "")?.entry
-
-// This changes when another sheet is opened. Unlike the id, it stays the same when the open sheet
-// turns out to be the other version.
-pub live visit: Int? = if @followed is none { none } else { @sheets_opened }
-
-// This changes when another sheet is opened, or another tab changes this one. A selection or an
-// Undo from before then may no longer fit the sheet.
-pub live sitting = "{@visit else -1} {@outside_changes}"
 
 // A tab that opens on the newest sheet stays on it, even once there's a newer one.
 task stay_on_sheet {
@@ -51,23 +43,18 @@ task stay_on_sheet {
   open(@open_id)
 }
 
-task look_at_sheet {
-  restart on @visit
+task begin_sitting {
+  restart on @visit?.number
 
-  @last_seen = @open_entry?.sheet
-}
-
-fn notice_outside_change() {
-  if @open_entry?.sheet != @last_seen { @outside_changes += 1 }
-  @last_seen = @open_entry?.sheet
+  sitting.begin(@open_entry?.sheet)
 }
 
 pub fn open(id: Str) {
   store_key = copy (@sheets.get(id) else return).store_key
   if @followed != id {
-    @sheets_opened += 1
+    @latest_visit = Visit { number: @latest_visit.number + 1 }
   } else if @chosen.value != id {
-    @id_change = (@chosen.value, id)
+    @latest_visit = Visit { ..@latest_visit, former_id: @chosen.value }
   }
 
   @chosen.set(id)
@@ -86,7 +73,7 @@ pub fn choose_earlier(id: Text?) { save(entry => entry.lay_over(id)) }
 
 pub fn change(wanted: Change) {
   save(entry => entry.apply(wanted))
-  @last_seen = @open_entry?.sheet
+  sitting.see_own_change(@open_entry?.sheet)
 }
 
 fn save(make_change: fn(edit Entry)) {

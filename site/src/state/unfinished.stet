@@ -14,9 +14,9 @@ pub live rewordings: Map<Text, Text> = @typing.rewordings
 
 // Both tabs showed what had been typed before their versions parted, so both versions keep it.
 task carry_typing {
-  restart on portfolio.id_change
+  restart on portfolio.visit?.former_id
 
-  (before, after) = portfolio.id_change else return
+  (before, after) = (portfolio.visit?.former_id else return, portfolio.open_id)
   if not @by_sheet.value.has(after) and @by_sheet.value.get(before) is some(typed) { keep(typed) }
 }
 

@@ -9,7 +9,7 @@ import ../rules/sheet { Part }
 import ../rules/word_gaps { found_gaps }
 import ../state/desk
 import ../state/marking
-import ../state/portfolio
+import ../state/sitting
 import ./aim { AimControls }
 import ./label_buttons { LabelButtons }
 import ./label_paper { LabelPaper }
@@ -42,7 +42,7 @@ pub view LabelStep() {
       </button>
     </SheetBar>
     <Slider>
-      <LabelPaper key={portfolio.sitting} on.press={prop_open()}>
+      <LabelPaper key={sitting.number} on.press={prop_open()}>
         <NotesOnPaper notes={@remarks} spotlit={@spotlit}/>
       </LabelPaper>
     </Slider>

@@ -1,4 +1,4 @@
-import test_tabs { css }
+import test_tabs { css, open_tab, wait }
 import ../fixtures { exercise, tab_with }
 import ../gestures { blank_tab, click_at, drag, stroke_count }
 import ../rules/helpers { sheet_of, through }
@@ -147,4 +147,19 @@ test "the keys reach every letter space and every marked gap, in either directio
 
     expect tab.count(css("#paper .calipers")) == counted and tab.count(css(".marked-gap")) == marked
   }
+}
+
+test "a selection and an Undo last through another tab's retitling, but not through its marks" {
+  set_time_limit(120s)
+  tab = tab_with(exercise(), "Label")
+  for key in ["n", "o"] { tab.press(key) }
+  wait(1s)
+  other = open_tab("/")
+  for button in ["Sheets", "Open Exercise", "Label"] { other.click(button) }
+  other.type("Sheet title", "Monday")
+  wait(1s)
+  expect tab.value("Sheet title") == "Monday" and tab.is_enabled("Stem") and tab.is_enabled("Undo")
+  for button in ["Next portion", "Join"] { other.click(button) }
+  wait(1s)
+  expect tab.is_disabled("Stem") and tab.is_disabled("Undo")
 }
