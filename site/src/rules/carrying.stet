@@ -1,10 +1,11 @@
 // What "Carry labels over" adds to a sheet.
-import ./counterparts { counterparts }
-import ./midline { Place, Stretch, crossings }
+import ./counterparts { Pair, counterparts }
+import ./midline { Stretch }
 import ./retracing { could_come_from, retraced }
 import ./ruling { line_count }
 import ./sheet { GapMark, Label, Sheet }
-import ./spacing { Body, Rhythm, bodies_on, unconnected_gaps }
+import ./spacing { Rhythm, unconnected_gaps }
+import ./survey { Survey }
 import ./word_gaps { word_gaps }
 
 pub data Carried { labels: List<Label>, gaps: List<GapMark> }
@@ -27,20 +28,14 @@ fn gaps_to_mark(earlier: Sheet, sheet: Sheet) -> List<GapMark> {
   earlier_gaps = word_gaps(earlier)
   var marks = List<GapMark>()
   for line in 0..line_count {
-    gaps = earlier_gaps.filter(gap => gap.line == line) + unconnected_gaps(earlier, line)
-    earlier_bodies = bodies_on(earlier, crossings(earlier.strokes, line), line)
-    var sides = List<Side>()
-    for body in bodies_on(sheet, crossings(sheet.strokes, line), line) {
-      pair = pairs.first_where(pair => pair.now == body.label) else continue
-      was = standing(pair.was, earlier_bodies, earlier, sheet.standard.slant())
-      sides.push(Side { now: body.stretch, was })
-    }
-
-    for space in spaces.map(space => space.stretch).filter(stretch => stretch.line == line) {
-      before = sides.filter(side => side.now.right == space.left)
-      after = sides.filter(side => side.now.left == space.right)
-      if before.any(one => after.any(other => are_parted(one.was, other.was, gaps))) {
-        marks.push(GapMark { line, x: space.middle() })
+    // Its places are slid along this sheet's slant, as they were to find the counterparts.
+    survey = Survey.along(sheet.standard.slant(), earlier, line)
+    gaps = earlier_gaps.filter(gap => gap.line == line) + unconnected_gaps(survey)
+    for space in spaces {
+      if space.stretch.line != line { continue }
+      (before, after) = (stood(space.before, pairs, survey), stood(space.after, pairs, survey))
+      if before.any(one => after.any(other => are_parted(one, other, gaps))) {
+        marks.push(GapMark { line, x: space.stretch.middle() })
       }
     }
   }
@@ -48,14 +43,10 @@ fn gaps_to_mark(earlier: Sheet, sheet: Sheet) -> List<GapMark> {
   marks
 }
 
-// Where a stem or an oval stands on the midline, and where its counterpart did.
-data Side { now: Stretch, was: Stretch }
-
-// A portion that has no spaces of its own, such as a stem too short for the midline, has a place.
-fn standing(label: Size, bodies: [Body], sheet: Sheet, slant: Int) -> Stretch {
-  if bodies.first_where(body => body.label == label) is some(body) { return body.stretch }
-  place = Place.of(sheet.marks.labels[label].span.points(sheet.strokes), slant)
-  Stretch { line: place.line, left: place.x, right: place.x }
+// Where the counterparts of one side of a space stood on the earlier try.
+fn stood(side: [Size], pairs: [Pair], earlier: Survey) -> List<Stretch> {
+  labels = pairs.filter(pair => side.has(pair.now)).map(pair => pair.was)
+  earlier.bodies.filter(body => labels.has(body.label)).map(body => body.stretch)
 }
 
 fn are_parted(one: Stretch, other: Stretch, gaps: [Stretch]) -> Bool {

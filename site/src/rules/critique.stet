@@ -104,7 +104,7 @@ spec fn are_spaces_of(readings: [Reading], sheet: Sheet, matching: Int?) -> Bool
   rhythm = Rhythm.of(sheet)
   usual = matching else rhythm.median
   readings.size == rhythm.spaces.size and every i, space in rhythm.spaces {
-    readings[i].label == space.next
+    space.after.first() == readings[i].label
       and readings[i].value == :space(space.stretch)
       and readings[i].miss == space.stretch.right - space.stretch.left - usual
       and readings[i].allowed == sheet.standard.strictness.spacing
@@ -245,7 +245,7 @@ fn space_readings(sheet: Sheet, matching: Int?) -> List<Reading> {
 
   rhythm = Rhythm.of(sheet)
   rhythm.spaces.map(space => Reading {
-    label: space.next,
+    label: space.after[0],
     value: :space(space.stretch),
     miss: space.stretch.width() - (matching else rhythm.median),
     allowed: sheet.standard.strictness.spacing,

@@ -1,18 +1,16 @@
 // The space that the calligrapher has pointed to, for the others to match.
 import ./ink { Span }
-import ./midline { Stretch, crossings }
+import ./midline { Stretch }
 import ./sheet { ChosenSpace, GapMark, Sheet }
-import ./spacing { Body, Rhythm, bodies_on, is_narrow_or_connected, touching }
+import ./spacing { Rhythm, is_narrow_or_connected, touching }
+import ./survey { Body, Survey }
 import ./word_gaps { is_within_a_word }
 
 // The choice of the letter space that this place is in.
 pub fn choice_at(sheet: Sheet, place: GapMark) -> ChosenSpace? {
   space = try Rhythm.of(sheet).spaces.first_where(space => is_inside(place, space.stretch))
-  before = bodies_on(sheet, crossings(sheet.strokes, place.line), place.line)
-      .first_where(body => body.stretch.right == space.stretch.left)
-    else panic("a space begins where a stem or an oval ends")
-  labels = sheet.marks.labels
-  ChosenSpace { line: place.line, left: labels[before.label].span, right: labels[space.next].span }
+  (left, right) = (sheet.marks.labels[space.before[0]], sheet.marks.labels[space.after[0]])
+  ChosenSpace { line: place.line, left: left.span, right: right.span }
 }
 
 pub fn is_inside(place: GapMark, space: Stretch) -> Bool {
@@ -42,8 +40,8 @@ pub fn matched_space(sheet: Sheet) -> Stretch? {
   }
 
   chosen = try sheet.marks.chosen_space
-  bodies = bodies_on(sheet, crossings(sheet.strokes, chosen.line), chosen.line)
-  (left, right) = (on_side(chosen.left, bodies, sheet), on_side(chosen.right, bodies, sheet))
+  survey = Survey.of(sheet, chosen.line)
+  (left, right) = (on_side(chosen.left, survey), on_side(chosen.right, survey))
 
   // More of a side's letter may have been labelled since, and the space is then measured from that.
   Rhythm.of(sheet).spaces
@@ -56,8 +54,8 @@ pub fn matched_space(sheet: Sheet) -> Stretch? {
 }
 
 // A label that's on the same ink will do, so that a side can be trimmed.
-fn on_side(side: Span, bodies: [Body], sheet: Sheet) -> List<Body> {
-  bodies.filter(body => sheet.marks.labels[body.label].span.clashes_with(side))
+fn on_side(side: Span, survey: Survey) -> List<Body> {
+  survey.bodies.filter(body => body.has_sides and body.span.clashes_with(side))
 }
 
 pub fn matched_width(sheet: Sheet) -> Int? { matched_space(sheet).map(space => space.width()) }

@@ -1,25 +1,28 @@
 // The spaces between neighbouring stems and ovals, which give the writing its rhythm.
 import ./ink { Bounds, Span, mm }
-import ./midline { Crossing, Place, Stretch, crossings, stretch_over }
+import ./midline { Crossing, Place, Stretch, crossings }
 import ./nearness { come_within }
-import ./ruling { Guide, Line, line_count, line_nearest }
+import ./ruling { Guide, Line, line_count }
 import ./sheet { Label, Sheet }
+import ./survey { Survey }
 import ./word_gaps { is_within_a_word, word_gaps }
 
 // Ink that's closer than this belongs to one letter, as the oval and the stem of an "a" do.
 pub const touching = 1 * mm
 
-// `next` is the position, among the labels, of the stem or oval on the right.
-pub data Space { stretch: Stretch, next: Size }
+// `before` and `after` are the positions, among the labels, of the stems and ovals on its two
+// sides. A side has several only if they reach the very same point, and then the first stands for
+// them.
+pub data Space { stretch: Stretch, before: List<Size>, after: List<Size> }
 
 // `median` is the middle width. It's 0 if there are no spaces.
 pub data Rhythm { spaces: List<Space>, median: Int }
 
 // It's narrower than a word gap, or else ink connects the stems or ovals at its two ends.
 pub spec fn is_narrow_or_connected(stretch: Stretch, sheet: Sheet) -> Bool {
-  found = crossings(sheet.strokes, stretch.line)
+  survey = Survey.of(sheet, stretch.line)
   stretch.right - stretch.left < sheet.standard.word_gap_mm * mm
-    or is_connected(stretch, bodies_on(sheet, found, stretch.line), found, sheet)
+    or is_connected(space_over(stretch, survey), survey)
 }
 
 // No stem or oval stands in it, over 1 mm from both of its ends. One stands wherever it crosses the
@@ -90,125 +93,101 @@ fn all_spaces(sheet: Sheet) -> List<Space> {
 fn spaces_on(sheet: Sheet, line: Line) -> List<Space> {
   claim every space in result { is_clear_of_letters(space.stretch, sheet) }
 
-  found = crossings(sheet.strokes, line)
-  (bodies, letters) = (bodies_on(sheet, found, line), letters_on(sheet, found, line))
-  open_spaces(sheet, bodies, found, line)
-    .filter(space => not letters.any(x => is_well_inside(x, space.stretch)))
-    .filter(space => can_be_in_a_word(space.stretch, bodies, found, sheet))
-}
-
-// Everywhere that a stem or an oval stands on the midline, even one that has no spaces of its own,
-// or whose ink a join's label overlaps.
-fn letters_on(sheet: Sheet, found: [Crossing], line: Line) -> List<Int> {
-  claim every label in sheet.marks.labels {
-    own = found.filter(crossing => crossing.is_in(label.span))
-    place = Place.of(label.span.points(sheet.strokes), sheet.standard.slant())
-    label.part == :join
-      or if own.is_empty() {
-        place.line != line or result.has(place.x)
-      } else {
-        own.all(crossing => result.has(crossing.x))
-      }
-  }
-
-  var xs = List<Int>()
-  for label in sheet.marks.labels {
-    if label.part == :join { continue }
-    own = found.filter(crossing => crossing.is_in(label.span))
-    place = Place.of(label.span.points(sheet.strokes), sheet.standard.slant())
-    if own.is_empty() and place.line == line { xs.push(place.x) }
-    xs.append(own.map(crossing => crossing.x))
-  }
-
-  xs
+  spaces_of_kind(:letter_space, Survey.of(sheet, line))
 }
 
 // The spaces that are taken for word gaps because they're as wide, and no ink connects their sides.
-pub fn unconnected_gaps(sheet: Sheet, line: Line) -> List<Stretch> {
-  found = crossings(sheet.strokes, line)
-  bodies = bodies_on(sheet, found, line)
-  open_spaces(sheet, bodies, found, line)
-    .map(space => space.stretch)
-    .filter(stretch => not can_be_in_a_word(stretch, bodies, found, sheet))
+pub fn unconnected_gaps(survey: Survey) -> List<Stretch> {
+  spaces_of_kind(:word_gap, survey).map(space => space.stretch)
 }
 
-fn can_be_in_a_word(stretch: Stretch, bodies: [Body], found: [Crossing], sheet: Sheet) -> Bool {
-  stretch.width() < sheet.standard.word_gap_mm * mm or is_connected(stretch, bodies, found, sheet)
+// What the room between two neighbours comes to.
+type Kind = letter_space | word_gap | interrupted
+
+fn spaces_of_kind(kind: Kind, survey: Survey) -> List<Space> {
+  claim every space in result { space.stretch.line == survey.line }
+  claim every space in result { kind != :letter_space or not has_body(space.stretch, survey) }
+
+  between_neighbours(survey).filter(space => kind_of(space, survey) == kind)
 }
 
-fn open_spaces(sheet: Sheet, bodies: [Body], found: [Crossing], line: Line) -> List<Space> {
+fn kind_of(space: Space, survey: Survey) -> Kind {
+  if has_other_ink(space.stretch, survey) { return :interrupted }
+
+  // A stem or an oval with no sides stops a letter space, but not a word gap, since a word can end
+  // in one that's short of the midline. So this comes first.
+  is_wide = space.stretch.width() >= survey.sheet.standard.word_gap_mm * mm
+  if is_wide and not is_connected(space, survey) { return :word_gap }
+  if has_body(space.stretch, survey) { :interrupted } else { :letter_space }
+}
+
+// From each stem or oval to the next, wherever they're too far apart to be one letter.
+fn between_neighbours(survey: Survey) -> List<Space> {
   claim every space in result {
-    space.stretch.line == line and space.stretch.width() >= touching
+    space.stretch.line == survey.line
+      and space.stretch.width() >= touching
+      and space == space_over(space.stretch, survey)
   }
 
+  sides = survey.bodies.filter(body => body.has_sides).map(body => body.stretch)
   var spaces = List<Space>()
-  for i in 1..bodies.size {
+  for i in 1..sides.size {
     // The body that began last may end before an earlier one does, as a stem inside its oval would.
-    var stretch = Stretch { line, left: bodies[i - 1].stretch.right, right: bodies[i].stretch.left }
-    for body in bodies[..i] {
-      if stretch.left < body.stretch.right <= stretch.right { stretch.left = body.stretch.right }
+    var stretch = Stretch { line: survey.line, left: sides[i - 1].right, right: sides[i].left }
+    for earlier in sides[..i] {
+      if stretch.left < earlier.right <= stretch.right { stretch.left = earlier.right }
     }
 
-    if stretch.width() < touching or not is_open(stretch, found, sheet.marks.labels) { continue }
-    spaces.push(Space { stretch, next: bodies[i].label })
+    if stretch.width() >= touching { spaces.push(space_over(stretch, survey)) }
   }
 
   spaces
 }
 
-// Where a stem or an oval stands on the midline.
-pub data Body { stretch: Stretch, label: Size }
-
-pub fn bodies_on(sheet: Sheet, found: [Crossing], line: Line) -> List<Body> {
-  claim every body in result {
-    sheet.marks.labels.get(body.label)?.part is some(:stem | :oval)
+fn space_over(stretch: Stretch, survey: Survey) -> Space {
+  var before = List<Size>(), after = List<Size>()
+  for body in survey.bodies {
+    if not body.has_sides { continue }
+    if body.stretch.right == stretch.left { before.push(body.label) }
+    if body.stretch.left == stretch.right { after.push(body.label) }
   }
 
-  var bodies = List<Body>()
-  for position, label in sheet.marks.labels {
-    // One that strays into another line belongs to the line that its height is measured on.
-    if line_nearest(Bounds.around(label.span.points(sheet.strokes)).middle_y()) != line { continue }
-    own = found.filter(crossing => crossing.is_in(label.span))
-
-    // An oval that's open, as a "c" is, has no second side to measure from.
-    if label.part == :join or (label.part == :oval and own.size < 2) { continue }
-    bodies.push(Body { stretch: stretch_over(own, line) else continue, label: position })
-  }
-
-  bodies.sorted_by(body => body.stretch.left)
+  Space { stretch, before, after }
 }
 
-// Two bodies are neighbours if nothing lies between them, or just one join, however often that
-// crosses. Any other ink may be a letter that hasn't been labelled, or the tail of one word and the
-// lead-in of the next.
-fn is_open(stretch: Stretch, found: [Crossing], labels: [Label]) -> Bool {
-  inside = crossings_inside(stretch, found)
-  inside.is_empty() or labels.any(label => is_join_over(label, inside))
+// A space can be measured across one join, however often that crosses. Any other ink may be a
+// letter that hasn't been labelled, or the tail of one word and the lead-in of the next.
+fn has_other_ink(stretch: Stretch, survey: Survey) -> Bool {
+  inside = crossings_inside(stretch, survey)
+  not inside.is_empty() and not survey.sheet.marks.labels.any(label => is_join_over(label, inside))
+}
+
+// This finds one that's short of the midline, and one whose ink a join's label overlaps.
+fn has_body(stretch: Stretch, survey: Survey) -> Bool {
+  survey.bodies.any(body => body.stands_at.any(x => is_well_inside(x, stretch)))
 }
 
 fn is_join_over(label: Label, found: [Crossing]) -> Bool {
   label.part == :join and found.all(crossing => crossing.is_in(label.span))
 }
 
-fn crossings_inside(stretch: Stretch, found: [Crossing]) -> List<Crossing> {
-  found.filter(crossing => is_well_inside(crossing.x, stretch))
+fn crossings_inside(stretch: Stretch, survey: Survey) -> List<Crossing> {
+  survey.crossings.filter(crossing => is_well_inside(crossing.x, stretch))
 }
 
 fn is_well_inside(x: Int, stretch: Stretch) -> Bool {
   stretch.left + touching < x < stretch.right - touching
 }
 
-// One stroke holds the bodies at both ends, or the stroke of the join between them touches both. A
-// word's exit stroke touches only the first.
-fn is_connected(stretch: Stretch, bodies: [Body], found: [Crossing], sheet: Sheet) -> Bool {
-  labels = sheet.marks.labels
-  before =
-    bodies.filter(body => body.stretch.right == stretch.left).map(body => labels[body.label].span)
-  after =
-    bodies.filter(body => body.stretch.left == stretch.right).map(body => labels[body.label].span)
+// One stroke holds both of its sides, or the stroke of the join between them touches both. A word's
+// exit stroke touches only the first.
+fn is_connected(space: Space, survey: Survey) -> Bool {
+  sheet = survey.sheet
+  before = space.before.map(label => sheet.marks.labels[label].span)
+  after = space.after.map(label => sheet.marks.labels[label].span)
   if before.any(one => after.any(other => one.stroke == other.stroke)) { return true }
 
-  joins_in(stretch, found, sheet)
+  joins_in(space.stretch, survey)
     .any(join => touches(join.stroke, before, sheet) and touches(join.stroke, after, sheet))
 }
 
@@ -217,8 +196,8 @@ fn touches(stroke: Size, side: [Span], sheet: Sheet) -> Bool {
 }
 
 // The join that crosses the midline there. If no ink does, it's any that reaches into the space.
-fn joins_in(stretch: Stretch, found: [Crossing], sheet: Sheet) -> List<Span> {
-  inside = crossings_inside(stretch, found)
+fn joins_in(stretch: Stretch, survey: Survey) -> List<Span> {
+  inside = crossings_inside(stretch, survey)
   space = Bounds {
     left: stretch.left,
     top: Guide.ascender.y(stretch.line),
@@ -226,8 +205,8 @@ fn joins_in(stretch: Stretch, found: [Crossing], sheet: Sheet) -> List<Span> {
     bottom: Guide.descender.y(stretch.line),
   }
 
-  sheet.marks.labels
+  survey.sheet.marks.labels
     .filter(label => is_join_over(label, inside))
     .map(label => label.span)
-    .filter(span => Bounds.around(span.points(sheet.strokes)).overlaps(space))
+    .filter(span => Bounds.around(span.points(survey.sheet.strokes)).overlaps(space))
 }

@@ -168,3 +168,9 @@ test "a join that's selected generously doesn't carry a space across the letter 
   sheet.label(Label { span: Span.between(1, 20, 60), part: :oval })
   expect sheet.marks.labels.size == 4 and widths(sheet) == []
 }
+
+test "a space knows both of its sides, even where an oval and a stem end at one point" {
+  sheet = sheet_of([(upright(1800), :stem), (oval_at(1600), :oval), (upright(2200), :stem)])
+  expect Rhythm.of(sheet).spaces
+    == [Space { stretch: Stretch { line: 0, left: 1800, right: 2200 }, before: [1, 0], after: [2] }]
+}
