@@ -6,7 +6,8 @@ import ./rules/entry { Entry }
 import ./rules/helpers { backward, oval_at, rising, sheet_of, stems, through, upright }
 import ./rules/ink { Span, Stroke }
 import ./rules/matching { choice_at }
-import ./rules/sheet { GapMark, Remark, Sheet }
+import ./rules/midline { Place }
+import ./rules/sheet { Remark, Sheet }
 
 // It's held to 90 degrees. Its spaces are 4, 4, 5.5 and 4 mm, with a word gap of 16.5 mm before the
 // last. The second stem is drawn upward at 76 degrees, and the last is 1.8 mm short.
@@ -43,7 +44,7 @@ pub fn spread() -> Sheet { stems([1000, 1400, 2000, 2600, 3200].map(upright)) }
 
 // The sheet, once the space at this place on its first line has been chosen.
 pub fn matching_at(take sheet: Sheet, x: Int) -> Sheet {
-  sheet.choose_space(choice_at(sheet, GapMark { line: 0, x }) else panic("no space is there"))
+  sheet.choose_space(choice_at(sheet, Place { line: 0, x }) else panic("no space is there"))
   sheet
 }
 

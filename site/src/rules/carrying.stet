@@ -35,7 +35,7 @@ fn gaps_to_mark(earlier: Sheet, sheet: Sheet) -> List<GapMark> {
       if space.stretch.line != line { continue }
       (before, after) = (stood(space.before, pairs, survey), stood(space.after, pairs, survey))
       if before.any(one => after.any(other => are_parted(one, other, gaps))) {
-        marks.push(GapMark { line, x: space.stretch.middle() })
+        marks.push(GapMark.at(space.stretch.middle()))
       }
     }
   }

@@ -1,20 +1,16 @@
 // The space that the calligrapher has pointed to, for the others to match.
 import ./ink { Span }
-import ./midline { Stretch }
-import ./sheet { ChosenSpace, GapMark, Sheet }
+import ./midline { Place, Stretch }
+import ./sheet { ChosenSpace, Sheet }
 import ./spacing { Rhythm, is_narrow_or_connected, touching }
 import ./survey { Body, Survey }
 import ./word_gaps { is_within_a_word }
 
 // The choice of the letter space that this place is in.
-pub fn choice_at(sheet: Sheet, place: GapMark) -> ChosenSpace? {
-  space = try Rhythm.of(sheet).spaces.first_where(space => is_inside(place, space.stretch))
+pub fn choice_at(sheet: Sheet, place: Place) -> ChosenSpace? {
+  space = try Rhythm.of(sheet).spaces.first_where(space => space.stretch.holds(place))
   (left, right) = (sheet.marks.labels[space.before[0]], sheet.marks.labels[space.after[0]])
   ChosenSpace { line: place.line, left: left.span, right: right.span }
-}
-
-pub fn is_inside(place: GapMark, space: Stretch) -> Bool {
-  place.line == space.line and space.left < place.x < space.right
 }
 
 spec fn is_stem_or_oval(side: Span, sheet: Sheet) -> Bool {

@@ -1,7 +1,7 @@
 import ../fixtures { matching_at, spread }
 import ../sample/sample { Recipe }
 import ./helpers { oval_at, sheet_of, stems, through, two_words, upright, whole }
-import ./sheet { Label, Part }
+import ./sheet { GapMark, Label, Part }
 
 fn ends(sheet: Sheet) -> (Int, Int)? {
   matched_space(sheet).map(space => (space.left, space.right))
@@ -21,7 +21,7 @@ test "only a letter space can be chosen" {
     (sheet_of([(upright(1000), :stem), (oval_at(1600), :oval)]), 0, 1600),
   )
 
-  expect choice_at(sheet, GapMark { line, x }) is none
+  expect choice_at(sheet, Place { line, x }) is none
 }
 
 test "the choice waits while a side has no stem or oval label, and no wider space stands in" {
@@ -83,8 +83,7 @@ test "it isn't matched while it's a word gap, marked or found" {
 
 fn can_match_each_space(take sheet: Sheet) -> Bool {
   for space in Rhythm.of(sheet).spaces.map(space => space.stretch) {
-    x = space.middle()
-    sheet.choose_space(choice_at(sheet, GapMark { line: space.line, x }))
+    sheet.choose_space(choice_at(sheet, space.middle()))
     if matched_space(sheet) != space { return false }
   }
 

@@ -18,7 +18,11 @@ pub fn Place.of(points: [Point], slant: Int) -> Place {
 pub data Stretch { line: Line, left: Int, right: Int }
 
 pub fn Stretch.width(self) -> Int { @right - @left }
-pub fn Stretch.middle(self) -> Int { (@left + @right) / 2 }
+pub fn Stretch.middle(self) -> Place { Place { line: @line, x: (@left + @right) / 2 } }
+
+pub fn Stretch.holds(self, place: Place) -> Bool {
+  place.line == @line and @left < place.x < @right
+}
 
 pub fn Stretch.overlaps(self, other: Stretch) -> Bool {
   @line == other.line and @left < other.right and other.left < @right

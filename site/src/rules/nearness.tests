@@ -8,8 +8,8 @@ test "ink that's just the reach away is near, beside a slanted stroke or off its
   }
 }
 
-type Place = Int where 0 <= it <= 12
-type Corners = List<(Place, Place)> where 1 <= it.size <= 3
+type Coordinate = Int where 0 <= it <= 12
+type Corners = List<(Coordinate, Coordinate)> where 1 <= it.size <= 3
 
 // A point at every 4 hundredths of a millimetre or less.
 fn dotted(points: [Point]) -> List<Point> {

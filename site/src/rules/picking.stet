@@ -1,7 +1,7 @@
 // Works out which ink the calligrapher means by a click or a key.
 import ./ink { Bounds, Point, Span, Stroke, mm, paper_width }
 import ./midline { Place }
-import ./sheet { GapMark, Sheet }
+import ./sheet { Sheet }
 import ./spacing { Rhythm }
 
 // A stroke has turned once it has come back this far, so a tremble isn't a turn.
@@ -90,31 +90,34 @@ pub fn portion_beside(sheet: Sheet, current: Span?, is_forward: Bool) -> Span? {
 
 fn writing_order(span: Span) -> (Int, Int, Int) { (span.stroke, span.first, span.last) }
 
-// What a click on bare paper selects: the place on the midline that's along the slant from it, or a
-// marked gap that's close to there.
-pub fn gap_near(sheet: Sheet, pointer: Point) -> GapMark {
+// What a click on bare paper selects: the place on the midline that's along the slant from it, or
+// that of a marked gap that's close to there.
+pub fn place_near(sheet: Sheet, pointer: Point) -> Place {
   place = on_paper(Place.of([pointer], sheet.standard.slant()))
-  sheet.marks.gaps.first_where(gap => gap.line == place.line and (gap.x - place.x).abs() <= 2 * mm)
+  sheet.marks.gaps
+      .map(gap => gap.place())
+      .first_where(marked => marked.line == place.line and (marked.x - place.x).abs() <= 2 * mm)
     else place
 }
 
 // Where a portion stands on the midline.
-pub fn place_of(sheet: Sheet, span: Span) -> GapMark {
+pub fn place_of(sheet: Sheet, span: Span) -> Place {
   on_paper(Place.of(span.points(sheet.strokes), sheet.standard.slant()))
 }
 
-fn on_paper(place: Place) -> GapMark {
-  GapMark { line: place.line, x: place.x.clamp(0, paper_width) }
+fn on_paper(place: Place) -> Place { Place { ..place, x: place.x.clamp(0, paper_width) } }
+
+// The place of the letter space or marked gap that's after this one, or before it, going round at
+// the ends. A mark anywhere else would change no measurement.
+pub fn place_beside(sheet: Sheet, current: Place?, is_forward: Bool) -> Place? {
+  marked = sheet.marks.gaps.map(gap => gap.place())
+  var places = marked + Rhythm.of(sheet).spaces.map(space => space.stretch.middle())
+  places.sort_by(place => reading_order(place))
+  if not is_forward { places.reverse() }
+  from = current else return places.first()
+  places.first_where(
+    place => place != from and (reading_order(place) > reading_order(from)) == is_forward
+  ) else places.first()
 }
 
-// The letter space or marked gap that's after this place, or before it, going round at the ends. A
-// mark anywhere else would change no measurement.
-pub fn gap_beside(sheet: Sheet, current: GapMark?, is_forward: Bool) -> GapMark? {
-  var gaps = sheet.marks.gaps + Rhythm.of(sheet).spaces
-    .map(space => GapMark { line: space.stretch.line, x: space.stretch.middle() })
-  gaps.sort_by(gap => (gap.line, gap.x))
-  if not is_forward { gaps.reverse() }
-  from = current else return gaps.first()
-  gaps.first_where(gap => gap != from and ((gap.line, gap.x) > (from.line, from.x)) == is_forward)
-    else gaps.first()
-}
+fn reading_order(place: Place) -> (Int, Int) { (place.line, place.x) }

@@ -30,8 +30,8 @@ test "stepping visits each portion in turn, and goes round" {
   expect portion_beside(Sheet(), none, true) is none
 }
 
-test "a click above the line marks a gap along the slant from it" {
-  expect gap_near(Sheet(), Point { x: 3000, y: 4000 }) == GapMark { line: 1, x: 2300 }
+test "a click above the line selects the place along the slant from it" {
+  expect place_near(Sheet(), Point { x: 3000, y: 4000 }) == Place { line: 1, x: 2300 }
 }
 
 test "any point of any stroke can be clicked" (stroke: Stroke, choice: u8) {

@@ -2,6 +2,7 @@
 // refers to the writing, which is sealed for good when it's handed over or first marked.
 import json { Json }
 import ./ink { Span, Stroke, X }
+import ./midline { Place }
 import ./ruling { Aim, Line, Standard }
 
 pub table Part | title: Str {
@@ -18,6 +19,11 @@ pub data Label is Json { span: Span, part: Part, aim: Aim = Aim {} }
 
 // A place on a line's midline where one word ends and the next begins.
 pub data GapMark is Json { line: Line, x: X }
+
+// The place has to be on the paper.
+pub fn GapMark.at(place: Place) -> GapMark { GapMark { line: place.line, x: place.x } }
+
+pub fn GapMark.place(self) -> Place { Place { line: @line, x: @x } }
 
 pub data Remark is Json { key id: Text, span: Span, text: Text }
 

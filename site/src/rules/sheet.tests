@@ -49,10 +49,10 @@ test "a saved sheet isn't read if two remarks share an id, or two labels the sam
   expect json.try_decode<Sheet>(saved.replace(`"stroke":1`, `"stroke":0`)) is none
 }
 
-type Place = Int where 0 <= it < 10
+type Step = Int where 0 <= it < 10
 
 test "any marks of the first version are mended, and lose no remark" (
-  drawn: List<(Place, Place, Part)>,
+  drawn: List<(Step, Step, Part)>,
 ) {
   labels = drawn.map(((first, length, part)) => Label {
     span: Span.between(0, first, first + length + 1),

@@ -10,12 +10,13 @@ pub const unit = x_height / 100
 
 const point_spacing = 45.0
 
-type Place = Vec2<F64>
+// Where the pen is, before that's rounded to a point on the paper.
+type Location = Vec2<F64>
 
 // A letter as it's to be written. `x` is its left edge on the midline, and `growth` raises its top.
 pub data Letter { glyph: Glyph, line: Line, x: Int, slant: Int, growth: Int = 0 }
 
-fn Letter.place(self, x: Int, y: Int) -> Place {
+fn Letter.locate(self, x: Int, y: Int) -> Location {
   rise = F64(y * unit + @growth * y.clamp(0, 100) / 100)
   run = (rise - F64(x_height / 2)) * run_per_rise(@slant)
   vec2(F64(@x + x * unit) + run, F64(Guide.base.y(@line)) - rise)
@@ -32,7 +33,7 @@ pub fn Letter.ink_xs(self) -> List<Int> {
 pub type Scribe {
   pub readonly strokes: List<Stroke> = [],
   pub readonly labels: List<Label> = [],
-  at: Place = vec2(0.0, 0.0),
+  at: Location = vec2(0.0, 0.0),
   is_joining: Bool = false,
   // What's being drawn, and the point of the latest stroke at which it began.
   open_part: (Part, Size)? = none,
@@ -43,7 +44,7 @@ pub fn Scribe.new() -> Scribe { Scribe {} }
 pub fn Scribe.write_word(edit self, word: [Letter]) {
   for i, letter in word {
     if not @is_joining and letter.glyph.entry != :apart {
-      @move_to(letter.place(-44, if letter.glyph.entry == :arch { 40 } else { 4 }))
+      @move_to(letter.locate(-44, if letter.glyph.entry == :arch { 40 } else { 4 }))
       @join_to(letter)
     }
 
@@ -62,11 +63,11 @@ fn Scribe.write_letter(edit self, letter: Letter, next: Letter?) {
   var origin = 0
   for i, word in words {
     match word {
-      "M" => @move_to(read_place(letter, origin, words[i + 1]))
-      "L" => @line_to(read_place(letter, origin, words[i + 1]))
+      "M" => @move_to(read_location(letter, origin, words[i + 1]))
+      "L" => @line_to(read_location(letter, origin, words[i + 1]))
       "C" => {
-        places = words[i + 1..i + 4].map(pair => read_place(letter, origin, pair))
-        @curve_to(places[0], places[1], places[2])
+        locations = words[i + 1..i + 4].map(pair => read_location(letter, origin, pair))
+        @curve_to(locations[0], locations[1], locations[2])
       }
       "at" => origin = number(words[i + 1])
       "exit" => @exit(letter, next)
@@ -78,9 +79,9 @@ fn Scribe.write_letter(edit self, letter: Letter, next: Letter?) {
   @begin(none)
 }
 
-fn read_place(letter: Letter, origin: Int, pair: Str) -> Place {
+fn read_location(letter: Letter, origin: Int, pair: Str) -> Location {
   (x, some(y)) = pair.cut(',') else panic("the alphabet has a point with no comma")
-  letter.place(origin + number(x), number(y))
+  letter.locate(origin + number(x), number(y))
 }
 
 fn number(text: Str) -> Int { text.to_int() else panic("the alphabet has a bad number") }
@@ -92,13 +93,13 @@ fn Scribe.exit(edit self, letter: Letter, next: Letter?) {
     @is_joining = true
   } else {
     @begin(none)
-    is_low = @at.y > letter.place(0, 50).y
-    @sweep_to(letter.place(letter.glyph.width + 40, if is_low { 36 } else { 80 }))
+    is_low = @at.y > letter.locate(0, 50).y
+    @sweep_to(letter.locate(letter.glyph.width + 40, if is_low { 36 } else { 80 }))
   }
 }
 
-fn Letter.entry(self) -> Place {
-  if @glyph.entry == :arch { @place(-14, 100) } else { @place(0, 72) }
+fn Letter.entry(self) -> Location {
+  if @glyph.entry == :arch { @locate(-14, 100) } else { @locate(0, 72) }
 }
 
 fn Scribe.join_to(edit self, letter: Letter) {
@@ -109,7 +110,7 @@ fn Scribe.join_to(edit self, letter: Letter) {
 }
 
 // A hairline that sets off level and curves upward.
-fn Scribe.sweep_to(edit self, end: Place) {
+fn Scribe.sweep_to(edit self, end: Location) {
   way = end - @at
   @curve_to(@at + way.times(vec2(0.3, 0.0)), @at + way.times(vec2(0.66, 0.45)), end)
 }
@@ -125,23 +126,25 @@ fn Scribe.begin(edit self, next: Part?) {
   @open_part = if next is some(part) { (part, here) } else { none }
 }
 
-fn Scribe.move_to(edit self, place: Place) {
+fn Scribe.move_to(edit self, location: Location) {
   @begin(none)
-  @strokes.push(Stroke { points: [Point.near(place.x, place.y)] })
-  @at = place
+  @strokes.push(Stroke { points: [Point.near(location.x, location.y)] })
+  @at = location
 }
 
-fn Scribe.line_to(edit self, end: Place) { @curve_to(@at.mix(end, 0.33), @at.mix(end, 0.67), end) }
+fn Scribe.line_to(edit self, end: Location) {
+  @curve_to(@at.mix(end, 0.33), @at.mix(end, 0.67), end)
+}
 
 // A cubic Bézier curve.
-fn Scribe.curve_to(edit self, first: Place, second: Place, end: Place) {
+fn Scribe.curve_to(edit self, first: Location, second: Location, end: Location) {
   start = replace(edit @at, end)
   length = (first - start).length() + (second - first).length() + (end - second).length()
   steps = (length / point_spacing).ceil().to_int_clamped(1, 1000)
   for step in 1..=steps {
     t = F64(step) / F64(steps)
     middle = first.mix(second, t)
-    place = start.mix(first, t).mix(middle, t).mix(middle.mix(second.mix(end, t), t), t)
-    @strokes[@strokes.size - 1].points.push(Point.near(place.x, place.y))
+    location = start.mix(first, t).mix(middle, t).mix(middle.mix(second.mix(end, t), t), t)
+    @strokes[@strokes.size - 1].points.push(Point.near(location.x, location.y))
   }
 }

@@ -30,14 +30,14 @@ pub fn press(event: KeyEvent) {
     :label(part) => marking.label_selection(part)
     :aim_top => marking.aim_top_further()
     :aim_foot => marking.aim_foot_further()
-    :gap => marking.mark_selected_gap()
+    :gap => marking.mark_word_gap()
     :match_space => marking.match_selected_space()
     :remove => marking.remove_selected_mark()
     :carry_over => marking.carry_labels_over()
-    :next => marking.select_beside(true)
-    :previous => marking.select_beside(false)
-    :next_space => marking.select_gap_beside(true)
-    :previous_space => marking.select_gap_beside(false)
+    :next => marking.select_portion_beside(true)
+    :previous => marking.select_portion_beside(false)
+    :next_space => marking.select_place_beside(true)
+    :previous_space => marking.select_place_beside(false)
     :remark => Window.focus("remark")
     :deselect => marking.select(none)
     :undo => marking.step_back()

@@ -5,9 +5,9 @@ import widgets/toasts
 import ../rules/carrying { Carried }
 import ../rules/change { Change }
 import ../rules/ink { Span }
-import ../rules/matching { choice_at, is_inside }
-import ../rules/midline { Stretch }
-import ../rules/picking { gap_beside, place_of, portion_beside }
+import ../rules/matching { choice_at }
+import ../rules/midline { Place, Stretch }
+import ../rules/picking { place_beside, place_of, portion_beside }
 import ../rules/ruling { Aim, Guide, foot_guides, top_guides }
 import ../rules/sheet { GapMark, Marks, Part, Remark }
 import ./desk
@@ -15,12 +15,12 @@ import ./portfolio
 import ./sitting
 import ./unfinished
 
-pub type Selection = ink(Span) | gap(GapMark)
+pub type Selection = ink(Span) | place(Place)
 
 pub var selection: Selection? = none
 var history = undo.History<Marks>.new()
 
-// The portion that she left to go to a gap, from which she steps on afterward.
+// The portion that she left to go to a place on the midline, from which she steps on afterward.
 var portion_left: Span? = none
 
 pub live selected_span: Span? = if @selection is some(:ink(span))
@@ -30,11 +30,15 @@ pub live selected_span: Span? = if @selection is some(:ink(span))
   none
 }
 
-pub live selected_gap: GapMark? = if @selection is some(:gap(gap)) { gap } else { none }
+pub live selected_place: Place? = if @selection is some(:place(place)) { place } else { none }
+
+// The word gap that's marked at the selected place.
+pub live selected_gap: GapMark? =
+  desk.sheet.marks.gaps.first_where(gap => gap.place() == @selected_place)
 
 // The letter space that the selected place is in.
-pub live selected_space: Stretch? = if @selected_gap is some(place) {
-  desk.readings.filter_map(reading => reading.space()).first_where(space => is_inside(place, space))
+pub live selected_space: Stretch? = if @selected_place is some(place) {
+  desk.readings.filter_map(reading => reading.space()).first_where(space => space.holds(place))
 } else {
   none
 }
@@ -51,11 +55,11 @@ pub live selected_aim: Aim? = if @selected_span is some(span)
 }
 
 pub live can_label = @selected_span is some(span) and span.first < span.last
-pub live can_mark_gap = @selected_gap is some(gap) and not desk.sheet.marks.gaps.has(gap)
+pub live can_mark_gap = @selected_place is not none and @selected_gap is none
 
 pub live can_remove = match @selection {
   some(:ink(span)) => desk.sheet.marks.has_label_over(span)
-  some(:gap(gap)) => desk.sheet.marks.gaps.has(gap)
+  some(:place(_)) => @selected_gap is not none
   none => false
 }
 
@@ -70,18 +74,18 @@ task start_afresh {
 }
 
 pub fn select(next: Selection?) {
-  if @selected_gap is none { @portion_left = @selected_span }
+  if @selected_place is none { @portion_left = @selected_span }
   @selection = next
 }
 
-pub fn select_beside(is_forward: Bool) {
-  from = if @selected_gap is none { @selected_span } else { @portion_left }
+pub fn select_portion_beside(is_forward: Bool) {
+  from = if @selected_place is none { @selected_span } else { @portion_left }
   select(:ink(portion_beside(desk.sheet, from, is_forward) else return))
 }
 
-pub fn select_gap_beside(is_forward: Bool) {
-  from = if @selected_span is some(span) { place_of(desk.sheet, span) } else { @selected_gap }
-  select(:gap(gap_beside(desk.sheet, from, is_forward) else return))
+pub fn select_place_beside(is_forward: Bool) {
+  from = if @selected_span is some(span) { place_of(desk.sheet, span) } else { @selected_place }
+  select(:place(place_beside(desk.sheet, from, is_forward) else return))
 }
 
 pub fn label_selection(part: Part) {
@@ -108,12 +112,12 @@ fn aim_selection(aim: Aim) {
   if @selected_span is some(span) { change(:aim(span, aim)) }
 }
 
-pub fn mark_selected_gap() {
-  if @selected_gap is some(gap) { change(:mark_gap(gap)) }
+pub fn mark_word_gap() {
+  if @selected_place is some(place) { change(:mark_gap(GapMark.at(place))) }
 }
 
 pub fn match_selected_space() {
-  chosen = choice_at(desk.sheet, @selected_gap else return) else return
+  chosen = choice_at(desk.sheet, @selected_place else return) else return
   change(:choose_space(if @is_matched_selected { none } else { chosen }))
 }
 

@@ -75,7 +75,10 @@ view Selected() {
   } else if marking.is_matched_selected {
     <h2>"The space to match"</h2>
     <p>"Every other letter space is held to its width. Press M again to go back to the median."</p>
-  } else if marking.can_mark_gap {
+  } else if marking.selected_gap is not none {
+    <h2>"A word gap"</h2>
+    <p>"No letter space is counted across it."</p>
+  } else if marking.selected_place is not none {
     <h2>"Bare paper"</h2>
     <p>"If one word ends here and another begins, mark it as a word gap."</p>
     if marking.selected_space is some(space) {
@@ -83,9 +86,6 @@ view Selected() {
         "This space is {wording.millimetres(space.width())}. Match it to hold the others to that."
       </p>
     }
-  } else if marking.selected_gap is not none {
-    <h2>"A word gap"</h2>
-    <p>"No letter space is counted across it."</p>
   } else if desk.sheet.strokes.is_empty() {
     <h2>"Nothing to label yet"</h2>
     <p>"Write on this sheet first, or open a sample."</p>

@@ -22,7 +22,7 @@ pub view LabelButtons() {
       label="Word gap"
       shortcut="G"
       disabled={not marking.can_mark_gap}
-      on.click={marking.mark_selected_gap()}
+      on.click={marking.mark_word_gap()}
     >
       <i class="part-gap"></i>
     </KeyButton>
@@ -57,7 +57,7 @@ pub view LabelButtons() {
       label="Previous portion"
       shortcut="P"
       class="ghost"
-      on.click={marking.select_beside(false)}
+      on.click={marking.select_portion_beside(false)}
     >
       <Icon name={icons.chevron_left}/>
     </KeyButton>
@@ -65,7 +65,7 @@ pub view LabelButtons() {
       label="Next portion"
       shortcut="N"
       class="ghost"
-      on.click={marking.select_beside(true)}
+      on.click={marking.select_portion_beside(true)}
     >
       <Icon name={icons.chevron_right}/>
     </KeyButton>
@@ -73,7 +73,7 @@ pub view LabelButtons() {
       label="Previous space"
       shortcut="Shift+P"
       class="ghost"
-      on.click={marking.select_gap_beside(false)}
+      on.click={marking.select_place_beside(false)}
     >
       <Icon name={icons.chevrons_left}/>
     </KeyButton>
@@ -81,7 +81,7 @@ pub view LabelButtons() {
       label="Next space"
       shortcut="Shift+N"
       class="ghost"
-      on.click={marking.select_gap_beside(true)}
+      on.click={marking.select_place_beside(true)}
     >
       <Icon name={icons.chevrons_right}/>
     </KeyButton>

@@ -35,7 +35,7 @@ pub view LabelPaper(children: view(), on.press) {
       @press = Press { pointer: event.id, at, earlier: marking.selection }
       marking.select(:ink(picking.portion_at(desk.sheet, start)))
     } else if not desk.sheet.strokes.is_empty() {
-      marking.select(:gap(picking.gap_near(desk.sheet, at)))
+      marking.select(:place(picking.place_near(desk.sheet, at)))
     }
   }
 
@@ -89,8 +89,8 @@ pub view LabelPaper(children: view(), on.press) {
     for i, reading in desk.readings key i {
       if reading.value is :space(stretch) { <path class="calipers" d={calipers(stretch)}/> }
     }
-    if marking.selected_gap is some(gap) {
-      <path class="caret" d={band(gap.line, gap.x - mm, gap.x + mm)}/>
+    if marking.selected_place is some(place) {
+      <path class="caret" d={band(place.line, place.x - mm, place.x + mm)}/>
     }
     children()
   </Paper>
@@ -120,7 +120,7 @@ view MatchedSpace(space: Stretch) {
 
   <g class="matched-space part-matched">
     <path d={band(space.line, space.left, space.right)}/>
-    <text x={space.middle() - run_for(drop)} y={midline_y(space.line) + drop + mm}>
+    <text x={space.middle().x - run_for(drop)} y={midline_y(space.line) + drop + mm}>
       "like this"
     </text>
   </g>
