@@ -1,8 +1,8 @@
 // Works out which ink a drag has travelled along. Where strokes meet, or one meets itself, the
 // pointer's place can't tell which ink is meant, so every way that it could have gone is followed,
 // and the one that fits the whole drag best is selected.
+import ./geometry { Track }
 import ./ink { Point, Span, Stroke, mm }
-import ./picking { is_ring, turns }
 
 // A drag that ends within this many points of a turn was meant to reach it.
 const snap_points = 2
@@ -36,53 +36,45 @@ type Way = along | over_ends | jump
 // `from`, where it began or last left some ink out. `earlier` is what it went along before that.
 data Trail { misfit: F64, earlier: List<Span> = [], from: Size, at: Size }
 
-// A stroke that passes where the drag began. `along` has the length of ink up to each point.
-data Track { stroke: Size, is_ring: Bool, along: List<F64>, trails: List<Trail> }
+// A stroke that passes where the drag began, and the likeliest courses along it.
+data Candidate { track: Track, trails: List<Trail> }
 
-fn Track.length(self) -> F64 { @along[@along.size - 1] }
-fn Track.length_of(self, part: Span) -> F64 { @along[part.last] - @along[part.first] }
-
-pub type Drag { began: Point, pointer: Point, tracks: List<Track> }
+pub type Drag { began: Point, pointer: Point, candidates: List<Candidate> }
 
 // It's none if no ink is within reach.
 pub fn Drag.begin(strokes: [Stroke], pointer: Point, reach: Int) -> Drag? {
-  var tracks = List<Track>()
+  var candidates = List<Candidate>()
 
   // In a tie the later stroke wins, as it does for a click.
   for number, stroke in reverse strokes {
     if stroke.points.all(point => point.distance_to(pointer) > F64(reach)) { continue }
     trails = points_near(stroke, pointer)
       .map(at => Trail { misfit: end_weight * straying(stroke.points[at], pointer), from: at, at })
-    tracks.push(Track {
-      stroke: number,
-      is_ring: is_ring(stroke),
-      along: lengths_along(stroke),
-      trails: likeliest(trails),
-    })
+    candidates.push(Candidate { track: Track.of(strokes, number), trails: likeliest(trails) })
   }
 
-  if tracks.is_empty() { none } else { Drag { began: pointer, pointer, tracks } }
+  if candidates.is_empty() { none } else { Drag { began: pointer, pointer, candidates } }
 }
 
 pub fn Drag.move(edit self, strokes: [Stroke], to: Point) {
   step = @pointer.distance_to(to)
   if step < least_move { return }
   @pointer = to
-  for edit track in @tracks {
-    stroke = strokes[track.stroke]
-    track.trails = likeliest(
-      points_near(stroke, to).map(at => track.trail_to(at, step, straying(stroke.points[at], to)))
-    )
+  for edit candidate in @candidates {
+    stroke = strokes[candidate.track.stroke]
+    trails = points_near(stroke, to)
+      .map(at => candidate.trail_to(at, step, straying(stroke.points[at], to)))
+    candidate.trails = likeliest(trails)
   }
 }
 
 // The best way to come to this point, when the pointer has moved by `step`.
-fn Track.trail_to(self, at: Size, step: F64, strayed: F64) -> Trail {
-  before = @trails.min_by(trail => trail.misfit + @best_way(trail.at, at, step).1)
-    else panic("a track always has a trail")
-  (way, added) = @best_way(before.at, at, step)
+fn Candidate.trail_to(self, at: Size, step: F64, strayed: F64) -> Trail {
+  before = @trails.min_by(trail => trail.misfit + best_way(@track, trail.at, at, step).1)
+    else panic("a candidate always has a trail")
+  (way, added) = best_way(@track, before.at, at, step)
   misfit = before.misfit + added + strayed * step / F64(mm)
-  last = @along.size - 1
+  last = @track.along.size - 1
   (left_at, from) = match way {
     :along => return Trail { ..before, misfit, at }
     :over_ends => if at < before.at { (last, 0) } else { (0, last) }
@@ -91,18 +83,18 @@ fn Track.trail_to(self, at: Size, step: F64, strayed: F64) -> Trail {
 
   Trail {
     misfit,
-    earlier: before.earlier + [Span.between(@stroke, before.from, left_at)],
+    earlier: before.earlier + [Span.between(@track.stroke, before.from, left_at)],
     from,
     at,
   }
 }
 
 // How best to get between two points in one step, and the misfit of that.
-fn Track.best_way(self, from: Size, to: Size, step: F64) -> (Way, F64) {
-  length = (@along[to] - @along[from]).abs()
+fn best_way(track: Track, from: Size, to: Size, step: F64) -> (Way, F64) {
+  length = (track.along[to] - track.along[from]).abs()
   along = gliding(length, step, to < from)
-  over_ends = gliding(@length() - length, step, to > from)
-  if @is_ring and over_ends < min(along, jump_misfit) { return (:over_ends, over_ends) }
+  over_ends = gliding(track.length() - length, step, to > from)
+  if track.is_ring and over_ends < min(along, jump_misfit) { return (:over_ends, over_ends) }
   if along <= jump_misfit { (:along, along) } else { (:jump, jump_misfit) }
 }
 
@@ -132,28 +124,15 @@ fn likeliest(trails: [Trail]) -> List<Trail> {
   trails.sorted_by(trail => trail.misfit)[..min(trails.size, most_trails)]
 }
 
-fn lengths_along(stroke: Stroke) -> List<F64> {
-  var along: List<F64> = [0.0]
-  for i in 1..stroke.points.size {
-    along.push(along[i - 1] + stroke.points[i - 1].distance_to(stroke.points[i]))
-  }
-
-  along
-}
-
 // What the drag selects: the longest unbroken portion that it went along, or the whole of a ring
 // that it went round.
 pub fn Drag.portion(self, strokes: [Stroke]) -> Span {
   (track, trail) = @best(strokes)
-  stroke = strokes[track.stroke]
   parts = merged(trail.earlier + [Span.between(track.stroke, trail.from, trail.at)])
-  if track.is_ring and @has_gone_round(track, parts) {
-    return Span.between(track.stroke, 0, stroke.points.size - 1)
-  }
+  if track.is_ring and @has_gone_round(track, parts) { return track.whole() }
 
   longest = parts.max_by(part => track.length_of(part)) else panic("a trail has a part")
-  ends = turns(stroke)
-  Span.between(track.stroke, snap(longest.first, ends), snap(longest.last, ends))
+  Span.between(track.stroke, snap(longest.first, track.turns), snap(longest.last, track.turns))
 }
 
 // One that's back where it began may have left out more, where the ring's ends overlap.
@@ -165,15 +144,15 @@ fn Drag.has_gone_round(self, ring: Track, parts: [Span]) -> Bool {
 
 fn Drag.best(self, strokes: [Stroke]) -> (Track, Trail) {
   var best: (Size, Size) = (0, 0), least = F64.infinity()
-  for i, track in @tracks {
-    for j, trail in track.trails {
+  for i, Candidate { track, trails } in @candidates {
+    for j, trail in trails {
       misfit =
         trail.misfit + end_weight * straying(strokes[track.stroke].points[trail.at], @pointer)
       if misfit < least { (best, least) = ((i, j), misfit) }
     }
   }
 
-  (@tracks[best.0], @tracks[best.0].trails[best.1])
+  (@candidates[best.0].track, @candidates[best.0].trails[best.1])
 }
 
 // Parts that meet or overlap become one.

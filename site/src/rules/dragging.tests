@@ -1,6 +1,7 @@
 // Each drag here is made by going along some ink, so the right answer is known beforehand.
 import math { tau }
 import ../sample/example
+import ./geometry { turns }
 import ./helpers { oval_at, through, upright }
 import ./ink { Bounds, mm }
 import ./pen { Pen }

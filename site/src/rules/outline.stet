@@ -1,21 +1,12 @@
 // The shape of a portion, apart from where it stands, how fast it was drawn and in which direction.
 import vectors { Vec2, vec2 }
+import ./geometry { distances_along }
 import ./ink { Bounds, Point }
 
 const sample_count = 24
 
 // Places at even steps along the ink, measured from the middle of its box.
 pub type Outline { samples: List<Vec2<F64>> }
-
-// How far along the ink each point is.
-pub fn distances_along(points: [Point]) -> List<F64> {
-  var distances: List<F64> = [0.0]
-  for i in 1..points.size {
-    distances.push(distances[i - 1] + points[i - 1].distance_to(points[i]))
-  }
-
-  distances
-}
 
 pub fn Outline.of(points: [Point]) -> Outline {
   require points.size >= 2

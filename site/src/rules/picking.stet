@@ -1,11 +1,9 @@
 // Works out which ink the calligrapher means by a click or a key.
-import ./ink { Bounds, Point, Span, Stroke, mm, paper_width }
+import ./geometry { pieces }
+import ./ink { Point, Span, Stroke, mm, paper_width }
 import ./midline { Place }
 import ./sheet { Sheet }
 import ./spacing { Rhythm }
-
-// A stroke has turned once it has come back this far, so a tremble isn't a turn.
-const least_turn = 1 * mm
 
 // One point of one stroke.
 pub data Spot { stroke: Size, point: Size }
@@ -22,44 +20,6 @@ pub fn spot_near(strokes: [Stroke], pointer: Point, reach: Int) -> Spot? {
   }
 
   nearest
-}
-
-// The stroke's ends, and the points where it turns from rising to falling or back.
-pub fn turns(stroke: Stroke) -> List<Size> {
-  var found: List<Size> = [0], furthest: Size = 0, heading = 0
-  for i, point in stroke.points {
-    moved = point.y - stroke.points[furthest].y
-    if moved * heading > 0 {
-      furthest = i
-    } else if moved.abs() >= least_turn {
-      if heading != 0 { found.push(furthest) }
-      (furthest, heading) = (i, if moved > 0 { 1 } else { -1 })
-    }
-  }
-
-  found + [stroke.points.size - 1]
-}
-
-// Whether the stroke ends where it began, and goes round something on its way.
-pub fn is_ring(stroke: Stroke) -> Bool {
-  points = stroke.points
-  var twice_area = 0
-  for i, point in points {
-    next = points[(i + 1) % points.size]
-    twice_area += point.x * next.y - next.x * point.y
-  }
-
-  height = Bounds.around(points).height()
-  is_closed = points[0].distance_to(points[points.size - 1]) < F64(height) / 3.0
-  is_closed and twice_area.abs() > height * height / 3
-}
-
-// A stroke's upstrokes and downstrokes, or the whole of it if it's a ring.
-fn pieces(strokes: [Stroke], number: Size) -> List<Span> {
-  stroke = strokes[number]
-  if is_ring(stroke) { return [Span.between(number, 0, stroke.points.size - 1)] }
-  ends = turns(stroke)
-  List.filled_by(ends.size - 1, i => Span.between(number, ends[i], ends[i + 1]))
 }
 
 // What a click selects: the labelled portion that's there, or else the piece of the stroke.

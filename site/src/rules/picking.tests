@@ -4,9 +4,6 @@ fn zigzag() -> Stroke {
   through([(1000, 2400), (1400, 1600), (1400, 2400), (1800, 1600)])
 }
 
-expect turns(zigzag()) == [0, 20, 40, 60]
-expect turns(through([(0, 1600), (0, 2000), (0, 1950), (0, 2400)])) == [0, 60]
-
 expect spot_near([upright(1000), upright(1200)], Point { x: 1110, y: 2000 }, 150)
   == Spot { stroke: 1, point: 10 }
 

@@ -1,10 +1,10 @@
 // Guesses which ink retraces each portion that was labelled on the earlier try: the nearby run of a
 // stroke that's most like it in shape.
 import ./counterparts { furthest_counterpart }
+import ./geometry { Track, distances_along, turns }
 import ./ink { Bounds, Point, Span, Stroke, mm }
 import ./midline { Place }
-import ./outline { Outline, distances_along }
-import ./picking { is_ring, turns }
+import ./outline { Outline }
 import ./sheet { Label, Sheet }
 
 // A run's misfit may be this share of the portion's size, from corner to corner.
@@ -23,12 +23,12 @@ pub fn retraced(earlier: Sheet, sheet: Sheet) -> List<Label> {
     earlier.marks.labels.any(source => could_come_from(label, source, earlier, sheet))
   }
 
-  tracks = List.filled_by(sheet.strokes.size, number => Track.of(sheet.strokes, number))
+  candidates = List.filled_by(sheet.strokes.size, number => Candidate.of(sheet.strokes, number))
   var guesses = List<Guess>()
   for position in 0..earlier.marks.labels.size {
     invariant every guess in guesses { is_sound(guess, earlier, sheet) }
 
-    guesses.append(guesses_for(position, earlier, sheet, tracks))
+    guesses.append(guesses_for(position, earlier, sheet, candidates))
   }
 
   var taken = List<Guess>(), placed = Set<Size>()
@@ -63,7 +63,12 @@ spec fn is_sound(guess: Guess, earlier: Sheet, sheet: Sheet) -> Bool {
   could_come_from(guess.label, source, earlier, sheet)
 }
 
-fn guesses_for(position: Size, earlier: Sheet, sheet: Sheet, tracks: [Track]) -> List<Guess> {
+fn guesses_for(
+  position: Size,
+  earlier: Sheet,
+  sheet: Sheet,
+  candidates: [Candidate],
+) -> List<Guess> {
   claim every guess in result { is_sound(guess, earlier, sheet) }
 
   source = earlier.marks.labels[position]
@@ -76,14 +81,14 @@ fn guesses_for(position: Size, earlier: Sheet, sheet: Sheet, tracks: [Track]) ->
   is_whole_oval = source.part == :oval and points.size == source_stroke.points.size
 
   var guesses = List<Guess>()
-  for track in tracks {
-    stroke = sheet.strokes[track.number]
-    for run in track.runs_near(stroke, points, is_whole_oval) {
+  for candidate in candidates {
+    stroke = sheet.strokes[candidate.track.stroke]
+    for run in candidate.runs_near(stroke, points, is_whole_oval) {
       ink = run.points(sheet.strokes)
       rise = (Bounds.around(ink).middle_y() - bounds.middle_y()).abs()
       if rise > furthest_counterpart { continue }
 
-      span = to_own_ends(run, tips(stroke, track.turns, run), source, source_tips)
+      span = to_own_ends(run, tips(stroke, candidate.track.turns, run), source, source_tips)
       found = Place.of(span.points(sheet.strokes), slant)
       distance = (found.x - place.x).abs()
       if found.line != place.line or distance > furthest_counterpart { continue }
@@ -105,29 +110,24 @@ fn guesses_for(position: Size, earlier: Sheet, sheet: Sheet, tracks: [Track]) ->
 // Being 1 mm out of place is as bad as 0.1 mm of misfit, and 3 mm is as bad as 0.9.
 fn cost_of_straying(across: Int, up: Int) -> Int { (across * across + up * up) / (10 * mm) }
 
-// What's worked out once for each stroke. `boxes` are around its pieces, from turn to turn.
-data Track { number: Size, turns: List<Size>, boxes: List<Bounds>, along: List<F64>, is_ring: Bool }
+// A stroke that may retrace some portions. `boxes` are around its ink, from each turn to the next.
+data Candidate { track: Track, boxes: List<Bounds> }
 
-fn Track.of(strokes: [Stroke], number: Size) -> Track {
-  (points, ends) = (strokes[number].points, turns(strokes[number]))
+fn Candidate.of(strokes: [Stroke], number: Size) -> Candidate {
+  track = Track.of(strokes, number)
+  (points, ends) = (strokes[number].points, track.turns)
   boxes = List.filled_by(ends.size - 1, i => Bounds.around(points[ends[i]..ends[i + 1] + 1]))
-  Track {
-    number,
-    turns: ends,
-    boxes,
-    along: distances_along(points),
-    is_ring: is_ring(strokes[number]),
-  }
+  Candidate { track, boxes }
 }
 
 // The runs that might retrace a portion. Each begins and ends at a turn, or where the stroke passes
 // an end of the portion, and is at most twice as long as that, with 3 mm to spare.
-fn Track.runs_near(self, stroke: Stroke, portion: [Point], is_whole_oval: Bool) -> List<Span> {
+fn Candidate.runs_near(self, stroke: Stroke, portion: [Point], is_whole_oval: Bool) -> List<Span> {
   nearby = Bounds.around(portion).widened(furthest_counterpart)
   var found = Set<Size>()
   for i, box in @boxes {
     if not box.overlaps(nearby) { continue }
-    (first, last) = (@turns[i], @turns[i + 1])
+    (first, last) = (@track.turns[i], @track.turns[i + 1])
     for end in [portion[0], portion[portion.size - 1]] {
       found.add(best_between(first, last, at => -stroke.points[at].distance_to(end)))
     }
@@ -139,14 +139,15 @@ fn Track.runs_near(self, stroke: Stroke, portion: [Point], is_whole_oval: Bool) 
   if found.is_empty() { return [] }
 
   // A ring is taken whole, as a click takes it, since it may begin anywhere.
-  if is_whole_oval and @is_ring { return [Span.between(@number, 0, stroke.points.size - 1)] }
+  if is_whole_oval and @track.is_ring { return [@track.whole()] }
   stops = found.keys().sorted()
   longest = 2.0 * distances_along(portion)[portion.size - 1] + F64(furthest_counterpart)
   var runs = List<Span>()
   for i, first in stops {
     for last in stops[i + 1..] {
-      if @along[last] - @along[first] > longest { break }
-      runs.push(Span { stroke: @number, first, last })
+      run = Span { stroke: @track.stroke, first, last }
+      if @track.length_of(run) > longest { break }
+      runs.push(run)
     }
   }
 
