@@ -1,4 +1,4 @@
-// Serves the built page to Chromium, and drives it over its debugging pipe, for the scripts here.
+// Serves the built page to Chromium, and drives it over its debugging pipe, for page.mjs.
 import assert from "node:assert/strict"
 import { spawn } from "node:child_process"
 import { once } from "node:events"
@@ -42,25 +42,29 @@ chromium.stdio[4].setEncoding("utf8").on("data", text => {
   for (const reply of messages.map(message => JSON.parse(message))) waiting[reply.id]?.(reply)
 })
 
-export async function send(method, params, sessionId) {
+async function send(method, params, sessionId) {
   chromium.stdio[3].write(JSON.stringify({ id: waiting.length, method, params, sessionId }) + "\0")
   const reply = await Promise.race([new Promise(resolve => waiting.push(resolve)), exited])
   assert(reply.result, `${method} failed: ${JSON.stringify(reply)}`)
   return reply.result
 }
 
-export const origin = `http://127.0.0.1:${server.address().port}`
+const origin = `http://127.0.0.1:${server.address().port}`
 
-// `prelude` is a script that runs before the page's own.
-export async function openTab(prelude = "") {
+// Opens the page in a window of its own. `prelude` is a script that runs before the page's own.
+export async function openWindow(prelude) {
   const { targetId } = await send("Target.createTarget", { url: "about:blank", newWindow: true })
   const { sessionId } = await send("Target.attachToTarget", { targetId, flatten: true })
-  await send("Page.enable", {}, sessionId)
-  await send("Page.addScriptToEvaluateOnNewDocument", { source: prelude }, sessionId)
-  await send("Page.navigate", { url: `${origin}/` }, sessionId)
+  const command = (method, params) => send(method, params, sessionId)
+  await command("Page.enable", {})
+  await command("Page.addScriptToEvaluateOnNewDocument", { source: prelude })
+  await command("Page.navigate", { url: `${origin}/` })
 
-  const evaluate = async expression =>
-    (await send("Runtime.evaluate", { expression, returnByValue: true }, sessionId)).result.value
+  async function evaluate(expression) {
+    const options = { expression, awaitPromise: true, returnByValue: true }
+    return (await command("Runtime.evaluate", options)).result.value
+  }
+
   async function until(expression) {
     for (let tries = 0; !(await evaluate(expression)); tries++) {
       assert(tries < 600, `this never became true: ${expression}`)
@@ -68,11 +72,7 @@ export async function openTab(prelude = "") {
     }
   }
 
-  const click = name => evaluate(`[...document.querySelectorAll("button")]
-    .find(button => button.textContent === "${name}").click()`)
-
-  await until(`document.querySelector("#paper") !== null`)
-  return { sessionId, evaluate, until, click }
+  return { command, evaluate, until }
 }
 
 export async function run(steps) {

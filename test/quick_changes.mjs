@@ -2,14 +2,9 @@
 // Changes a sheet quickly in one tab of the built page, while another only shows it.
 import assert from "node:assert/strict"
 import { setTimeout as sleep } from "node:timers/promises"
-import { openTab, run } from "./chromium.mjs"
+import { element, exampleTitle, isSaved, openTab, run, texts, title } from "./page.mjs"
 
-const example = "Example: the Linden envelope"
-const slider = `document.querySelector("[aria-label='Slant to aim for']")`
-const title = `document.querySelector(".sheet-bar > input")?.value`
-
-// The page objects to being closed until its changes are on disk.
-const isSaved = `dispatchEvent(new Event("beforeunload", { cancelable: true }))`
+const slider = element("[aria-label='Slant to aim for']")
 
 // This runs in the page. While `news` is a list, what other tabs say they've saved waits there, as
 // it does for a tab that's busy.
@@ -34,21 +29,12 @@ async function slide(tab, from, to, perSecond) {
   await tab.until(`${slider}.value === "${to}" && ${isSaved}`)
 }
 
-async function titlesListed(tab) {
-  await tab.click("Sheets")
-  await tab.until(`document.querySelector(".sheets") !== null`)
-  const names = `[...document.querySelectorAll(".sheets b")].map(name => name.textContent)`
-  const titles = await tab.evaluate(names)
-  await tab.evaluate(`document.querySelector("[aria-label=Close]").click()`)
-  await tab.until(`document.querySelector(".sheets") === null`)
-  return titles.sort()
-}
-
-async function openExample(tab) {
-  await tab.click("Sheets")
-  await tab.until(`document.querySelector(".sheets") !== null`)
-  await tab.evaluate(`document.querySelector("[aria-label='Open ${example}']").click()`)
-  await tab.until(`${title} === "${example}" && document.querySelector(".sheets") === null`)
+function titlesListed(tab) {
+  return tab.inSheets(async () => {
+    const titles = await tab.evaluate(texts(".sheets b"))
+    await tab.click("Close")
+    return titles.sort()
+  })
 }
 
 async function hearOneAtATime(tab) {
@@ -59,8 +45,8 @@ async function hearOneAtATime(tab) {
 
 async function watch(changing, showing, titles) {
   async function expectSlant(slant) {
-    await showing.until(`${title} !== "${example}" || ${slider}?.value === "${slant}"`)
-    assert.equal(await showing.evaluate(title), example)
+    await showing.until(`${title} !== "${exampleTitle}" || ${slider}?.value === "${slant}"`)
+    assert.equal(await showing.evaluate(title), exampleTitle)
     for (const tab of [showing, changing]) assert.deepEqual(await titlesListed(tab), titles)
   }
 
@@ -80,19 +66,19 @@ await run(async () => {
   const changing = await openTab()
   await changing.until(isSaved)
   const showing = await openTab(`(${holdBackNews})()`)
-  await watch(changing, showing, [example])
+  await watch(changing, showing, [exampleTitle])
 
   await changing.click("Blank sheet")
-  await openExample(changing)
-  await watch(changing, showing, [example, "Practice 1"])
+  await changing.inSheets(() => changing.click(`Open ${exampleTitle}`))
+  await changing.until(`${title} === "${exampleTitle}"`)
+  await watch(changing, showing, [exampleTitle, "Practice 1"])
 
   // It's deleted before the other tab has heard of its last changes.
   await showing.evaluate(`news = []`)
   await slide(changing, 56, 60, 5)
-  await changing.click("Sheets")
-  await changing.until(`document.querySelector(".sheets") !== null`)
-  await changing.evaluate(`document.querySelector("[aria-label='Delete ${example}']").click()`)
-  await changing.until(`document.body.textContent.includes("gone for good")`)
+  await changing.openSheets()
+  await changing.click(`Delete ${exampleTitle}`)
+  await changing.shows("gone for good")
   await changing.click("Delete")
   await changing.until(`${title} === "Practice 1" && ${isSaved}`)
   await hearOneAtATime(showing)

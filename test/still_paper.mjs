@@ -2,84 +2,61 @@
 // Selects ink in windows of several sizes, whose scrollbars take up room, and checks that the paper
 // stays still under the pointer.
 import assert from "node:assert/strict"
-import { openTab, run, send } from "./chromium.mjs"
+import { element, inWindow, openTab, run, texts } from "./page.mjs"
 
-async function openWindow(width, height) {
+async function openSized(width, height) {
   const tab = await openTab()
-  const { sessionId, evaluate } = tab
   const metrics = { width, height, deviceScaleFactor: 1, mobile: false }
-  await send("Emulation.setDeviceMetricsOverride", metrics, sessionId)
+  await tab.command("Emulation.setDeviceMetricsOverride", metrics)
 
-  // Its box once the page has been drawn, and the browser has adjusted the scroll.
-  async function paper() {
-    const expression = `new Promise(drawn => requestAnimationFrame(() => setTimeout(drawn)))
-      .then(() => document.querySelector("#paper").getBoundingClientRect().toJSON())`
-    const options = { expression, awaitPromise: true, returnByValue: true }
-    return (await send("Runtime.evaluate", options, sessionId)).result.value
-  }
-
-  // Presses at the first of these places, in mm, goes through the rest, and slips a pixel.
+  // Presses at the first of these places, goes through the rest, and slips a pixel.
   async function press(...places) {
-    const box = await paper()
-    const scale = box.width / 180
-    const path = places.map(([x, y]) => ({ x: box.x + x * scale, y: box.y + y * scale }))
+    const box = await tab.paper()
+    const path = places.map(place => inWindow(box, place))
     path.push({ x: path.at(-1).x + 1, y: path.at(-1).y })
-    const mouse = (type, place) =>
-      send("Input.dispatchMouseEvent", { type, ...place, button: "left", clickCount: 1 }, sessionId)
-    for (const [i, place] of path.entries()) {
-      await mouse(i === 0 ? "mousePressed" : "mouseMoved", place)
-      assert.deepEqual(await paper(), box, `it moved, at ${places[0]} in ${width} by ${height}`)
+    for (const [i, point] of path.entries()) {
+      await tab.mouse(i === 0 ? "mousePressed" : "mouseMoved", point, { clickCount: 1 })
+      assert.deepEqual(await tab.paper(), box, `it moved, at ${places[0]} in ${width} by ${height}`)
     }
 
-    await mouse("mouseReleased", path.at(-1))
-  }
-
-  async function goTo(button, kind) {
-    await tab.click(button)
-    await tab.until(`document.querySelector("#paper.${kind}") !== null`)
-  }
-
-  async function key(key) {
-    await send("Input.dispatchKeyEvent", { type: "keyDown", key, text: key }, sessionId)
-    await send("Input.dispatchKeyEvent", { type: "keyUp", key }, sessionId)
+    await tab.mouse("mouseReleased", path.at(-1), { clickCount: 1 })
   }
 
   // From just showing the third line, at 0, to as far as the page goes while that shows, at 1.
   async function scrollDown(share) {
-    const { top, bottom, height: tall } = await paper()
-    await evaluate(`{
+    const { top, bottom, height: tall } = await tab.paper()
+    await tab.evaluate(`{
       const least = Math.max(0, scrollY + ${bottom} - innerHeight)
       const end = document.documentElement.scrollHeight - innerHeight
       scrollTo(0, least + ${share} * (Math.min(end, scrollY + ${top + 0.7 * tall}) - least))
     }`)
   }
 
-  const selectedLength = () =>
-    evaluate(`document.querySelector(".selection").getTotalLength() / 100`)
-  return { ...tab, paper, press, goTo, key, scrollDown, selectedLength }
+  const selectedLength = () => tab.evaluate(`${element(".selection")}.getTotalLength() / 100`)
+  return { ...tab, press, scrollDown, selectedLength }
 }
 
 async function clickJoinWhenScrolled(width, height) {
-  const tab = await openWindow(width, height)
+  const tab = await openSized(width, height)
   await tab.goTo("Label", "selectable")
   await tab.scrollDown(0)
   await tab.press([113.8, 77.6])
-  await tab.until(`document.querySelector("#selected h2").textContent === "This stem"`)
+  await tab.until(`${element("#selected h2")}.textContent === "This stem"`)
   await tab.scrollDown(1)
   await tab.press([109.9, 81.5])
   assert.equal((await tab.selectedLength()).toFixed(1), "9.5")
 }
 
 async function clickStemAsScrollbarAppears(x) {
-  const tab = await openWindow(1280, 813)
+  const tab = await openSized(1280, 813)
   await tab.goTo("Blank sheet", "writable")
   await tab.press([x, 16], [x, 24])
   await tab.goTo("Label", "selectable")
   await tab.press([x, 20])
   await tab.key("s")
-  await tab.until(`document.querySelectorAll(".reading").length === 2`)
+  await tab.until(`${texts(".reading")}.length === 2`)
   assert.equal((await tab.selectedLength()).toFixed(1), "8.0")
-  const height = await tab.evaluate(`document.querySelectorAll(".reading")[1].textContent`)
+  const [, height] = await tab.evaluate(texts(".reading"))
   assert.equal(height, "Height. Its top is on the waist line.")
   assert(await tab.evaluate(`document.documentElement.clientWidth < innerWidth`), "no scrollbar")
 }
@@ -97,7 +74,7 @@ const presses = [
 ]
 
 async function goFromEachSelectionToEach(width, height) {
-  const tab = await openWindow(width, height)
+  const tab = await openSized(width, height)
   await tab.goTo("Label", "selectable")
   for (const [i, before] of presses.slice(0, 5).entries()) {
     for (const [j, next] of presses.entries()) {
@@ -105,7 +82,7 @@ async function goFromEachSelectionToEach(width, height) {
       await tab.press(...before)
 
       // A browser keeps a field that's being typed in still, at the cost of all else.
-      if ((i + j) % 2 === 0) await tab.evaluate(`document.querySelector("#remark")?.focus()`)
+      if ((i + j) % 2 === 0) await tab.evaluate(`${element("#remark")}?.focus()`)
       await tab.scrollDown(j % 3 === 2 ? 0.5 : 1)
       await tab.press(...next)
     }

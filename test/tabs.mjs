@@ -2,12 +2,7 @@
 // Has tabs of the built page save one sheet at the same moment. In a page test, each step ends
 // before the next begins.
 import assert from "node:assert/strict"
-import { openTab, run } from "./chromium.mjs"
-
-const texts = selector => `[...document.querySelectorAll("${selector}")].map(it => it.textContent)`
-
-// The page objects to being closed until its changes are on disk.
-const isSaved = `dispatchEvent(new Event("beforeunload", { cancelable: true }))`
+import { elements, exampleTitle, isSaved, openTab, run, texts, title } from "./page.mjs"
 
 async function saveTogether() {
   const names = ["Mine", "Theirs", "Ours"]
@@ -15,10 +10,9 @@ async function saveTogether() {
   for (const _ of names) {
     const tab = await openTab()
     await tab.until(isSaved)
-    await tab.click("Label")
-    await tab.until(`document.querySelector("#paper.selectable") !== null`)
-    await tab.evaluate(`document.querySelector("[aria-label='Next portion']").click()`)
-    await tab.until(`document.querySelector("#remark") !== null`)
+    await tab.goTo("Label", "selectable")
+    await tab.click("Next portion")
+    await tab.appears("#remark")
     tabs.push(tab)
   }
 
@@ -42,17 +36,16 @@ async function saveTogether() {
   const fresh = await openTab()
   const kept = []
   for (const row of names.keys()) {
-    await fresh.click("Sheets")
-    await fresh.until(`document.querySelectorAll(".sheets li").length === ${names.length}`)
-    await fresh.evaluate(`document.querySelectorAll(".sheets .plain")[${row}].click()`)
-    await fresh.until(`document.querySelector(".sheets") === null`)
-    const title = await fresh.evaluate(`document.querySelector(".sheet-bar > input").value`)
-    kept.push({ title, remark: await pinned(fresh) })
+    await fresh.inSheets(async () => {
+      await fresh.until(`${elements(".sheets li")}.length === ${names.length}`)
+      await fresh.clickOn(`.sheets li:nth-child(${row + 1}) .plain`)
+    })
+
+    kept.push({ title: await fresh.evaluate(title), remark: await pinned(fresh) })
   }
 
-  const title = "Example: the Linden envelope"
-  const other = `${title} (other version)`
-  assert.deepEqual(kept.map(sheet => sheet.title).sort(), [title, other, other])
+  const other = `${exampleTitle} (other version)`
+  assert.deepEqual(kept.map(sheet => sheet.title).sort(), [exampleTitle, other, other])
   assert.deepEqual(kept.map(sheet => sheet.remark).sort(), names.toSorted())
 }
 
