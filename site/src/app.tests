@@ -58,3 +58,28 @@ test "nothing that's pressed at random breaks the page" {
   set_time_limit(120s)
   open_tab("/").run_random_steps(60)
 }
+
+test "README.md's first critique goes as it says" {
+  set_time_limit(120s)
+  tab = open_tab("/")
+  tab.click("Sample")
+  for (field, text) in [("Name", "ill"), ("Street", ""), ("Town", ""), ("Written by", "A master")] {
+    tab.type(field, text)
+  }
+
+  tab.click("Write it")
+  for x in [8552, 9000, 9448] {
+    click_at(tab, x, 2000)
+    tab.press("s")
+  }
+
+  tab.click("See the critique")
+  expect tab.is_visible("None. All that's labelled is true to the standard.")
+  tab.click("Italic")
+  expect tab.texts(css(".gauges b")) == ["0 of 3 good", "3 of 3 good", "2 of 2 good"]
+  expect tab.texts(css("#departures b"))
+    == ["28.2° too slanted", "28.2° too slanted", "27.9° too slanted"]
+  expect tab.texts(css("#departures li small"))[0]
+    == "This stem stands at 54.8°, and the aim is 83.0°."
+  expect tab.count(css("#paper .ghost-stroke")) == 3
+}
