@@ -60,12 +60,13 @@ pub fn Rhythm.of(sheet: Sheet) -> Rhythm {
   // A gap takes out no space but the one that it's in.
   claim result.spaces == all_spaces(sheet).filter(space => is_within_a_word(space.stretch, sheet))
 
-  gaps = word_gaps(sheet)
-  prove every space in all_spaces(sheet) {
+  (gaps, found) = (word_gaps(sheet), all_spaces(sheet))
+  prove every space in found {
     gaps.any(gap => gap.overlaps(space.stretch)) != is_within_a_word(space.stretch, sheet)
   }
 
-  spaces = all_spaces(sheet).filter(space => not gaps.any(gap => gap.overlaps(space.stretch)))
+  spaces = found.filter(space => not gaps.any(gap => gap.overlaps(space.stretch)))
+  prove spaces == found.filter(space => is_within_a_word(space.stretch, sheet))
   Rhythm { median: median_width(spaces), spaces }
 }
 
